@@ -1,0 +1,17 @@
+fn numbered(file: [u8]) -> List<Text> {
+  var lines = List<Text>()
+  each_line(file, (number, text) => lines.push("{number}:{text}"))
+  lines
+}
+
+expect numbered("").is_empty()
+expect numbered("\u{feff}a\r\n\n  \n# note\n b ").join("|") == "1:a|5: b "
+
+test "every bad line is reported" {
+  expect numbered(concat(["a\tb\nfine\n", [0xff]])) fails Damaged {
+    lines: [
+      BadLine { number: 1, message: "the line has a tab or another control character" },
+      BadLine { number: 3, message: "the line isn't UTF-8" },
+    ],
+  }
+}

@@ -1,0 +1,26 @@
+fn refusal(file: Str) -> Text {
+  _ = read_aliases(file) catch damaged {
+    return damaged.lines.map(line => "{line.number}: {line.message}").join("\n")
+  }
+
+  "accepted"
+}
+
+expect normalize("  Smith   mary ") == "SMITH MARY"
+expect normalize("Pen\u{303}a  José") == "PEÑA JOSÉ"
+
+test "only an approved alias is followed" {
+  aliases = read_aliases("# Married in 1988\nsmith mary = Jones Mary\nSMITH M = JONES MARY\n")
+  expect aliases.resolve(each("SMITH MARY", "SMITH M", "JONES MARY")) == "JONES MARY"
+  similar = each("SMITH MARY A", "SMITH, MARY", "SMYTH MARY", "MARY SMITH")
+  expect aliases.resolve(similar) == similar
+}
+
+expect refusal("A = B\nA = B\nB = b") == "accepted"
+expect refusal("A = B\nA = C") == "2: A is already an alias of B"
+expect refusal("A = B\nB = C") == "2: B can't be both an alias and an approved name"
+expect refusal("A = B\nC = A") == "2: A can't be both an alias and an approved name"
+
+test "a line has exactly two names" {
+  expect refusal(each("A", "A =", "= B", "A = B = C")) == "1: expected ALIAS = APPROVED NAME"
+}
