@@ -1,0 +1,15 @@
+// Builds indexes for tests.
+import unicode
+
+// These are README.md's widths, written out again so that tests don't rely on the reader's table.
+const widths = [12, 3, 8, 4, 18, 12, 30, 9, 30, 9]
+
+// Turns "document|sequence|recorded|code|parcel|reference|grantor|share|grantee|portion" into a
+// fixed-width line.
+pub fn fixed_line(row: Str) -> Text {
+  var line = ""
+  for at, cell in row.split('|').list() { line.add(unicode.pad_end(cell, widths[at] + 1)) }
+  line
+}
+
+pub fn fixed_index(rows: [Str]) -> Text { rows.map(row => fixed_line(row) + "\n").join("") }

@@ -1,0 +1,51 @@
+import ./fixtures { fixed_line }
+
+fn refusal(text: Str) -> Text {
+  _ = parse_line(text) catch problem { return problem.message }
+  "accepted"
+}
+
+test "every field can be filled to its last column" {
+  grantor = "Ñ".repeat(30)
+  grantee = "B".repeat(30)
+  row = "2001-0000001|001|20000229|DEED|14-21-101-001-0000|1999-0000009|"
+    + "{grantor}|1000/3000|{grantee}|1111/2222"
+  expect parse_line(fixed_line(row)) == Line {
+    document: "2001-0000001",
+    sequence: 1,
+    heading: Heading { recorded: try Date.of(2000, 2, 29), code: "DEED" },
+    parcel: "14-21-101-001-0000",
+    reference: "1999-0000009",
+    grantor: Party { name: grantor, fraction: Fraction(1, 3) },
+    grantee: Party { name: grantee, fraction: Fraction(1, 2) },
+  }
+}
+
+test "a continuation line may end early" {
+  line = parse_line(fixed_line("d1|  2|||p2").trim_end())
+  expect line.document == "D1" and line.sequence == 2 and line.parcel == "P2"
+  expect line.heading is none and line.grantor is none and line.grantee is none
+}
+
+test "a bad field is named, with its columns" {
+  (row, message) = each(
+    ("|1|20010101|DEED", "1-12 (document): expected a document number"),
+    ("D1|0|20010101|DEED", "14-16 (sequence): expected a number from 1 to 999"),
+    ("D1||20010101|DEED", "14-16 (sequence): expected a number from 1 to 999"),
+    ("D1|1|20010229|DEED", "18-25 (recorded): expected a date as YYYYMMDD"),
+    ("D1|1|010101|DEED", "18-25 (recorded): expected a date as YYYYMMDD"),
+    ("D1|1|20010101", "27-30 (code): expected a type code such as DEED"),
+    ("D1|2|20010101", "18-25 (recorded): expected blanks on a continuation line"),
+    ("D1|2||DEED", "27-30 (code): expected blanks on a continuation line"),
+    ("D1|2||||||1/2", "64-93 (grantor): expected a name to go with the share"),
+    ("D1|2|||||ANN|3/2", "95-103 (share): expected a fraction above 0 and at most 1"),
+    ("D1|2|||||||BOB|1/0", "136-144 (portion): expected a fraction above 0 and at most 1"),
+  )
+  expect refusal(fixed_line(row)) == "columns {message}"
+}
+
+test "a line that has slipped or overrun is refused" {
+  line = fixed_line("D1|1|20010101|DEED|P1||ANN||BOB|")
+  expect refusal(" " + line) == "column 26 should be blank; is the line misaligned?"
+  expect refusal(line + " X") == "there is text after column 144"
+}
