@@ -1,0 +1,45 @@
+import ./fixtures { fixed_index }
+
+fn refusal(rows: [Str]) -> Text {
+  _ = read_index(fixed_index(rows)) catch damaged {
+    return damaged.lines.map(line => "{line.number}: {line.message}").join("\n")
+  }
+
+  "accepted"
+}
+
+test "continuation lines join their own document, wherever they are" {
+  index = read_index(fixed_index([
+    "D1|3|||P1|M2|||DEE",
+    "D1|1|20010101|WD|P1||ANN||BOB",
+    "D2|1|20010102|LIEN|P9||ZED",
+    "D1|2|||P2|M1|AL||CY",
+  ]))
+  deed = index["D1"]
+  expect deed.kind == :deed and index["D2"].kind == :other
+  expect deed.parcels.join(" ") == "P1 P2" and deed.references.join(" ") == "M1 M2"
+  expect deed.grantors.map(party => party.name).join(" ") == "ANN AL"
+  expect deed.grantees.map(party => party.name).join(" ") == "BOB CY DEE"
+  expect index["D2"].parcels.join(" ") == "P9" and index["D2"].grantees.is_empty()
+}
+
+test "a missing or repeated line refuses the index" {
+  first = "D1|1|20010101|DEED"
+  expect refusal([first, "D2|2"]) == "2: document D2 has no line 1"
+  expect refusal([first, "D1|3", "D1|4"]) == "2: document D1 has no line 2"
+  expect refusal([first, first]) == "2: document D1 already has a line 1"
+  expect refusal([first, "D1|2", "D1|2"]) == "3: document D1 already has a line 2"
+  expect refusal(["D3|9", "D2|2"]) == "1: document D3 has no line 1\n2: document D2 has no line 1"
+}
+
+test "documents are ordered by date, and then by the value of their numbers" {
+  index = read_index(fixed_index([
+    "1-1|1|99991231|DEED",
+    "13-1|1|20010101|DEED",
+    "12-1000|1|20010101|DEED",
+    "12-999|1|20010101|DEED",
+    "99-9|1|18500101|DEED",
+  ]))
+  expect in_recording_order(index.values()).map(document => document.number).join(" ")
+    == "99-9 12-999 12-1000 13-1 1-1"
+}
