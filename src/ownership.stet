@@ -1,0 +1,156 @@
+// Who holds what share of one parcel.
+import big { Nat }
+import ./fraction { Fraction }
+
+// Whatever the index doesn't account for belongs to an unknown owner, whom no deed can name.
+pub type Owner = named(Text) | unknown
+
+// The parcel is cut into `whole` equal units, and cut finer when a transfer needs it.
+pub type Ownership { units: Map<Owner, Nat>, whole: Nat }
+  claim @whole.value() > 0
+  // The shares always total one.
+  claim total(@units) == @whole.value()
+
+spec fn total(units: Map<Owner, Nat>) -> Int { units.values().sum(held => held.value()) }
+
+spec fn count_of(units: Map<Owner, Nat>, owner: Owner) -> Int {
+  if units.get(owner) is some(held) { held.value() } else { 0 }
+}
+
+// An owner's share is units_of(owner) / all_units().
+pub spec fn Ownership.units_of(self, owner: Owner) -> Int { count_of(@units, owner) }
+
+pub spec fn Ownership.all_units(self) -> Int { @whole.value() }
+
+pub spec fn Ownership.holds(self, owner: Owner, share: Fraction) -> Bool {
+  share.top() * @all_units() <= @units_of(owner) * share.bottom()
+}
+
+pub fn Ownership.new() -> Ownership {
+  claim result.units_of(:unknown) == result.all_units()
+
+  var units = Map<Owner, Nat>()
+  units[:unknown] = Nat.from_u64(1)
+  Ownership { units, whole: Nat.from_u64(1) }
+}
+
+fn Ownership.held_by(self, owner: Owner) -> Nat {
+  claim result.value() == @units_of(owner)
+
+  @units.get(owner) else Nat.zero()
+}
+
+pub fn Ownership.share_of(self, owner: Owner) -> Fraction {
+  claim result.equals(@units_of(owner), @all_units())
+
+  Fraction.of(@held_by(owner), @whole)
+}
+
+pub fn Ownership.can_convey(self, owner: Owner, share: Fraction) -> Bool {
+  claim result == @holds(owner, share)
+
+  share.numerator.mul(@whole).compare(@held_by(owner).mul(share.denominator)) <= 0
+}
+
+// Everyone who holds a share.
+pub fn Ownership.owners(self) -> List<Owner> {
+  claim every owner: Owner { result.has(owner) == (@units_of(owner) > 0) }
+
+  @units.keys().filter(owner => not @held_by(owner).is_zero())
+}
+
+fn multiply_all(edit units: Map<Owner, Nat>, factor: Nat) {
+  claim total(units) == factor.value() * total(old units)
+  claim every owner: Owner {
+    count_of(units, owner) == factor.value() * count_of(old units, owner)
+  }
+
+  spec before = units
+  for at in 0..units.size {
+    invariant units.size == before.size
+    invariant every i in 0..units.size { units.key_at(i) == before.key_at(i) }
+    invariant every i in 0..at {
+      units.value_at(i).value() == factor.value() * before.value_at(i).value()
+    }
+
+    invariant every i in at..units.size { units.value_at(i) == before.value_at(i) }
+
+    edit held = units.value_at(at)
+    held = factor.mul(held)
+  }
+
+  proof scaled_total(before.values(), units.values(), factor.value())
+}
+
+proof fn scaled_total(before: [Nat], after: [Nat], factor: Int) {
+  require after.size == before.size
+  require every i in 0..after.size { after[i].value() == factor * before[i].value() }
+  claim after.sum(held => held.value()) == factor * before.sum(held => held.value())
+
+  if after.size > 0 { scaled_total(before[1..], after[1..], factor) }
+}
+
+// Cuts every unit into `factor` smaller ones, which changes nobody's share.
+fn Ownership.subdivide(edit self, factor: Nat) {
+  proved require factor.value() > 0
+  claim @all_units() == factor.value() * old @all_units()
+  claim every owner: Owner {
+    @units_of(owner) == factor.value() * (old self).units_of(owner)
+  }
+
+  if factor.to_u64() == 1 { return }
+  multiply_all(edit @units, factor)
+  @whole = factor.mul(@whole)
+}
+
+fn Ownership.move_units(edit self, grantor: Owner, grantee: Owner, count: Nat) {
+  proved require count.value() <= @units_of(grantor)
+  claim @all_units() == old @all_units()
+  claim every owner: Owner {
+    @units_of(owner) == (old self).units_of(owner) + gain(owner, grantor, grantee) * count.value()
+  }
+
+  kept = @held_by(grantor).checked_sub(count) else panic("the grantor holds these units")
+  if kept.is_zero() { @units.swap_remove(grantor) } else { @units[grantor] = kept }
+  @units[grantee] = count.add(@units.get(grantee) else Nat.zero())
+}
+
+// This is 1 for the grantee, -1 for the grantor, and 0 for someone who is both or neither.
+pub spec fn gain(owner: Owner, grantor: Owner, grantee: Owner) -> Int {
+  (if owner == grantee { 1 } else { 0 }) - (if owner == grantor { 1 } else { 0 })
+}
+
+// Moves a share of the whole parcel. Returns false if the grantor doesn't hold that much.
+pub fn Ownership.transfer(edit self, grantor: Owner, grantee: Owner, share: Fraction) -> Bool {
+  claim result == (old self).holds(grantor, share)
+  claim result or identical(self, old self)
+
+  // Each owner's new share, less their old one, is exactly their gain times the share that moved.
+  claim if result {
+    every owner: Owner {
+      (@units_of(owner) * old @all_units() - (old self).units_of(owner) * @all_units())
+          * share.bottom()
+        == gain(owner, grantor, grantee) * share.top() * @all_units() * old @all_units()
+    }
+  }
+
+  if not @can_convey(grantor, share) { return false }
+  count = Fraction.of(share.numerator.mul(@whole), share.denominator)
+  proof within_holding(
+    share.top() * @all_units(),
+    share.bottom(),
+    count.top(),
+    count.bottom(),
+    @units_of(grantor),
+  )
+  @subdivide(count.denominator)
+  @move_units(grantor, grantee, count.numerator)
+  true
+}
+
+// If a/b is at most `held`, so is the equal fraction c/d.
+proof fn within_holding(a: Int, b: Int, c: Int, d: Int, held: Int) {
+  require b > 0, d > 0, c * b == a * d, a <= held * b
+  claim c <= d * held
+  prove a * d <= held * b * d
+}
