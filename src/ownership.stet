@@ -124,6 +124,7 @@ pub spec fn gain(owner: Owner, grantor: Owner, grantee: Owner) -> Int {
 pub fn Ownership.transfer(edit self, grantor: Owner, grantee: Owner, share: Fraction) -> Bool {
   claim result == (old self).holds(grantor, share)
   claim result or identical(self, old self)
+  claim every owner: Owner { owner == grantor or @is_no_worse(old self, owner) }
 
   // Each owner's new share, less their old one, is exactly their gain times the share that moved.
   claim if result {
@@ -153,4 +154,34 @@ proof fn within_holding(a: Int, b: Int, c: Int, d: Int, held: Int) {
   require b > 0, d > 0, c * b == a * d, a <= held * b
   claim c <= d * held
   prove a * d <= held * b * d
+}
+
+// Whether the owner's share is at least what it was.
+pub spec fn Ownership.is_no_worse(self, earlier: Ownership, owner: Owner) -> Bool {
+  earlier.units_of(owner) * @all_units() <= @units_of(owner) * earlier.all_units()
+}
+
+pub proof fn no_worse_is_transitive(first: Ownership, second: Ownership, third: Ownership) {
+  claim every owner: Owner {
+    if second.is_no_worse(first, owner) and third.is_no_worse(second, owner) {
+      third.is_no_worse(first, owner)
+    }
+  } by {
+    order_is_transitive(
+      first.units_of(owner),
+      first.all_units(),
+      second.units_of(owner),
+      second.all_units(),
+      third.units_of(owner),
+      third.all_units(),
+    )
+  }
+}
+
+// If a/b <= c/d and c/d <= e/f, then a/b <= e/f.
+proof fn order_is_transitive(a: Int, b: Int, c: Int, d: Int, e: Int, f: Int) {
+  require b > 0, d > 0, f > 0, a * d <= c * b, c * f <= e * d
+  claim a * f <= e * b
+  prove a * d * f <= c * b * f
+  prove c * f * b <= e * d * b
 }

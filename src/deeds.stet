@@ -1,0 +1,146 @@
+// What one deed does to the ownership of a parcel.
+import ./fraction { Fraction }
+import ./index { Document }
+import ./layout { Party }
+import ./names { Aliases }
+import ./ownership { Owner, Ownership, no_worse_is_transitive }
+
+// A party under their approved name. `indexed_as` has the aliases that the document used for them.
+pub data Person { name: Text, indexed_as: List<Text>, fraction: Fraction? }
+
+pub data Allotment { person: Person, fraction: Fraction }
+
+// Why the index entry for a deed can't be followed at all.
+pub table Defect | message: Str {
+  no_grantor     | "the index names no grantor"
+  no_grantee     | "the index names no grantee"
+  repeated_party | "someone is listed twice on one side, with a fraction"
+  bad_portions   | "the grantees' portions don't total one"
+}
+
+// Indexes often list a person once for each name that they use. That counts once, but if a fraction
+// is stated, there's no telling whether it's repeated or meant to be added.
+pub fn identify(parties: [Party], aliases: Aliases) -> List<Person> {
+  var people = Map<Text, Person>()
+  for party in parties {
+    name = aliases.resolve(party.name)
+    if people.get(name) is some(earlier) and (earlier.fraction else party.fraction) is not none {
+      fail Defect.repeated_party
+    }
+
+    edit person =
+      people.get_or_insert(name, Person { name, indexed_as: [], fraction: party.fraction })
+    if party.name != name { person.indexed_as.push_unique(party.name) }
+  }
+
+  people.values()
+}
+
+// Those with no stated fraction divide the rest of one equally. Returns none if the stated
+// fractions exceed one, or leave nothing for the others.
+pub fn apportion(people: [Person]) -> List<Allotment>? {
+  var rest = Fraction.one()
+  for person in people {
+    if person.fraction is some(stated) { rest = try rest.minus(stated) }
+  }
+
+  unstated = people.count(person => person.fraction is none)
+  if unstated > 0 and rest.is_zero() { return none }
+  people.map(person => Allotment {
+    person,
+    fraction: person.fraction else rest.times(Fraction(1, u64(unstated))),
+  })
+}
+
+pub data Terms { grantors: List<Person>, grantees: List<Allotment> }
+
+pub fn terms_of(deed: Document, aliases: Aliases) -> Terms {
+  if deed.grantors.is_empty() { fail Defect.no_grantor }
+  if deed.grantees.is_empty() { fail Defect.no_grantee }
+  grantors = identify(deed.grantors, aliases)
+  grantees = apportion(identify(deed.grantees, aliases)) else fail Defect.bad_portions
+
+  var total = Fraction.zero()
+  for grantee in grantees { total = total.plus(grantee.fraction) }
+  if total != Fraction.one() { fail Defect.bad_portions }
+
+  Terms { grantors, grantees }
+}
+
+// What became of one grantor's transfer. All but the first are breaks.
+pub type Verdict = conveys(Fraction) | holds_nothing | holds_less(held: Fraction, stated: Fraction)
+
+// A grantor has to hold the share that the deed states, or else at least something.
+spec fn is_entitled(ownership: Ownership, grantor: Person) -> Bool {
+  ownership.units_of(:named(grantor.name)) > 0
+    and if grantor.fraction is some(stated) {
+      ownership.holds(:named(grantor.name), stated)
+    } else {
+      true
+    }
+}
+
+fn judge(ownership: Ownership, grantor: Person) -> Verdict {
+  claim (result is :conveys(_)) == is_entitled(ownership, grantor)
+
+  held = ownership.share_of(:named(grantor.name))
+  if held.is_zero() { return :holds_nothing }
+  stated = grantor.fraction else return :conveys(held)
+  if ownership.can_convey(:named(grantor.name), stated) {
+    :conveys(stated)
+  } else {
+    :holds_less(held, stated)
+  }
+}
+
+fn distribute(edit ownership: Ownership, grantor: Owner, share: Fraction, grantees: [Allotment]) {
+  claim every owner: Owner {
+    owner == grantor or ownership.is_no_worse(old ownership, owner)
+  }
+
+  for grantee in grantees {
+    invariant every owner: Owner {
+      owner == grantor or ownership.is_no_worse(old ownership, owner)
+    }
+
+    spec before = ownership
+    moved = ownership.transfer(grantor, :named(grantee.person.name), share.times(grantee.fraction))
+    if not moved {
+      panic("each grantor is listed once, and the portions total one")
+    }
+
+    proof no_worse_is_transitive(old ownership, before, ownership)
+  }
+}
+
+// Returns a verdict for each grantor. All are judged by what they held before the deed, so their
+// order doesn't matter when one of them is also a grantee.
+pub fn apply(edit ownership: Ownership, terms: Terms) -> List<Verdict> {
+  claim result.size == terms.grantors.size
+  claim every at, grantor in terms.grantors {
+    (result[at] is :conveys(_)) == is_entitled(old ownership, grantor)
+  }
+
+  // Nobody loses anything unless they are a grantor, and held what they conveyed.
+  claim every owner: Owner {
+    ownership.is_no_worse(old ownership, owner) or any grantor in terms.grantors {
+      owner == :named(grantor.name) and is_entitled(old ownership, grantor)
+    }
+  }
+
+  verdicts = terms.grantors.map(grantor => judge(ownership, grantor))
+  for at, verdict in verdicts {
+    invariant every owner: Owner {
+      ownership.is_no_worse(old ownership, owner) or any grantor in terms.grantors {
+        owner == :named(grantor.name) and is_entitled(old ownership, grantor)
+      }
+    }
+
+    :conveys(share) = verdict else continue
+    spec before = ownership
+    distribute(edit ownership, :named(terms.grantors[at].name), share, terms.grantees)
+    proof no_worse_is_transitive(old ownership, before, ownership)
+  }
+
+  verdicts
+}
