@@ -1,0 +1,87 @@
+// Words the findings for the examiner.
+import unicode
+import ./chain { Chain, Grant, Holding, Link, Receipt }
+import ./deeds { Person }
+import ./fraction { Fraction }
+import ./index { Document }
+import ./search { Findings }
+
+fn heading(document: Document) -> Text { "{document.number}  {document.recorded}  {document.code}" }
+
+fn indented(lines: [Text]) -> List<Text> { lines.map(line => "  {line}") }
+
+fn owner_name(holding: Holding) -> Text {
+  match holding.owner {
+    :named(name) => name
+    :unknown => "(unknown owner)"
+  }
+}
+
+// The largest share comes first, and equal ones are in order of name.
+fn holding_lines(holdings: [Holding]) -> List<Text> {
+  var ordered = holdings.sorted_by(owner_name)
+  ordered.sort_with((a, b) => a.share.exceeds(b.share))
+  rows: List<List<Text>> = ordered.map(holding => ["{holding.share}", owner_name(holding)])
+  unicode.format_table(rows, [:right]).lines().map(line => "{line}")
+}
+
+fn person_name(person: Person) -> Text {
+  if person.indexed_as.is_empty() { return person.name }
+  "{person.name} (indexed as {person.indexed_as.join("; ")})"
+}
+
+fn grant_line(grant: Grant) -> Text {
+  name = person_name(grant.grantor)
+  match grant.verdict {
+    :conveys(share) => "from {name}: {share}{balance(grant.now_holds, obvious: Fraction.zero())}"
+    :holds_nothing => "BREAK: {name} holds no share"
+    :holds_less(held, stated) => "BREAK: {name} conveys {stated} but holds only {held}"
+  }
+}
+
+fn receipt_line(receipt: Receipt) -> Text {
+  share = if receipt.share.is_zero() { "nothing" } else { "{receipt.share}" }
+  "to   {person_name(receipt.grantee)}: {share}{balance(receipt.now_holds, obvious: receipt.share)}"
+}
+
+fn balance(now_holds: Fraction, obvious: Fraction) -> Text {
+  if now_holds == obvious { "" } else { ", now holds {now_holds}" }
+}
+
+fn link_lines(link: Link) -> List<Text> {
+  details: List<Text> = match link.effect {
+    :followed(grants, receipts) => grants.map(grant_line) + receipts.map(receipt_line)
+    :defective(defect) => ["BREAK: {defect.message}"]
+  }
+
+  titled(heading(link.deed), details)
+}
+
+fn titled(title: Str, details: [Text]) -> List<Text> {
+  var lines: List<Text> = [title]
+  lines.append(indented(details))
+  lines
+}
+
+fn chain_lines(chain: Chain) -> List<Text> {
+  start: List<Text> = match chain.root {
+    :presumed(deed, owners) => titled("Presumed owners before {deed}", holding_lines(owners))
+    :not_found => ["No deed shows who the first owners were"]
+  }
+
+  start + chain.links.flat_map(link_lines)
+}
+
+fn section(title: Str, lines: [Text]) -> Text {
+  if lines.is_empty() { return "\n{title}\n  none\n" }
+  "\n{titled(title, lines).join("\n")}\n"
+}
+
+pub fn render(findings: Findings) -> Text {
+  chain = findings.chain
+  breaks = chain.links.count(link => link.is_break())
+  "DRAFT TITLE REPORT FOR PARCEL {findings.parcel}\n"
+    + "Made from the index alone, for an examiner to verify.\n"
+    + section("CHAIN OF OWNERS ({breaks.with_noun("break", "breaks")})", chain_lines(chain))
+    + section("APPARENT OWNERS", holding_lines(chain.owners))
+}
