@@ -23,6 +23,10 @@ pub data Document {
   grantees: List<Party> = [],
 }
 
+pub fn Document.is_only_for_other_parcels(self, parcel: Str) -> Bool {
+  not @parcels.is_empty() and not @parcels.has(parcel)
+}
+
 fn Document.add(edit self, line: Line) {
   if line.parcel is some(parcel) { @parcels.push_unique(parcel) }
   if line.reference is some(reference) { @references.push_unique(reference) }

@@ -7,6 +7,9 @@ fn sample() -> Text {
     "D1|1|19900105|WD|P1||ANN||BOB|2/3",
     "D1|2|||P2||||SMITH MARY",
     "D2|1|19950607|QCD|P1||JONES MARY|1/12|BOB",
+    "M1|1|19960101|MTG|P1||BOB||FIRST BANK",
+    "M2|1|19970101|MTG|P1||BOB||FIRST BANK",
+    "R1|1|19980101|REL||M2|FIRST BANK||BOB",
   ])
 }
 
@@ -37,6 +40,17 @@ test "a sound chain is printed, with exit code 0" with scenarios {
     APPARENT OWNERS
       3/4  BOB
       1/4  SMITH MARY
+
+    APPARENTLY OPEN MORTGAGES
+      M1  1996-01-01  MTG
+        borrower: BOB
+        lender:   FIRST BANK
+
+    RELEASED MORTGAGES
+      M2  1997-01-01  MTG
+        borrower: BOB
+        lender:   FIRST BANK
+        release:  R1  1998-01-01  REL
 
     """
   with_tool(() => {
@@ -70,8 +84,8 @@ test "bad input gives no report, and exit code 2" with scenarios {
     expect run_command("index P1 --aliases x") == refused(["\"x\": no such file or folder"])
     expect run_command("index P1 --aliases aliases --aliases aliases").exit_code == 2
     expect run_command("- P1", input: sample() + fixed_index(["D8|2", "D1|4"])) == refused([
-      "standard input:4: document D8 has no line 1",
-      "standard input:5: document D1 has no line 3",
+      "standard input:7: document D8 has no line 1",
+      "standard input:8: document D1 has no line 3",
     ])
 
     write_file("aliases", "A = B\nA = C\n")

@@ -4,6 +4,8 @@ import ./chain { Chain, Grant, Holding, Link, Receipt }
 import ./deeds { Person }
 import ./fraction { Fraction }
 import ./index { Document }
+import ./layout { Party }
+import ./mortgages { Pairing }
 import ./search { Findings }
 
 fn heading(document: Document) -> Text { "{document.number}  {document.recorded}  {document.code}" }
@@ -72,6 +74,20 @@ fn chain_lines(chain: Chain) -> List<Text> {
   start + chain.links.flat_map(link_lines)
 }
 
+fn party_names(parties: [Party]) -> Text {
+  if parties.is_empty() { "(not indexed)" } else { parties.map(party => party.name).join("; ") }
+}
+
+fn mortgage_lines(pairing: Pairing) -> List<Text> {
+  mortgage = pairing.mortgage
+  var details: List<Text> = [
+    "borrower: {party_names(mortgage.grantors)}",
+    "lender:   {party_names(mortgage.grantees)}",
+  ]
+  if pairing.release is some(release) { details.push("release:  {heading(release)}") }
+  titled(heading(mortgage), details)
+}
+
 fn section(title: Str, lines: [Text]) -> Text {
   if lines.is_empty() { return "\n{title}\n  none\n" }
   "\n{titled(title, lines).join("\n")}\n"
@@ -80,8 +96,12 @@ fn section(title: Str, lines: [Text]) -> Text {
 pub fn render(findings: Findings) -> Text {
   chain = findings.chain
   breaks = chain.links.count(link => link.is_break())
+  open = findings.mortgages.filter(pairing => pairing.is_open())
+  released = findings.mortgages.filter(pairing => not pairing.is_open())
   "DRAFT TITLE REPORT FOR PARCEL {findings.parcel}\n"
     + "Made from the index alone, for an examiner to verify.\n"
     + section("CHAIN OF OWNERS ({breaks.with_noun("break", "breaks")})", chain_lines(chain))
     + section("APPARENT OWNERS", holding_lines(chain.owners))
+    + section("APPARENTLY OPEN MORTGAGES", open.flat_map(mortgage_lines))
+    + section("RELEASED MORTGAGES", released.flat_map(mortgage_lines))
 }

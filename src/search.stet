@@ -1,17 +1,42 @@
 // Searches the index for everything that bears on one parcel.
 import ./chain { Chain }
-import ./index { Index, in_recording_order }
+import ./index { Document, Index, in_recording_order }
+import ./mortgages { Pairing }
 import ./names { Aliases }
 
-pub data Findings { parcel: Text, chain: Chain }
+pub data Findings { parcel: Text, chain: Chain, mortgages: List<Pairing> }
+
+// The documents that list the parcel, and those that refer back to them. References are followed
+// through documents that list no parcel, but not on into another parcel's history.
+fn related_documents(index: Index, parcel: Str) -> List<Document> {
+  var referrers = Map<Str, List<Str>>(), pending = List<Str>()
+  for number, document in index {
+    if document.parcels.has(parcel) { pending.push(number) }
+    for reference in document.references { referrers.get_or_insert(reference, []).push(number) }
+  }
+
+  var seen = Set<Str>(), related = List<Document>()
+  while pending.pop() is some(number) {
+    if not seen.add(number) { continue }
+    document = index[number]
+    related.push(document)
+    if not document.is_only_for_other_parcels(parcel) and referrers.get(number) is some(numbers) {
+      pending.extend(numbers)
+    }
+  }
+
+  in_recording_order(related)
+}
 
 // Returns none if no document lists the parcel, since an empty report would look like a clean one.
 pub fn examine(index: Index, parcel: Str, aliases: Aliases) -> Findings? {
-  listed = in_recording_order(index.filter_map((_, document) => {
-    if document.parcels.has(parcel) { some(document) } else { none }
-  }))
+  related = related_documents(index, parcel)
+  if related.is_empty() { return none }
 
-  if listed.is_empty() { return none }
-
-  Findings { parcel, chain: chain.build(listed.filter(each => each.kind == :deed), aliases) }
+  deeds = related.filter(each => each.kind == :deed and each.parcels.has(parcel))
+  Findings {
+    parcel,
+    chain: chain.build(deeds, aliases),
+    mortgages: mortgages.pair(related, parcel),
+  }
 }

@@ -1,0 +1,61 @@
+// Pairs mortgages with their releases. Names play no part in it.
+import ./index { Document }
+
+// A mortgage with no release is apparently open.
+pub data Pairing { mortgage: Document, release: Document? }
+
+pub fn Pairing.is_open(self) -> Bool { @release is none }
+
+// Why a release that references a mortgage leaves it open.
+pub type Obstacle = recorded_too_early | other_parcels_only
+
+// A release that lists no parcel covers all of its mortgage's. One that lists some is partial.
+pub fn obstacle(release: Document, mortgage: Document, parcel: Str) -> Obstacle? {
+  if release.recorded < mortgage.recorded { return :recorded_too_early }
+  if release.is_only_for_other_parcels(parcel) { :other_parcels_only } else { none }
+}
+
+fn closes(document: Document, mortgage: Document, parcel: Str) -> Bool {
+  document.kind == :release
+    and document.references.has(mortgage.number)
+    and obstacle(document, mortgage, parcel) is none
+}
+
+spec fn is_release_of(document: Document, mortgage: Document, parcel: Str) -> Bool {
+  document.kind == :release
+    and (any reference in document.references { reference == mortgage.number })
+    and mortgage.recorded <= document.recorded
+    and (document.parcels.size == 0 or any listed in document.parcels { listed == parcel })
+}
+
+fn pair_one(mortgage: Document, documents: [Document], parcel: Str) -> Pairing {
+  Pairing { mortgage, release: documents.first_where(each => closes(each, mortgage, parcel)) }
+}
+
+// Returns each mortgage on the parcel, with the first release that closes it.
+pub fn pair(documents: [Document], parcel: Str) -> List<Pairing> {
+  // No mortgage is left out.
+  claim every document in documents {
+    if document.kind == :mortgage and document.parcels.has(parcel) {
+      any pairing in result { pairing.mortgage == document }
+    }
+  }
+
+  claim every pairing in result {
+    if pairing.release is some(release) {
+      documents.has(release) and is_release_of(release, pairing.mortgage, parcel)
+    } else {
+      every document in documents { not is_release_of(document, pairing.mortgage, parcel) }
+    }
+  }
+
+  // A buyer is never told that a debt is gone when nothing on record mentions it.
+  claim every pairing in result {
+    pairing.is_open()
+      or any document in documents { document.references.has(pairing.mortgage.number) }
+  }
+
+  documents
+    .filter(each => each.kind == :mortgage and each.parcels.has(parcel))
+    .map(mortgage => pair_one(mortgage, documents, parcel))
+}
