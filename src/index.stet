@@ -93,7 +93,7 @@ pub fn read_index(file: [u8]) -> Index {
 }
 
 // Pads each run of digits, so that "2001-999" sorts before "2001-1000".
-fn sortable_number(number: Str) -> List<u8> {
+pub fn sortable_number(number: Str) -> List<u8> {
   number.bytes.chunks_by(byte => byte.is_digit()).flat_map(run => {
     padding = if run[0].is_digit() { max(layout.Field.document.last - run.size, 0) } else { 0 }
     concat(["0".repeat(padding), run])

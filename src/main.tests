@@ -52,6 +52,12 @@ test "a sound chain is printed, with exit code 0" with scenarios {
         lender:   FIRST BANK
         release:  R1  1998-01-01  REL
 
+    DOCUMENTS TO PULL AND READ
+      D1
+        the chain starts here, and its grantors' title is only presumed
+      M1
+        apparently open mortgage
+
     """
   with_tool(() => {
     expect run_command("index P1 --aliases aliases") == CommandResult { stdout: expected }

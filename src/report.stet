@@ -3,9 +3,10 @@ import unicode
 import ./chain { Chain, Grant, Holding, Link, Receipt }
 import ./deeds { Person }
 import ./fraction { Fraction }
-import ./index { Document }
+import ./index { Document, sortable_number }
 import ./layout { Party }
 import ./mortgages { Pairing }
+import ./pulls { Pull, Reason }
 import ./search { Findings }
 
 fn heading(document: Document) -> Text { "{document.number}  {document.recorded}  {document.code}" }
@@ -88,6 +89,38 @@ fn mortgage_lines(pairing: Pairing) -> List<Text> {
   titled(heading(mortgage), details)
 }
 
+fn explain(reason: Reason) -> Text {
+  match reason {
+    :root_of_title => "the chain starts here, and its grantors' title is only presumed"
+    :break_in_chain => "break in the chain"
+    :portions_assumed => "grantees with no stated portion were given equal ones"
+    :open_mortgage => "apparently open mortgage"
+    :release_without_reference => "release that references nothing, so it closes nothing"
+    :release_of_something_else(number) =>
+      "release of {number}, which isn't a mortgage indexed to this parcel"
+    :release_not_applied(number, :recorded_too_early) =>
+      "release of {number}, but recorded before it"
+    :release_not_applied(number, :other_parcels_only) =>
+      "release of {number}, but only for other parcels"
+    :release_not_by_lender(number) =>
+      "release of {number}, but its grantors don't match the lenders"
+    :type_not_followed => "not a deed, mortgage or release, so its effect is unknown"
+    :parcel_not_listed => "refers to this parcel's documents, but doesn't list the parcel"
+  }
+}
+
+// Each document is listed once, with all of its reasons.
+fn pull_lines(pulls: [Pull]) -> List<Text> {
+  var reasons = Map<Text, List<Text>>()
+  for pull in pulls.sorted_by(each => sortable_number(each.number)) {
+    reasons.get_or_insert(pull.number, []).push(explain(pull.reason))
+  }
+
+  var lines = List<Text>()
+  for number, explanations in reasons { lines.append(titled(number, explanations)) }
+  lines
+}
+
 fn section(title: Str, lines: [Text]) -> Text {
   if lines.is_empty() { return "\n{title}\n  none\n" }
   "\n{titled(title, lines).join("\n")}\n"
@@ -104,4 +137,5 @@ pub fn render(findings: Findings) -> Text {
     + section("APPARENT OWNERS", holding_lines(chain.owners))
     + section("APPARENTLY OPEN MORTGAGES", open.flat_map(mortgage_lines))
     + section("RELEASED MORTGAGES", released.flat_map(mortgage_lines))
+    + section("DOCUMENTS TO PULL AND READ", pull_lines(findings.pulls))
 }

@@ -3,8 +3,9 @@ import ./chain { Chain }
 import ./index { Document, Index, in_recording_order }
 import ./mortgages { Pairing }
 import ./names { Aliases }
+import ./pulls { Pull }
 
-pub data Findings { parcel: Text, chain: Chain, mortgages: List<Pairing> }
+pub data Findings { parcel: Text, chain: Chain, mortgages: List<Pairing>, pulls: List<Pull> }
 
 // The documents that list the parcel, and those that refer back to them. References are followed
 // through documents that list no parcel, but not on into another parcel's history.
@@ -30,13 +31,35 @@ fn related_documents(index: Index, parcel: Str) -> List<Document> {
 
 // Returns none if no document lists the parcel, since an empty report would look like a clean one.
 pub fn examine(index: Index, parcel: Str, aliases: Aliases) -> Findings? {
+  // Every break and every open mortgage is on the list to pull.
+  claim if result is some(found) {
+    every link in found.chain.links {
+      if link.is_break() {
+        any pull in found.pulls { pull.number == link.deed.number }
+      }
+    }
+  }
+
+  claim if result is some(found) {
+    every pairing in found.mortgages {
+      if pairing.is_open() {
+        any pull in found.pulls { pull.number == pairing.mortgage.number }
+      }
+    }
+  }
+
   related = related_documents(index, parcel)
   if related.is_empty() { return none }
 
   deeds = related.filter(each => each.kind == :deed and each.parcels.has(parcel))
+  title = chain.build(deeds, aliases)
+  pairings = mortgages.pair(related, parcel)
   Findings {
     parcel,
-    chain: chain.build(deeds, aliases),
-    mortgages: mortgages.pair(related, parcel),
+    chain: title,
+    mortgages: pairings,
+    pulls: pulls.for_chain(title)
+      + pulls.for_mortgages(pairings)
+      + pulls.for_others(related, pairings, parcel, aliases),
   }
 }

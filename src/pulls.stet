@@ -1,0 +1,89 @@
+// Decides which documents someone has to pull and read, because the index alone doesn't settle
+// them.
+import ./chain { Chain, Link }
+import ./index { Document }
+import ./mortgages { Obstacle, Pairing }
+import ./names { Aliases }
+
+pub type Reason =
+  | root_of_title
+  | break_in_chain
+  | portions_assumed
+  | open_mortgage
+  | release_without_reference
+  | release_of_something_else(reference: Text)
+  | release_not_applied(mortgage: Text, obstacle: Obstacle)
+  | release_not_by_lender(mortgage: Text)
+  | type_not_followed
+  | parcel_not_listed
+
+pub data Pull { number: Text, reason: Reason }
+
+fn assumes_portions(link: Link) -> Bool {
+  link.effect is :followed(_, receipts)
+    and receipts.count(each => each.grantee.fraction is none) > 1
+}
+
+pub fn for_chain(chain: Chain) -> List<Pull> {
+  var root = List<Pull>()
+  if chain.root is :presumed(number, _) { root.push(Pull { number, reason: :root_of_title }) }
+  breaks = chain.links.filter(link => link.is_break())
+  assumed = chain.links.filter(assumes_portions)
+  root
+    + breaks.map(link => Pull { number: link.deed.number, reason: :break_in_chain })
+    + assumed.map(link => Pull { number: link.deed.number, reason: :portions_assumed })
+}
+
+pub fn for_mortgages(pairings: [Pairing]) -> List<Pull> {
+  open = pairings.filter(pairing => pairing.is_open())
+  open.map(pairing => Pull { number: pairing.mortgage.number, reason: :open_mortgage })
+}
+
+fn is_by_every_lender(release: Document, mortgage: Document, aliases: Aliases) -> Bool {
+  signers = Set.of(release.grantors.map(party => aliases.resolve(party.name)))
+  not mortgage.grantees.is_empty()
+    and mortgage.grantees.all(lender => signers.has(aliases.resolve(lender.name)))
+}
+
+fn release_doubts(
+  release: Document,
+  pairings: [Pairing],
+  parcel: Str,
+  aliases: Aliases,
+) -> List<Reason> {
+  if release.references.is_empty() { return [:release_without_reference] }
+
+  var reasons = List<Reason>()
+  for reference in release.references {
+    pairing = pairings.first_where(each => each.mortgage.number == reference) else {
+      reasons.push(:release_of_something_else(reference))
+      continue
+    }
+
+    if mortgages.obstacle(release, pairing.mortgage, parcel) is some(obstacle) {
+      reasons.push(:release_not_applied(reference, obstacle))
+    } else if not is_by_every_lender(release, pairing.mortgage, aliases) {
+      reasons.push(:release_not_by_lender(reference))
+    }
+  }
+
+  reasons
+}
+
+// Covers the related documents that are neither in the chain nor among the parcel's mortgages.
+pub fn for_others(
+  related: [Document],
+  pairings: [Pairing],
+  parcel: Str,
+  aliases: Aliases,
+) -> List<Pull> {
+  related.flat_map(document => {
+    reasons: List<Reason> = match document.kind {
+      :deed | :mortgage => if document.parcels.has(parcel) { [] } else { [:parcel_not_listed] }
+      :release => release_doubts(document, pairings, parcel, aliases)
+      :other => [:type_not_followed]
+    }
+
+    reasons.map(reason => Pull { number: document.number, reason })
+  })
+}

@@ -1,0 +1,53 @@
+import ./fixtures { fixed_index }
+import ./index { read_index }
+import ./names { read_aliases }
+import ./pulls { Reason }
+
+const history: List<Str> = [
+  "D1|1|20000101|DEED|P1||ANN||BOB",
+  "M1|1|20010101|MTG|P1||BOB||FIRST BANK",
+]
+
+// Why a document is to be pulled for P1, when `rows` follow its history.
+fn reasons(number: Str, rows: [Str]) -> List<Reason> {
+  index = read_index(fixed_index(history) + fixed_index(rows))
+  found = examine(index, "P1", read_aliases("1ST BANK = FIRST BANK")) else panic("D1 lists P1")
+  found.pulls.filter(pull => pull.number == number).map(pull => pull.reason)
+}
+
+test "a deed is pulled if it's the root, a break or leaves portions unstated" {
+  expect reasons("D1", []) == [:root_of_title]
+  expect reasons("X", ["X|1|20020101|DEED|P1||BOB||CY"]).is_empty()
+  expect reasons("X", ["X|1|20020101|DEED|P1||ZED||CY"]) == [:break_in_chain]
+  expect reasons("X", ["X|1|20020101|DEED|P1||BOB"]) == [:break_in_chain]
+  expect reasons("X", ["X|1|20020101|DEED|P1||BOB||CY", "X|2|||||||DEE"]) == [:portions_assumed]
+}
+
+test "a mortgage is pulled until it's released" {
+  expect reasons("M1", []) == [:open_mortgage]
+  release = "X|1|20020101|REL|{each("P1", "")}|M1|{each("FIRST BANK", "1ST BANK")}"
+  expect reasons(each("M1", "X"), [release]).is_empty()
+}
+
+test "a doubtful release is pulled" {
+  expect reasons("X", ["X|1|20020101|REL|P1||FIRST BANK||BOB"]) == [:release_without_reference]
+  expect reasons("X", ["X|1|20020101|REL|P1|D1"]) == [:release_of_something_else("D1")]
+  expect reasons("X", ["X|1|20020101|REL|P1|M1|BOB"]) == [:release_not_by_lender("M1")]
+  expect reasons("X", ["X|1|20000101|REL|P1|M1"])
+    == [:release_not_applied("M1", :recorded_too_early)]
+  expect reasons("X", ["X|1|20020101|REL|P2|M1"])
+    == [:release_not_applied("M1", :other_parcels_only)]
+}
+
+test "other types are pulled, even if only references tie them to the parcel" {
+  expect reasons("X", ["X|1|20020101|LIEN|P1"]) == [:type_not_followed]
+  expect reasons("X", ["X|1|20020101|ASGN||M1"]) == [:type_not_followed]
+  expect reasons("X", ["R|1|20020101|REL||M1", "R|2||||X", "X|1|20030101|RESC||R"])
+    == [:type_not_followed]
+}
+
+test "a deed that may be indexed to the wrong parcel is pulled, but not that parcel's history" {
+  rows: List<Str> = ["X|1|20020101|DEED|P7|D1|BOB||CY", "Y|1|20030101|DEED|P7|X|CY||DEE"]
+  expect reasons("X", rows) == [:parcel_not_listed]
+  expect reasons("Y", rows).is_empty()
+}
