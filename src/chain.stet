@@ -23,6 +23,24 @@ pub type Root = presumed(deed: Text, owners: List<Holding>) | not_found
 
 pub data Chain { root: Root, links: List<Link>, owners: List<Holding> }
 
+pub fn Chain.past_and_present_owners(self) -> Set<Text> {
+  var names = Set<Text>()
+  if @root is :presumed(_, first_owners) {
+    for holding in first_owners {
+      if holding.owner is :named(name) { names.add(name) }
+    }
+  }
+
+  for link in @links {
+    :followed(_, receipts) = link.effect else continue
+    for receipt in receipts {
+      if not receipt.share.is_zero() { names.add(receipt.grantee.name) }
+    }
+  }
+
+  names
+}
+
 fn holdings(ownership: Ownership) -> List<Holding> {
   ownership.owners().map(owner => Holding { owner, share: ownership.share_of(owner) })
 }

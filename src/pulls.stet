@@ -1,7 +1,7 @@
 // Decides which documents someone has to pull and read, because the index alone doesn't settle
 // them.
 import ./chain { Chain, Link }
-import ./index { Document }
+import ./index { Document, Index }
 import ./mortgages { Obstacle, Pairing }
 import ./names { Aliases }
 
@@ -16,6 +16,9 @@ pub type Reason =
   | release_not_by_lender(mortgage: Text)
   | type_not_followed
   | parcel_not_listed
+  | not_in_index(referrer: Text)
+  | indexed_elsewhere(referrer: Text)
+  | names_an_owner(name: Text)
 
 pub data Pull { number: Text, reason: Reason }
 
@@ -85,5 +88,39 @@ pub fn for_others(
     }
 
     reasons.map(reason => Pull { number: document.number, reason })
+  })
+}
+
+// An earlier document that the parcel's own refer to may be a missing link: either it's older than
+// the index, or its parcel was left out or mistyped.
+pub fn for_references(related: [Document], index: Index, parcel: Str) -> List<Pull> {
+  known = Set.of(related.map(document => document.number))
+  related.filter(document => not document.is_only_for_other_parcels(parcel)).flat_map(document => {
+    document.references.filter(number => not known.has(number)).map(number => Pull {
+      number,
+      reason: if index.has(number) {
+        :indexed_elsewhere(document.number)
+      } else {
+        :not_in_index(document.number)
+      },
+    })
+  })
+}
+
+fn has_no_known_parcel(document: Document, index: Index) -> Bool {
+  document.parcels.is_empty()
+    and not document.references.any(
+      number => index.get(number) is some(earlier) and not earlier.parcels.is_empty()
+    )
+}
+
+// A judgment, or a deed whose parcel was left blank, can only be found by name.
+pub fn for_names(related: [Document], index: Index, chain: Chain, aliases: Aliases) -> List<Pull> {
+  known = Set.of(related.map(document => document.number))
+  owners = chain.past_and_present_owners()
+  index.filter_map((number, document) => {
+    if not has_no_known_parcel(document, index) or known.has(number) { return none }
+    names = (document.grantors + document.grantees).map(party => aliases.resolve(party.name))
+    some(Pull { number, reason: :names_an_owner(try names.first_where(name => owners.has(name))) })
   })
 }

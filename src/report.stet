@@ -106,6 +106,9 @@ fn explain(reason: Reason) -> Text {
       "release of {number}, but its grantors don't match the lenders"
     :type_not_followed => "not a deed, mortgage or release, so its effect is unknown"
     :parcel_not_listed => "refers to this parcel's documents, but doesn't list the parcel"
+    :not_in_index(referrer) => "referenced by {referrer}, but not in the index"
+    :indexed_elsewhere(referrer) => "referenced by {referrer}, but not indexed to this parcel"
+    :names_an_owner(name) => "lists no parcel, but names {name}"
   }
 }
 

@@ -60,6 +60,8 @@ pub fn examine(index: Index, parcel: Str, aliases: Aliases) -> Findings? {
     mortgages: pairings,
     pulls: pulls.for_chain(title)
       + pulls.for_mortgages(pairings)
-      + pulls.for_others(related, pairings, parcel, aliases),
+      + pulls.for_others(related, pairings, parcel, aliases)
+      + pulls.for_references(related, index, parcel)
+      + pulls.for_names(related, index, title, aliases),
   }
 }

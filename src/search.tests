@@ -51,3 +51,18 @@ test "a deed that may be indexed to the wrong parcel is pulled, but not that par
   expect reasons("X", rows) == [:parcel_not_listed]
   expect reasons("Y", rows).is_empty()
 }
+
+test "an earlier document is pulled if it's referenced but not indexed to the parcel" {
+  deed = "D2|1|20020101|DEED|P1|X|BOB||CY"
+  expect reasons("X", [deed]) == [:not_in_index("D2")]
+  expect reasons("X", [deed, "X|1|19990101|DEED|{each("P7", "")}"]) == [:indexed_elsewhere("D2")]
+  expect reasons("X", ["D2|1|20020101|DEED|P7|X", "D2|2||||D1"]).is_empty()
+}
+
+test "a document with no parcel is pulled if it names an owner" {
+  owner = each("ANN", "BOB")
+  expect reasons("X", ["X|1|20020101|JUDG|||ZED||{owner}"]) == [:names_an_owner(owner)]
+  expect reasons("X", ["X|1|20020101|REL||M404|FIRST BANK||BOB"]) == [:names_an_owner("BOB")]
+  expect reasons("X", ["X|1|20020101|JUDG|||ZED||CY"]).is_empty()
+  expect reasons("X", ["M7|1|20010101|MTG|P7||BOB", "X|1|20020101|REL||M7|||BOB"]).is_empty()
+}
