@@ -19,16 +19,14 @@ pub fn Link.is_break(self) -> Bool {
 }
 
 // Where the first owners came from.
-pub type Root = presumed(deed: Text, owners: List<Holding>) | not_found
+pub type Root = given | presumed(deed: Text) | not_found
 
-pub data Chain { root: Root, links: List<Link>, owners: List<Holding> }
+pub data Chain { root: Root, first_owners: List<Holding>, links: List<Link>, owners: List<Holding> }
 
 pub fn Chain.past_and_present_owners(self) -> Set<Text> {
   var names = Set<Text>()
-  if @root is :presumed(_, first_owners) {
-    for holding in first_owners {
-      if holding.owner is :named(name) { names.add(name) }
-    }
+  for holding in @first_owners {
+    if holding.owner is :named(name) { names.add(name) }
   }
 
   for link in @links {
@@ -82,17 +80,20 @@ fn follow(edit ownership: Ownership, deed: Document, aliases: Aliases) -> Effect
   :followed(grants, receipts)
 }
 
-// `parcel_deeds` are in recording order.
-pub fn build(parcel_deeds: [Document], aliases: Aliases) -> Chain {
-  var ownership = Ownership(), root = Root.not_found, links = List<Link>()
+// `parcel_deeds` are in recording order. `given_owners` are the examiner's, and may be empty.
+pub fn build(parcel_deeds: [Document], aliases: Aliases, given_owners: [Allotment]) -> Chain {
+  var ownership = starting_with(given_owners), links = List<Link>()
+  var root: Root = if given_owners.is_empty() { :not_found } else { :given }
+  var first_owners = holdings(ownership)
   for deed in parcel_deeds {
     if root is :not_found and presumed_owners(deed, aliases) is some(owners) {
       ownership = starting_with(owners)
-      root = :presumed(deed.number, holdings(ownership))
+      root = :presumed(deed.number)
+      first_owners = holdings(ownership)
     }
 
     links.push(Link { deed, effect: follow(edit ownership, deed, aliases) })
   }
 
-  Chain { root, links, owners: holdings(ownership) }
+  Chain { root, first_owners, links, owners: holdings(ownership) }
 }

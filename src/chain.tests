@@ -3,7 +3,7 @@ import ./index { read_index }
 import ./names { read_aliases }
 
 fn chain_of(rows: [Str], aliases: Str = "") -> Chain {
-  build(read_index(fixed_index(rows)).values(), read_aliases(aliases))
+  build(read_index(fixed_index(rows)).values(), read_aliases(aliases), [])
 }
 
 fn Chain.summary(self) -> Text {
@@ -30,7 +30,7 @@ test "an impossible first deed is a break, and the next is the root" {
     "D2|1|20020101|DEED|P1||CY||DEE",
   ])
   expect chain.summary() == "DEE 1, break D1"
-  expect chain.root is :presumed("D2", _)
+  expect chain.root is :presumed("D2")
 }
 
 test "a changed name breaks the chain, and all that follows, until its alias is approved" {

@@ -2,8 +2,11 @@
 import cli
 import io
 import system
+import ./deeds { Allotment }
+import ./fraction { parse_share }
 import ./index { read_index }
 import ./input { Damaged }
+import ./layout { Party }
 import ./names { Aliases, normalize, read_aliases }
 import ./report
 import ./search
@@ -13,9 +16,12 @@ data Options {
   index: cli.FileOrDash,  // the fixed-width index, or - for standard input
   parcel: Text,           // the parcel's number, as the index writes it
   aliases: cli.File?,     // approved aliases, with ALIAS = APPROVED NAME on each line
+  owners: List<Text>,     // an owner before the first deed, as NAME or NAME=1/2
 }
 
-Options is cli.Cli { index as "INDEX", parcel as "PARCEL" }
+Options is cli.Cli {
+  index as "INDEX", parcel as "PARCEL", owners as "--owner NAME"
+}
 
 const exit_breaks: u8 = 1
 const exit_bad_input: u8 = 2
@@ -35,11 +41,33 @@ fn load<T: Owned>(file: cli.File?, parse: fn([u8]) -> T fails Damaged) -> T {
   }
 }
 
+fn parse_owner(argument: Str) -> Party? {
+  (written_name, written_share) = argument.cut('=')
+  name = normalize(written_name)
+  if name.is_empty() { return none }
+  share = written_share else return Party { name, fraction: none }
+  Party { name, fraction: try parse_share(share.trim()) }
+}
+
+fn given_owners(arguments: [Text], aliases: Aliases) -> List<Allotment> {
+  parties = arguments.map(argument => {
+    parse_owner(argument) else fail refusal("--owner {argument}: expected NAME or NAME=1/2")
+  })
+
+  people = deeds.identify(parties, aliases) catch _ {
+    fail refusal("--owner: someone with a share is given twice")
+  }
+
+  deeds.apportion(people)
+    else fail refusal("--owner: the shares come to more than the whole parcel")
+}
+
 fn examine(options: Options) -> search.Findings {
   aliases = if options.aliases is some(file) { load(file, read_aliases) } else { Aliases() }
+  owners = given_owners(options.owners, aliases)
   index = load(options.index.file(), read_index)
   parcel = normalize(options.parcel)
-  search.examine(index, parcel, aliases)
+  search.examine(index, parcel, aliases, owners)
     else fail refusal("no document in the index lists parcel {parcel}")
 }
 

@@ -100,6 +100,33 @@ test "bad input gives no report, and exit code 2" with scenarios {
   })
 }
 
+test "with given owners, the first deed is judged like any other" with scenarios {
+  with_tool(() => {
+    half = run_command("index P1 --aliases aliases --owner ann=1/2 --owner 'Jones Mary = 1/4'")
+    expect half.exit_code == 0 and not half.stdout.contains("presumed")
+    expect half.stdout.contains(
+      "OWNERS\n  5/12  BOB\n   1/3  SMITH MARY\n   1/4  (unknown owner)\n"
+    )
+
+    stranger = run_command("index P2 --owner CY --owner DEE")
+    expect stranger.exit_code == 1 and stranger.stdout.contains("BREAK: ANN holds no share")
+    expect stranger.stdout.contains("as given\n    1/2  CY\n    1/2  DEE\n")
+  })
+}
+
+test "impossible owners are refused" with scenarios {
+  (owners, message) = each(
+    ("A=0", "--owner A=0: expected NAME or NAME=1/2"),
+    ("=1/2", "--owner =1/2: expected NAME or NAME=1/2"),
+    ("A=1/2 --owner a", "--owner: someone with a share is given twice"),
+    ("A=1/2 --owner B=2/3", "--owner: the shares come to more than the whole parcel"),
+    ("A=1 --owner B", "--owner: the shares come to more than the whole parcel"),
+  )
+  with_tool(() => {
+    expect run_command("index P1 --owner {owners}") == refused([message])
+  })
+}
+
 // Changes one byte of a valid index, or truncates it there.
 test "a damaged index is refused or reported on, without a crash" (position: u16, new_byte: u8?) {
   var file = sample().into_bytes()

@@ -29,7 +29,7 @@ fn assumes_portions(link: Link) -> Bool {
 
 pub fn for_chain(chain: Chain) -> List<Pull> {
   var root = List<Pull>()
-  if chain.root is :presumed(number, _) { root.push(Pull { number, reason: :root_of_title }) }
+  if chain.root is :presumed(number) { root.push(Pull { number, reason: :root_of_title }) }
   breaks = chain.links.filter(link => link.is_break())
   assumed = chain.links.filter(assumes_portions)
   root

@@ -67,8 +67,10 @@ fn titled(title: Str, details: [Text]) -> List<Text> {
 }
 
 fn chain_lines(chain: Chain) -> List<Text> {
+  first_owners = holding_lines(chain.first_owners)
   start: List<Text> = match chain.root {
-    :presumed(deed, owners) => titled("Presumed owners before {deed}", holding_lines(owners))
+    :given => titled("First owners, as given", first_owners)
+    :presumed(deed) => titled("Presumed owners before {deed}", first_owners)
     :not_found => ["No deed shows who the first owners were"]
   }
 

@@ -1,5 +1,6 @@
 // Searches the index for everything that bears on one parcel.
 import ./chain { Chain }
+import ./deeds { Allotment }
 import ./index { Document, Index, in_recording_order }
 import ./mortgages { Pairing }
 import ./names { Aliases }
@@ -30,7 +31,12 @@ fn related_documents(index: Index, parcel: Str) -> List<Document> {
 }
 
 // Returns none if no document lists the parcel, since an empty report would look like a clean one.
-pub fn examine(index: Index, parcel: Str, aliases: Aliases) -> Findings? {
+pub fn examine(
+  index: Index,
+  parcel: Str,
+  aliases: Aliases,
+  given_owners: [Allotment] = [],
+) -> Findings? {
   // Every break and every open mortgage is on the list to pull.
   claim if result is some(found) {
     every link in found.chain.links {
@@ -51,8 +57,8 @@ pub fn examine(index: Index, parcel: Str, aliases: Aliases) -> Findings? {
   related = related_documents(index, parcel)
   if related.is_empty() { return none }
 
-  deeds = related.filter(each => each.kind == :deed and each.parcels.has(parcel))
-  title = chain.build(deeds, aliases)
+  parcel_deeds = related.filter(each => each.kind == :deed and each.parcels.has(parcel))
+  title = chain.build(parcel_deeds, aliases, given_owners)
   pairings = mortgages.pair(related, parcel)
   Findings {
     parcel,
