@@ -22,12 +22,30 @@ pub type Reason =
 
 pub data Pull { number: Text, reason: Reason }
 
+pub spec fn covers_breaks(pulls: [Pull], chain: Chain) -> Bool {
+  every link in chain.links {
+    if link.is_break() {
+      any pull in pulls { pull.number == link.deed.number }
+    }
+  }
+}
+
+pub spec fn covers_open_mortgages(pulls: [Pull], pairings: [Pairing]) -> Bool {
+  every pairing in pairings {
+    if pairing.is_open() {
+      any pull in pulls { pull.number == pairing.mortgage.number }
+    }
+  }
+}
+
 fn assumes_portions(link: Link) -> Bool {
   link.effect is :followed(_, receipts)
     and receipts.count(each => each.grantee.fraction is none) > 1
 }
 
 pub fn for_chain(chain: Chain) -> List<Pull> {
+  claim covers_breaks(result, chain)
+
   var root = List<Pull>()
   if chain.root is :presumed(number) { root.push(Pull { number, reason: :root_of_title }) }
   breaks = chain.links.filter(link => link.is_break())
@@ -38,6 +56,8 @@ pub fn for_chain(chain: Chain) -> List<Pull> {
 }
 
 pub fn for_mortgages(pairings: [Pairing]) -> List<Pull> {
+  claim covers_open_mortgages(result, pairings)
+
   open = pairings.filter(pairing => pairing.is_open())
   open.map(pairing => Pull { number: pairing.mortgage.number, reason: :open_mortgage })
 }

@@ -39,19 +39,8 @@ pub fn examine(
 ) -> Findings? {
   // Every break and every open mortgage is on the list to pull.
   claim if result is some(found) {
-    every link in found.chain.links {
-      if link.is_break() {
-        any pull in found.pulls { pull.number == link.deed.number }
-      }
-    }
-  }
-
-  claim if result is some(found) {
-    every pairing in found.mortgages {
-      if pairing.is_open() {
-        any pull in found.pulls { pull.number == pairing.mortgage.number }
-      }
-    }
+    pulls.covers_breaks(found.pulls, found.chain)
+      and pulls.covers_open_mortgages(found.pulls, found.mortgages)
   }
 
   related = related_documents(index, parcel)
