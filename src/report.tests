@@ -1,0 +1,112 @@
+// Compares the printed report for a generated history with a plain model's answer.
+import big { Nat }
+import ./fixtures { fixed_line }
+import ./index { read_index }
+import ./names { read_aliases }
+
+// ANNIE is an approved alias of ANN. ANNE is someone else.
+table Name | person: Size {
+  ann      | 0
+  annie    | 0
+  anne     | 1
+  bob      | 2
+}
+
+const people: List<Str> = ["ANN", "ANNE", "BOB"]
+
+table Parcel | cell: Str {
+  this       | "P1"
+  other      | "P2"
+  blank      | ""
+}
+
+type Sixths = u64 where 1 <= it <= 6
+
+type Event =
+  | deed(Parcel, grantor: Name, share: Sixths?, cosigner: Name?, grantee: Name, partner: Name?)
+  | mortgage(Parcel)
+  | release(Parcel, target: u8)
+
+fn sixth(number: Nat) -> Nat {
+  division = number.div_rem(Nat.from_u64(6)) else panic("six isn't zero")
+  expect division.remainder.is_zero()
+  division.quotient
+}
+
+// The parcel starts out cut so finely that every division comes out even.
+type Model { whole: Nat, held: List<Nat>, breaks: Int = 0 }
+
+fn Model.record_deed(edit self, grantors: [(Name, Sixths?)], grantee: Name, partner: Name) {
+  var conveyed = Nat.zero()
+  for (grantor, share) in grantors {
+    held = @held[grantor.person]
+    amount = if share is some(sixths) { sixth(@whole).mul(Nat.from_u64(sixths)) } else { held }
+    if not held.is_zero() and held.checked_sub(amount) is some(kept) {
+      @held[grantor.person] = kept
+      conveyed = conveyed.add(amount)
+    } else {
+      @breaks += 1
+    }
+  }
+
+  half = sixth(conveyed).mul(Nat.from_u64(3))
+  for name in [grantee, partner] { @held[name.person] = @held[name.person].add(half) }
+}
+
+fn section_of(report: Str, title: Str) -> List<Str> {
+  from report
+
+  rest = report.cut_text("\n{title}\n").1 else panic("the report has every section")
+  rest.cut_text("\n\n").0.lines()
+}
+
+test "the report agrees with a plain model" (events: List<Event>, is_reversed: Bool) {
+  whole = Nat.from_u64(6).pow(events.size + 2)
+  var model = Model { whole, held: [whole, Nat.zero(), Nat.zero()] }
+  var rows: List<Text> = ["ROOT|1|19000101|DEED|P1||BOB||ANN"], open = List<Text>()
+  for at, event in events {
+    match event {
+      :deed(parcel, grantor, share, cosigner, grantee, partner) => {
+        stated = share.map(sixths => "{sixths}/6") else ""
+        rows.push("{at}|1|20000101|DEED|{parcel.cell}||{grantor.name}|{stated}|{grantee.name}")
+        rows.push("{at}|2|||||||{partner?.name else ""}")
+        var grantors: List<(Name, Sixths?)> = [(grantor, share)]
+        if cosigner is some(second) and second.person != grantor.person {
+          rows.push("{at}|3|||||{second.name}")
+          grantors.push((second, none))
+        }
+
+        if parcel == :this { model.record_deed(grantors, grantee, partner else grantee) }
+      }
+      :mortgage(parcel) => {
+        rows.push("{at}|1|20000101|MTG|{parcel.cell}||ANN||BANK")
+        is_released = events.any(other => {
+          other is :release(:this | :blank, target) and Int(target) % events.size == at
+        })
+
+        if parcel == :this and not is_released { open.push("  {at}  2000-01-01  MTG") }
+      }
+      :release(parcel, target) => {
+        rows.push("{at}|1|20000101|REL|{parcel.cell}|{Int(target) % events.size}|BANK||ANN")
+      }
+    }
+  }
+
+  if is_reversed { rows.reverse() }
+  index = read_index(rows.map(row => fixed_line(row)).join("\n"))
+  report = render(try search.examine(index, "P1", read_aliases("ANNIE = ANN")))
+
+  expect report.count("BREAK: ") == model.breaks
+  printed_open =
+    section_of(report, "APPARENTLY OPEN MORTGAGES").filter(line => line.ends_with("MTG"))
+  expect printed_open.join("\n") == open.join("\n")
+
+  owners = section_of(report, "APPARENT OWNERS")
+  expect owners.size == model.held.count(held => not held.is_zero())
+  for line in owners {
+    [share, name] = line.words().list() else panic("an owner's line has a share and a name")
+    (top, bottom) = share.cut('/')
+    expect whole.mul(try Nat.parse_decimal(top))
+      == model.held[try people.find(name)].mul(try Nat.parse_decimal(bottom else "1"))
+  }
+}

@@ -1,0 +1,28 @@
+#!/bin/sh
+# Runs the built program, $PROGRAM, on a county-sized index and on the largest possible deed.
+set -eu
+
+row='function row(document, sequence, code, parcel, reference, grantor, grantee) {
+  printf "%-12s %3d %-8s %-4s %-18s %-12s %-40s %s\n",
+    document, sequence, (sequence == 1 ? "20000101" : ""), code, parcel, reference, grantor, grantee
+}'
+
+# A million lines. Each of 100 parcels is sold 3,334 times, and only its last mortgage stays open.
+awk "$row"'BEGIN {
+  for (n = 0; n < 333400; n++) {
+    row("D" n, 1, "DEED", "P" n % 100, "", "OWNER " n, "OWNER " n + 100)
+    row("M" n, 1, "MTG", "P" n % 100, "", "OWNER " n + 100, "BANK")
+    if (n >= 100) row("R" n, 1, "REL", "", "M" n - 100, "BANK", "OWNER " n)
+  }
+}' | "$PROGRAM" - P7 > out
+grep -qx '  1  OWNER 333407' out
+[ "$(grep -B1 'apparently open mortgage' out | tr -d '\n')" = '  M333307    apparently open mortgage' ]
+
+# 999 heirs convey to 999 buyers.
+awk "$row"'BEGIN {
+  for (n = 1; n <= 999; n++) {
+    row("D1", n, (n == 1 ? "DEED" : ""), "P1", "", "FOUNDER", "HEIR " n)
+    row("D2", n, (n == 1 ? "DEED" : ""), "P1", "", "HEIR " n, "BUYER " n)
+  }
+}' | "$PROGRAM" - P1 > out
+[ "$(grep -c '^  1/999  BUYER ' out)" = 999 ]
