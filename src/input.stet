@@ -19,6 +19,9 @@ fn decode(bytes: [u8]) -> Str {
   text
 }
 
+// The space is required, or a document that's numbered #123 would vanish from the index.
+fn is_comment(line: [u8]) -> Bool { line == "#" or line.starts_with("# ") }
+
 // Passes `handle` the number and text of each line that isn't blank or a comment. It goes on past a
 // bad line and fails at the end, so that the user can mend them all at once.
 pub fn each_line(file: [u8], handle: fn(Int, Str) fails Problem) {
@@ -26,7 +29,7 @@ pub fn each_line(file: [u8], handle: fn(Int, Str) fails Problem) {
   for raw_line in (file.strip_prefix("\u{feff}") else file).split('\n') {
     number += 1
     line = raw_line.strip_suffix("\r") else raw_line
-    if line.trim().is_empty() or line.starts_with("#") { continue }
+    if line.trim().is_empty() or is_comment(line) { continue }
     handle(number, decode(line)) catch problem {
       bad_lines.push(BadLine { number, message: problem.message })
     }

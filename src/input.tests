@@ -6,6 +6,7 @@ fn numbered(file: [u8]) -> List<Text> {
 
 expect numbered("").is_empty()
 expect numbered("\u{feff}a\r\n\n  \n# note\n b ").join("|") == "1:a|5: b "
+expect numbered("#\n#123").join("|") == "2:#123"
 
 test "every bad line is reported" {
   expect numbered(concat(["a\tb\nfine\n", [0xff]])) fails Damaged {
