@@ -1,9 +1,11 @@
 # Notes
 
 ## Open questions
-- **Which county's layout?** SPEC.md gives no columns or type codes, so the program defines its own.
-- **Who owns the parcel before its first deed?** The index can't say. That deed's grantors are presumed to hold what they convey, and any rest belongs to an unknown owner.
+- **Which county's layout?** SPEC.md gives no columns or type codes, so the program defines its own (README.md). A real county's would replace the tables `Field` in src/layout.stet and `kind_of` in src/index.stet. This layout has no line counts, so a lost document, or a lost last line of one, can't be noticed.
+- **Who owns the parcel before its first deed?** The index can't say. Unless `--owner` is given, that deed's grantors are presumed to hold what they convey, and the deed is listed to be pulled.
 - **What moves at a break?** Nothing moves from that grantor, even if they hold a smaller share. The deed's other grantors still convey theirs.
+- **Does a release by someone other than the lender count?** It closes the mortgage that it references, since the loan may have been assigned, and it's listed to be pulled.
+- **Does anything but a deed move a share?** No. Inheritance, survivorship and title that's acquired after it was conveyed all show up as breaks.
 
 ## Rules that must always hold
 1. The owners' shares are exact fractions, and always total one.
@@ -12,3 +14,15 @@
 4. Two different names are one person only if I approved the alias.
 5. No line of the index is silently dropped, or attached to the wrong document.
 6. Every break and every open mortgage is on my list of documents to pull.
+
+## Other rules
+- Names, parcels and document numbers are compared without regard to case, repeated spaces or how an accent is encoded. Punctuation and leading zeros count.
+- An alias has one approved name, and can't itself be an approved name.
+- A malformed, repeated or orphaned line, or a gap in a document's sequence, refuses the whole index. All malformed lines are reported together, and faults among continuation lines once those are mended.
+- Lines may come in any order. Documents take effect by date, and within a day by number, with 999 before 1000.
+- A deed's grantors are all judged by what they held before it.
+- Someone who is listed twice on one side of a deed counts once, unless a fraction is stated for them. Then the deed is a break and moves nothing, as it is with no grantor, no grantee, or portions that don't total one.
+- If the first deed has no grantor, or their shares are impossible or ambiguous, it's a break, and the first owners are presumed from the next.
+- First owners with no stated share divide the rest equally.
+- A release that lists parcels frees only those. One that's dated before its mortgage closes nothing.
+- Also listed to be pulled are: a deed whose equal portions were assumed; a release with a reference that closes nothing here, or with none; a deed or mortgage that references this parcel's documents without listing the parcel; a referenced document that's missing or not indexed to the parcel; and a document tied to no parcel that names a past or present owner.
