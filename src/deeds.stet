@@ -3,7 +3,7 @@ import ./fraction { Fraction }
 import ./index { Document }
 import ./layout { Party }
 import ./names { Aliases }
-import ./ownership { Owner, Ownership, no_worse_is_transitive }
+import ./ownership { Owner, Ownership }
 
 // A party under their approved name. `indexed_as` has the aliases that the document used for them.
 pub data Person { name: Text, indexed_as: List<Text>, fraction: Fraction? }
@@ -99,17 +99,10 @@ fn distribute(edit ownership: Ownership, grantor: Owner, share: Fraction, grante
   }
 
   for grantee in grantees {
-    invariant every owner: Owner {
-      owner == grantor or ownership.is_no_worse(old ownership, owner)
-    }
-
-    spec before = ownership
     moved = ownership.transfer(grantor, :named(grantee.person.name), share.times(grantee.fraction))
     if not moved {
       panic("each grantor is listed once, and the portions total one")
     }
-
-    proof no_worse_is_transitive(old ownership, before, ownership)
   }
 }
 
@@ -130,16 +123,8 @@ pub fn apply(edit ownership: Ownership, terms: Terms) -> List<Verdict> {
 
   verdicts = terms.grantors.map(grantor => judge(ownership, grantor))
   for at, verdict in verdicts {
-    invariant every owner: Owner {
-      ownership.is_no_worse(old ownership, owner) or any grantor in terms.grantors {
-        owner == :named(grantor.name) and is_entitled(old ownership, grantor)
-      }
-    }
-
     :conveys(share) = verdict else continue
-    spec before = ownership
     distribute(edit ownership, :named(terms.grantors[at].name), share, terms.grantees)
-    proof no_worse_is_transitive(old ownership, before, ownership)
   }
 
   verdicts

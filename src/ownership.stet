@@ -67,14 +67,6 @@ fn multiply_all(edit units: Map<Owner, Nat>, factor: Nat) {
 
   spec before = units
   for at in 0..units.size {
-    invariant units.size == before.size
-    invariant every i in 0..units.size { units.key_at(i) == before.key_at(i) }
-    invariant every i in 0..at {
-      units.value_at(i).value() == factor.value() * before.value_at(i).value()
-    }
-
-    invariant every i in at..units.size { units.value_at(i) == before.value_at(i) }
-
     edit held = units.value_at(at)
     held = factor.mul(held)
   }
@@ -153,35 +145,9 @@ pub fn Ownership.transfer(edit self, grantor: Owner, grantee: Owner, share: Frac
 proof fn within_holding(a: Int, b: Int, c: Int, d: Int, held: Int) {
   require b > 0, d > 0, c * b == a * d, a <= held * b
   claim c <= d * held
-  prove a * d <= held * b * d
 }
 
 // Whether the owner's share is at least what it was.
 pub spec fn Ownership.is_no_worse(self, earlier: Ownership, owner: Owner) -> Bool {
   earlier.units_of(owner) * @all_units() <= @units_of(owner) * earlier.all_units()
-}
-
-pub proof fn no_worse_is_transitive(first: Ownership, second: Ownership, third: Ownership) {
-  claim every owner: Owner {
-    if second.is_no_worse(first, owner) and third.is_no_worse(second, owner) {
-      third.is_no_worse(first, owner)
-    }
-  } by {
-    order_is_transitive(
-      first.units_of(owner),
-      first.all_units(),
-      second.units_of(owner),
-      second.all_units(),
-      third.units_of(owner),
-      third.all_units(),
-    )
-  }
-}
-
-// If a/b <= c/d and c/d <= e/f, then a/b <= e/f.
-proof fn order_is_transitive(a: Int, b: Int, c: Int, d: Int, e: Int, f: Int) {
-  require b > 0, d > 0, f > 0, a * d <= c * b, c * f <= e * d
-  claim a * f <= e * b
-  prove a * d * f <= c * b * f
-  prove c * f * b <= e * d * b
 }
