@@ -43,6 +43,14 @@ test "a changed name breaks the chain, and all that follows, until its alias is 
   expect chain_of(rows, "SMITH MARY A = SMITH MARY").summary() == "CY 1"
 }
 
+test "a son can't convey his father's share" {
+  rows: List<Str> = [
+    "D1|1|20010101|DEED|P1||ANN||SMITH JOHN",
+    "D2|1|20020101|DEED|P1||SMITH JOHN JR||BOB",
+  ]
+  expect chain_of(rows).summary() == "SMITH JOHN 1, break D2"
+}
+
 test "a share can't be sold twice" {
   chain = chain_of(["D1|1|20010101|DEED|P1||ANN||BOB", "D2|1|20010101|DEED|P1||ANN||CY"])
   expect chain.summary() == "BOB 1, break D2"

@@ -24,3 +24,12 @@ expect refusal("A = B\nC = A") == "2: A can't be both an alias and an approved n
 test "a line has exactly two names" {
   expect refusal(each("A", "A =", "= B", "A = B = C")) == "1: expected ALIAS = APPROVED NAME"
 }
+
+test "no word of a name is dropped, and no mark" {
+  surname = each("SMITH", "PEÑA")  // ASCII and other names are normalized by different code.
+  word =
+    each("JR", "JR.", "SR", "II", "III", "MRS", "A", "THE", "ET UX", "TRUSTEE", "LLC", "&", "0")
+  name = each("{word} {surname} JOHN", "{surname} {word} JOHN", "{surname}, JOHN {word}")
+  expect normalize(name) == name
+  expect normalize(" {unicode.lower(name).replace(" ", "  ")} ") == name
+}

@@ -11,7 +11,8 @@ const history: List<Str> = [
 // Why a document is to be pulled for P1, when `rows` follow its history.
 fn reasons(number: Str, rows: [Str]) -> List<Reason> {
   index = read_index(fixed_index(history) + fixed_index(rows))
-  found = examine(index, "P1", read_aliases("1ST BANK = FIRST BANK")) else panic("D1 lists P1")
+  aliases = read_aliases("1ST BANK = FIRST BANK\nROBERT = BOB")
+  found = examine(index, "P1", aliases) else panic("D1 lists P1")
   found.pulls.filter(pull => pull.number == number).map(pull => pull.reason)
 }
 
@@ -27,6 +28,26 @@ test "a mortgage is pulled until it's released" {
   expect reasons("M1", []) == [:open_mortgage]
   release = "X|1|20020101|REL|{each("P1", "")}|M1|{each("FIRST BANK", "1ST BANK")}"
   expect reasons(each("M1", "X"), [release]).is_empty()
+}
+
+test "a release with no parcel is found by any of its references" {
+  (first, second, third) = each(("M1", "M7", "M8"), ("M7", "M1", "M8"), ("M7", "M8", "M1"))
+  expect reasons("M1", [
+    "M7|1|20010101|MTG|P7",
+    "X|1|20020101|REL||{first}|FIRST BANK",
+    "X|2||||{second}",
+    "X|3||||{third}",
+  ]).is_empty()
+}
+
+test "a release is pulled unless every lender gave it" {
+  lender = "M1|2|||||||SECOND BANK"
+  expect reasons("X", [lender, "X|1|20020101|REL|P1|M1|{each("FIRST BANK", "SECOND BANK")}"])
+    == [:release_not_by_lender("M1")]
+  expect reasons("X", [lender, "X|1|20020101|REL|P1|M1|SECOND BANK", "X|2|||||1ST BANK"]).is_empty()
+  release = "X|1|20020101|REL|P1|M2|FIRST BANK"
+  expect reasons("X", ["M2|1|20010101|MTG|P1||BOB||1ST BANK", release]).is_empty()
+  expect reasons("X", ["M2|1|20010101|MTG|P1||BOB", release]) == [:release_not_by_lender("M2")]
 }
 
 test "a doubtful release is pulled" {
@@ -65,4 +86,14 @@ test "a document with no parcel is pulled if it names an owner" {
   expect reasons("X", ["X|1|20020101|REL||M404|FIRST BANK||BOB"]) == [:names_an_owner("BOB")]
   expect reasons("X", ["X|1|20020101|JUDG|||ZED||CY"]).is_empty()
   expect reasons("X", ["M7|1|20010101|MTG|P7||BOB", "X|1|20020101|REL||M7|||BOB"]).is_empty()
+}
+
+test "an owner is recognized on either side of any document, on any line and under an alias" {
+  name = each("BOB", "ROBERT")
+  heading = "X|1|20020101|{each("DEED", "MTG", "JUDG")}|||ZED||YAN"
+  expect reasons("X", [heading, "X|2|||||{each("", "||")}{name}"]) == [:names_an_owner("BOB")]
+}
+
+test "a grantee who got nothing isn't searched for by name" {
+  expect reasons("X", ["D2|1|20020101|DEED|P1||ZED||CY", "X|1|20030101|MTG|||CY"]).is_empty()
 }
