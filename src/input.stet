@@ -19,8 +19,11 @@ fn decode(bytes: [u8]) -> Str {
   text
 }
 
-// The space is required, or a document that's numbered #123 would vanish from the index.
-fn is_comment(line: [u8]) -> Bool { line == "#" or line.starts_with("# ") }
+// The space is required, or a document that's numbered #123 would vanish from the index. So would
+// one that follows a comment which ends in a bare CR.
+fn is_comment(line: [u8]) -> Bool {
+  line == "#" or (line.starts_with("# ") and not line.has('\r'))
+}
 
 // Passes `handle` the number and text of each line that isn't blank or a comment. It goes on past a
 // bad line and fails at the end, so that the user can mend them all at once.

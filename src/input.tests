@@ -16,3 +16,11 @@ test "every bad line is reported" {
     ],
   }
 }
+
+test "a comment that ends in a bare CR doesn't hide the next line" {
+  expect numbered("a\n# note\rb\r\n") fails Damaged {
+    lines: [BadLine { number: 2, message: "the line has a tab or another control character" }],
+  }
+
+  expect numbered("# note\r\nb\r\n").join("|") == "2:b"
+}
