@@ -3,9 +3,8 @@ import ./deeds { Allotment, Defect, Person, Verdict }
 import ./fraction { Fraction }
 import ./index { Document }
 import ./names { Aliases }
-import ./ownership { Owner, Ownership }
+import ./ownership { Holding, Ownership, totals_one }
 
-pub data Holding { owner: Owner, share: Fraction }
 pub data Grant { grantor: Person, verdict: Verdict, now_holds: Fraction }
 pub data Receipt { grantee: Person, share: Fraction, now_holds: Fraction }
 pub type Effect = followed(grants: List<Grant>, receipts: List<Receipt>) | defective(Defect)
@@ -21,7 +20,14 @@ pub fn Link.is_break(self) -> Bool {
 // Where the first owners came from.
 pub type Root = given | presumed(deed: Text) | not_found
 
-pub data Chain { root: Root, first_owners: List<Holding>, links: List<Link>, owners: List<Holding> }
+pub type Chain {
+  pub readonly root: Root,
+  pub readonly first_owners: List<Holding>,
+  pub readonly links: List<Link>,
+  pub readonly owners: List<Holding>,
+}
+  // The shares that are reported total one, at both ends of the chain.
+  claim totals_one(@first_owners) and totals_one(@owners)
 
 pub fn Chain.past_and_present_owners(self) -> Set<Text> {
   var names = Set<Text>()
@@ -37,10 +43,6 @@ pub fn Chain.past_and_present_owners(self) -> Set<Text> {
   }
 
   names
-}
-
-fn holdings(ownership: Ownership) -> List<Holding> {
-  ownership.owners().map(owner => Holding { owner, share: ownership.share_of(owner) })
 }
 
 fn starting_with(owners: [Allotment]) -> Ownership {
@@ -84,16 +86,16 @@ fn follow(edit ownership: Ownership, deed: Document, aliases: Aliases) -> Effect
 pub fn build(parcel_deeds: [Document], aliases: Aliases, given_owners: [Allotment]) -> Chain {
   var ownership = starting_with(given_owners), links = List<Link>()
   var root: Root = if given_owners.is_empty() { :not_found } else { :given }
-  var first_owners = holdings(ownership)
+  var first_owners = ownership.holdings()
   for deed in parcel_deeds {
     if root is :not_found and presumed_owners(deed, aliases) is some(owners) {
       ownership = starting_with(owners)
       root = :presumed(deed.number)
-      first_owners = holdings(ownership)
+      first_owners = ownership.holdings()
     }
 
     links.push(Link { deed, effect: follow(edit ownership, deed, aliases) })
   }
 
-  Chain { root, first_owners, links, owners: holdings(ownership) }
+  Chain { root, first_owners, links, owners: ownership.holdings() }
 }

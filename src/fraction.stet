@@ -1,6 +1,7 @@
 // Exact fractions. They have no size limit, since a few generations of heirs can take a denominator
 // past 64 bits.
 import big { Nat }
+import ./rational { Rational, ratio }
 
 // A fraction that is zero or more. Each is made by `Fraction.of`, in lowest terms, so `==` compares
 // values.
@@ -9,6 +10,7 @@ pub type Fraction { pub readonly numerator: Nat, pub readonly denominator: Nat }
 
 pub spec fn Fraction.top(self) -> Int { @numerator.value() }
 pub spec fn Fraction.bottom(self) -> Int { @denominator.value() }
+pub spec fn Fraction.value(self) -> Rational { ratio(@top(), @bottom()) }
 
 // Whether this has the same value as top/bottom.
 pub spec fn Fraction.equals(self, top: Int, bottom: Int) -> Bool {
@@ -27,6 +29,9 @@ fn divide_exactly(number: Nat, divisor: Nat) -> Nat {
 pub fn Fraction.of(numerator: Nat, denominator: Nat) -> Fraction {
   proved require denominator.value() > 0
   claim result.equals(numerator.value(), denominator.value())
+  claim result.value() == ratio(numerator.value(), denominator.value()) by {
+    rational.equal_ratios(result.top(), result.bottom(), numerator.value(), denominator.value())
+  }
 
   common = numerator.gcd(denominator)
   Fraction {

@@ -1,6 +1,7 @@
 // Who holds what share of one parcel.
 import big { Nat }
 import ./fraction { Fraction }
+import ./rational { Rational, ratio }
 
 // Whatever the index doesn't account for belongs to an unknown owner, whom no deed can name.
 pub type Owner = named(Text) | unknown
@@ -17,10 +18,13 @@ spec fn count_of(units: Map<Owner, Nat>, owner: Owner) -> Int {
   if units.get(owner) is some(held) { held.value() } else { 0 }
 }
 
-// An owner's share is units_of(owner) / all_units().
 pub spec fn Ownership.units_of(self, owner: Owner) -> Int { count_of(@units, owner) }
 
 pub spec fn Ownership.all_units(self) -> Int { @whole.value() }
+
+pub spec fn Ownership.share(self, owner: Owner) -> Rational {
+  ratio(@units_of(owner), @all_units())
+}
 
 pub spec fn Ownership.holds(self, owner: Owner, share: Fraction) -> Bool {
   share.top() * @all_units() <= @units_of(owner) * share.bottom()
@@ -42,6 +46,7 @@ fn Ownership.held_by(self, owner: Owner) -> Nat {
 
 pub fn Ownership.share_of(self, owner: Owner) -> Fraction {
   claim result.equals(@units_of(owner), @all_units())
+  claim result.value() == @share(owner)
 
   Fraction.of(@held_by(owner), @whole)
 }
@@ -55,8 +60,31 @@ pub fn Ownership.can_convey(self, owner: Owner, share: Fraction) -> Bool {
 // Everyone who holds a share.
 pub fn Ownership.owners(self) -> List<Owner> {
   claim every owner: Owner { result.has(owner) == (@units_of(owner) > 0) }
+  claim result.sum(owner => @units_of(owner)) == @all_units()
 
+  prove @units.keys().map(owner => @units_of(owner)) == @units.values().map(held => held.value())
+  prove @units.keys().sum(owner => @units_of(owner)) == @all_units()
   @units.keys().filter(owner => not @held_by(owner).is_zero())
+}
+
+pub data Holding { owner: Owner, share: Fraction }
+
+pub spec fn totals_one(holdings: [Holding]) -> Bool {
+  rational.sum(holdings.map(holding => holding.share.value())) == rational.one()
+}
+
+pub fn Ownership.holdings(self) -> List<Holding> {
+  claim totals_one(result)
+
+  owners = @owners()
+  holdings = owners.map(owner => Holding { owner, share: @share_of(owner) })
+  proof {
+    shares = holdings.map(holding => holding.share.value())
+    rational.common_denominator(shares, owners.map(owner => @units_of(owner)), @all_units())
+    rational.equal_ratios(@all_units(), @all_units(), 1, 1)
+  }
+
+  holdings
 }
 
 fn multiply_all(edit units: Map<Owner, Nat>, factor: Nat) {

@@ -1,11 +1,12 @@
 // Words the findings for the examiner.
 import unicode
-import ./chain { Chain, Grant, Holding, Link, Receipt }
+import ./chain { Chain, Grant, Link, Receipt }
 import ./deeds { Person }
 import ./fraction { Fraction }
 import ./index { Document, sortable_number }
 import ./layout { Party }
 import ./mortgages { Pairing }
+import ./ownership { Holding }
 import ./pulls { Pull, Reason }
 import ./search { Findings }
 
