@@ -64,7 +64,9 @@ pub fn Fraction.exceeds(self, other: Fraction) -> Bool {
 
 pub fn Fraction.plus(self, other: Fraction) -> Fraction {
   claim result.equals(@top() * other.bottom() + other.top() * @bottom(), @bottom() * other.bottom())
+  claim result.value() == @value().plus(other.value())
 
+  proof rational.sum_of_ratios(@top(), @bottom(), other.top(), other.bottom())
   sum = @numerator.mul(other.denominator).add(other.numerator.mul(@denominator))
   Fraction.of(sum, @denominator.mul(other.denominator))
 }
@@ -73,14 +75,18 @@ pub fn Fraction.plus(self, other: Fraction) -> Fraction {
 pub fn Fraction.minus(self, other: Fraction) -> Fraction? {
   spec gap = @top() * other.bottom() - other.top() * @bottom()
   claim if result is some(rest) { rest.equals(gap, @bottom() * other.bottom()) } else { gap < 0 }
+  claim if result is some(rest) { rest.value() == @value().minus(other.value()) }
 
+  proof rational.difference_of_ratios(@top(), @bottom(), other.top(), other.bottom())
   difference = @numerator.mul(other.denominator).checked_sub(other.numerator.mul(@denominator))
   Fraction.of(try difference, @denominator.mul(other.denominator))
 }
 
 pub fn Fraction.times(self, other: Fraction) -> Fraction {
   claim result.equals(@top() * other.top(), @bottom() * other.bottom())
+  claim result.value() == @value().times(other.value())
 
+  proof rational.product_of_ratios(@top(), @bottom(), other.top(), other.bottom())
   Fraction.of(@numerator.mul(other.numerator), @denominator.mul(other.denominator))
 }
 

@@ -146,15 +146,16 @@ pub fn Ownership.transfer(edit self, grantor: Owner, grantee: Owner, share: Frac
   claim result or identical(self, old self)
   claim every owner: Owner { owner == grantor or @is_no_worse(old self, owner) }
 
-  // Each owner's new share, less their old one, is exactly their gain times the share that moved.
+  // Exactly that share leaves the grantor and reaches the grantee.
   claim if result {
     every owner: Owner {
-      (@units_of(owner) * old @all_units() - (old self).units_of(owner) * @all_units())
-          * share.bottom()
-        == gain(owner, grantor, grantee) * share.top() * @all_units() * old @all_units()
+      @share(owner) == (old self).share(owner)
+        .minus(share.value().only_if(owner == grantor))
+        .plus(share.value().only_if(owner == grantee))
     }
   }
 
+  spec before = self
   if not @can_convey(grantor, share) { return false }
   count = Fraction.of(share.numerator.mul(@whole), share.denominator)
   proof within_holding(
@@ -166,7 +167,47 @@ pub fn Ownership.transfer(edit self, grantor: Owner, grantee: Owner, share: Frac
   )
   @subdivide(count.denominator)
   @move_units(grantor, grantee, count.numerator)
+  prove every owner: Owner {
+    (@units_of(owner) * before.all_units() - before.units_of(owner) * @all_units()) * share.bottom()
+      == gain(owner, grantor, grantee) * share.top() * @all_units() * before.all_units()
+  }
+
+  prove every owner: Owner {
+    @share(owner) == before.share(owner)
+      .minus(share.value().only_if(owner == grantor))
+      .plus(share.value().only_if(owner == grantee))
+  } by {
+    units_to_shares(before, self, owner, grantor, grantee, share)
+  }
+
   true
+}
+
+proof fn units_to_shares(
+  before: Ownership,
+  after: Ownership,
+  owner: Owner,
+  grantor: Owner,
+  grantee: Owner,
+  share: Fraction,
+) {
+  (a, b) = (before.units_of(owner), before.all_units())
+  (c, d) = (after.units_of(owner), after.all_units())
+
+  require (c * b - a * d) * share.bottom() == gain(owner, grantor, grantee) * share.top() * d * b
+
+  claim after.share(owner)
+    == before.share(owner)
+      .minus(share.value().only_if(owner == grantor))
+      .plus(share.value().only_if(owner == grantee))
+
+  (e, f) = if owner == grantor { (share.top(), share.bottom()) } else { (0, 1) }
+  (g, h) = if owner == grantee { (share.top(), share.bottom()) } else { (0, 1) }
+  rational.difference_of_ratios(a, b, e, f)
+  rational.sum_of_ratios(a * f - e * b, b * f, g, h)
+  rational.equal_ratios(c, d, (a * f - e * b) * h + g * b * f, b * f * h)
+  prove if gain(owner, grantor, grantee) == 0 { c * b == a * d }
+  cases owner == grantor, owner == grantee
 }
 
 // If a/b is at most `held`, so is the equal fraction c/d.

@@ -69,6 +69,25 @@ pub spec fn Rational.plus(self, other: Rational) -> Rational {
   ratio(@top * other.bottom + other.top * @bottom, @bottom * other.bottom)
 }
 
+pub spec fn Rational.minus(self, other: Rational) -> Rational {
+  opaque
+  ratio(@top * other.bottom - other.top * @bottom, @bottom * other.bottom)
+}
+
+pub spec fn Rational.times(self, other: Rational) -> Rational {
+  opaque
+  ratio(@top * other.top, @bottom * other.bottom)
+}
+
+pub spec fn Rational.is_at_most(self, other: Rational) -> Bool {
+  opaque
+  @top * other.bottom <= other.top * @bottom
+}
+
+pub spec fn Rational.only_if(self, condition: Bool) -> Rational {
+  if condition { self } else { zero() }
+}
+
 pub spec fn sum(values: [Rational]) -> Rational {
   last = values.last() else return zero()
   sum(values[..values.size - 1]).plus(last)
@@ -85,6 +104,39 @@ pub proof fn sum_of_ratios(a: Int, b: Int, c: Int, d: Int) {
   unfold x.plus(y)
 }
 
+pub proof fn difference_of_ratios(a: Int, b: Int, c: Int, d: Int) {
+  require b > 0, d > 0
+  claim ratio(a, b).minus(ratio(c, d)) == ratio(a * d - c * b, b * d)
+
+  (x, y) = (ratio(a, b), ratio(c, d))
+  ratio_is_exact(a, b)
+  ratio_is_exact(c, d)
+  equal_ratios(x.top * y.bottom - y.top * x.bottom, x.bottom * y.bottom, a * d - c * b, b * d)
+  unfold x.minus(y)
+}
+
+pub proof fn product_of_ratios(a: Int, b: Int, c: Int, d: Int) {
+  require b > 0, d > 0
+  claim ratio(a, b).times(ratio(c, d)) == ratio(a * c, b * d)
+
+  (x, y) = (ratio(a, b), ratio(c, d))
+  ratio_is_exact(a, b)
+  ratio_is_exact(c, d)
+  equal_ratios(x.top * y.top, x.bottom * y.bottom, a * c, b * d)
+  unfold x.times(y)
+}
+
+pub proof fn order_of_ratios(a: Int, b: Int, c: Int, d: Int) {
+  require b > 0, d > 0
+  claim ratio(a, b).is_at_most(ratio(c, d)) == (a * d <= c * b)
+
+  (x, y) = (ratio(a, b), ratio(c, d))
+  ratio_is_exact(a, b)
+  ratio_is_exact(c, d)
+  prove (x.top * y.bottom - y.top * x.bottom) * (b * d) == (a * d - c * b) * (x.bottom * y.bottom)
+  unfold x.is_at_most(y)
+}
+
 pub proof fn common_denominator(values: [Rational], tops: [Int], bottom: Int) {
   require bottom > 0, values.size == tops.size
   require every at in 0..values.size { values[at] == ratio(tops[at], bottom) }
@@ -98,4 +150,92 @@ pub proof fn common_denominator(values: [Rational], tops: [Int], bottom: Int) {
   } else {
     equal_ratios(0, 1, 0, bottom)
   }
+}
+
+proof fn is_a_ratio(x: Rational) {
+  claim x == ratio(x.top, x.bottom)
+
+  unfold ratio(x.top, x.bottom)
+}
+
+pub proof fn identities(x: Rational) {
+  claim x.plus(zero()) == x and zero().plus(x) == x and x.minus(zero()) == x
+  claim x.times(zero()) == zero() and zero().times(x) == zero() and x.times(one()) == x
+  claim x.is_at_most(x)
+
+  (a, b) = (x.top, x.bottom)
+  is_a_ratio(x)
+  sum_of_ratios(a, b, 0, 1)
+  sum_of_ratios(0, 1, a, b)
+  difference_of_ratios(a, b, 0, 1)
+  product_of_ratios(a, b, 0, 1)
+  product_of_ratios(0, 1, a, b)
+  product_of_ratios(a, b, 1, 1)
+  equal_ratios(0, b, 0, 1)
+  order_of_ratios(a, b, a, b)
+}
+
+proof fn commutes(x: Rational, y: Rational) {
+  claim x.plus(y) == y.plus(x) and x.times(y) == y.times(x)
+
+  unfold x.plus(y)
+  unfold y.plus(x)
+  unfold x.times(y)
+  unfold y.times(x)
+}
+
+proof fn associates(x: Rational, y: Rational, z: Rational) {
+  claim x.plus(y).plus(z) == x.plus(y.plus(z))
+  claim x.minus(y).minus(z) == x.minus(y.plus(z))
+  claim x.plus(y).minus(z) == x.minus(z).plus(y)
+
+  (a, b, c, d, e, f) = (x.top, x.bottom, y.top, y.bottom, z.top, z.bottom)
+  is_a_ratio(x)
+  is_a_ratio(y)
+  is_a_ratio(z)
+  sum_of_ratios(a, b, c, d)
+  sum_of_ratios(c, d, e, f)
+  sum_of_ratios(a * d + c * b, b * d, e, f)
+  sum_of_ratios(a, b, c * f + e * d, d * f)
+  difference_of_ratios(a, b, c, d)
+  difference_of_ratios(a * d - c * b, b * d, e, f)
+  difference_of_ratios(a, b, c * f + e * d, d * f)
+  difference_of_ratios(a * d + c * b, b * d, e, f)
+  difference_of_ratios(a, b, e, f)
+  sum_of_ratios(a * f - e * b, b * f, c, d)
+}
+
+pub proof fn distributes(x: Rational, y: Rational, z: Rational) {
+  claim x.times(y.plus(z)) == x.times(y).plus(x.times(z))
+  claim y.plus(z).times(x) == y.times(x).plus(z.times(x))
+
+  (a, b, c, d, e, f) = (x.top, x.bottom, y.top, y.bottom, z.top, z.bottom)
+  is_a_ratio(x)
+  is_a_ratio(y)
+  is_a_ratio(z)
+  sum_of_ratios(c, d, e, f)
+  product_of_ratios(a, b, c * f + e * d, d * f)
+  product_of_ratios(a, b, c, d)
+  product_of_ratios(a, b, e, f)
+  sum_of_ratios(a * c, b * d, a * e, b * f)
+  equal_ratios(a * (c * f + e * d), b * d * f, a * c * b * f + a * e * b * d, b * d * b * f)
+  commutes(x, y)
+  commutes(x, z)
+  commutes(x, y.plus(z))
+}
+
+// A loss and a gain, and then another of each, come to the sum of the losses and of the gains.
+pub proof fn changes_add_up(
+  start: Rational,
+  loss: Rational,
+  gain: Rational,
+  next_loss: Rational,
+  next_gain: Rational,
+) {
+  claim start.minus(loss).plus(gain).minus(next_loss).plus(next_gain)
+    == start.minus(loss.plus(next_loss)).plus(gain.plus(next_gain))
+
+  associates(start.minus(loss), gain, next_loss)
+  associates(start, loss, next_loss)
+  associates(start.minus(loss.plus(next_loss)), gain, next_gain)
 }
