@@ -1,14 +1,28 @@
 // What one deed does to the ownership of a parcel.
+part proofs/deeds
+
 import ./fraction { Fraction }
 import ./index { Document }
 import ./layout { Party }
 import ./names { Aliases }
 import ./ownership { Owner, Ownership }
+import ./rational { Rational, one, sum, zero }
 
 // A party under their approved name. `indexed_as` has the aliases that the document used for them.
 pub data Person { name: Text, indexed_as: List<Text>, fraction: Fraction? }
 
+pub spec fn Person.is_owner(self, owner: Owner) -> Bool { owner == :named(@name) }
+
 pub data Allotment { person: Person, fraction: Fraction }
+
+pub spec fn fractions(allotments: [Allotment]) -> [Rational] {
+  allotments.map(each => each.fraction.value())
+}
+
+// The same, with zero in place of everyone else's.
+pub spec fn fractions_for(allotments: [Allotment], owner: Owner) -> [Rational] {
+  allotments.map(each => each.fraction.value().only_if(each.person.is_owner(owner)))
+}
 
 // Why the index entry for a deed can't be followed at all.
 pub table Defect | message: Str {
@@ -52,7 +66,8 @@ pub fn apportion(people: [Person]) -> List<Allotment>? {
   })
 }
 
-pub data Terms { grantors: List<Person>, grantees: List<Allotment> }
+pub type Terms { pub readonly grantors: List<Person>, pub readonly grantees: List<Allotment> }
+  claim sum(fractions(@grantees)) == one()
 
 pub fn terms_of(deed: Document, aliases: Aliases) -> Terms {
   if deed.grantors.is_empty() { fail Defect.no_grantor }
@@ -61,7 +76,12 @@ pub fn terms_of(deed: Document, aliases: Aliases) -> Terms {
   grantees = apportion(identify(deed.grantees, aliases)) else fail Defect.bad_portions
 
   var total = Fraction.zero()
-  for grantee in grantees { total = total.plus(grantee.fraction) }
+  for at, grantee in grantees {
+    invariant total.value() == sum(fractions(grantees)[..at])
+
+    total = total.plus(grantee.fraction)
+  }
+
   if total != Fraction.one() { fail Defect.bad_portions }
 
   Terms { grantors, grantees }
@@ -80,8 +100,45 @@ spec fn is_entitled(ownership: Ownership, grantor: Person) -> Bool {
     }
 }
 
+// Whether this is the verdict for a grantor who held that much.
+pub spec fn Verdict.fits(self, grantor: Person, held: Rational) -> Bool {
+  offered = if grantor.fraction is some(stated) { stated.value() } else { held }
+  match self {
+    :conveys(share) => held != zero() and offered.is_at_most(held) and share.value() == offered
+    :holds_nothing => held == zero()
+    :holds_less(actual, stated) => held != zero()
+      and not offered.is_at_most(held)
+      and actual.value() == held
+      and stated.value() == offered
+  }
+}
+
+pub spec fn Verdict.conveyed(self) -> Rational {
+  if self is :conveys(share) { share.value() } else { zero() }
+}
+
+pub spec fn conveyances(verdicts: [Verdict]) -> [Rational] { verdicts.map(each => each.conveyed()) }
+
+// The same, with zero in place of everyone else's.
+pub spec fn conveyances_by(verdicts: [Verdict], grantors: [Person], owner: Owner) -> [Rational] {
+  require verdicts.size == grantors.size
+
+  range_list(0, verdicts.size)
+    .map(at => verdicts[at].conveyed().only_if(grantors[at].is_owner(owner)))
+}
+
 fn judge(ownership: Ownership, grantor: Person) -> Verdict {
   claim (result is :conveys(_)) == is_entitled(ownership, grantor)
+  claim result.fits(grantor, ownership.share(:named(grantor.name)))
+
+  proof {
+    (units, whole) = (ownership.units_of(:named(grantor.name)), ownership.all_units())
+    rational.equal_ratios(units, whole, 0, 1)
+    rational.order_of_ratios(units, whole, units, whole)
+    if grantor.fraction is some(share) {
+      rational.order_of_ratios(share.top(), share.bottom(), units, whole)
+    }
+  }
 
   held = ownership.share_of(:named(grantor.name))
   if held.is_zero() { return :holds_nothing }
@@ -94,16 +151,33 @@ fn judge(ownership: Ownership, grantor: Person) -> Verdict {
 }
 
 fn distribute(edit ownership: Ownership, grantor: Owner, share: Fraction, grantees: [Allotment]) {
+  proved require sum(fractions(grantees)) == one()
   claim every owner: Owner {
     owner == grantor or ownership.is_no_worse(old ownership, owner)
   }
 
-  for grantee in grantees {
+  claim every owner: Owner {
+    ownership.share(owner)
+      == (old ownership).share(owner)
+        .minus(share.value().only_if(owner == grantor))
+        .plus(share.value().times(sum(fractions_for(grantees, owner))))
+  }
+
+  spec before = ownership
+  for at, grantee in grantees {
+    invariant every owner: Owner { owner == grantor or ownership.is_no_worse(before, owner) }
+    invariant every owner: Owner {
+      ownership.share(owner)
+        == after_portions(before.share(owner), owner, grantor, share.value(), grantees, at)
+    }
+
     moved = ownership.transfer(grantor, :named(grantee.person.name), share.times(grantee.fraction))
     if not moved {
       panic("each grantor is listed once, and the portions total one")
     }
   }
+
+  proof rational.identities(share.value())
 }
 
 // Returns a verdict for each grantor. All are judged by what they held before the deed, so their
@@ -114,6 +188,19 @@ pub fn apply(edit ownership: Ownership, terms: Terms) -> List<Verdict> {
     (result[at] is :conveys(_)) == is_entitled(old ownership, grantor)
   }
 
+  claim every at, grantor in terms.grantors {
+    result[at].fits(grantor, (old ownership).share(:named(grantor.name)))
+  }
+
+  // Each grantor loses exactly what they convey, and each grantee gains exactly their portion of
+  // all that's conveyed.
+  claim every owner: Owner {
+    ownership.share(owner)
+      == (old ownership).share(owner)
+        .minus(sum(conveyances_by(result, terms.grantors, owner)))
+        .plus(sum(conveyances(result)).times(sum(fractions_for(terms.grantees, owner))))
+  }
+
   // Nobody loses anything unless they are a grantor, and held what they conveyed.
   claim every owner: Owner {
     ownership.is_no_worse(old ownership, owner) or any grantor in terms.grantors {
@@ -122,7 +209,12 @@ pub fn apply(edit ownership: Ownership, terms: Terms) -> List<Verdict> {
   }
 
   verdicts = terms.grantors.map(grantor => judge(ownership, grantor))
+  spec before = ownership
   for at, verdict in verdicts {
+    invariant every owner: Owner {
+      ownership.share(owner) == after_grantors(before.share(owner), owner, terms, verdicts, at)
+    }
+
     :conveys(share) = verdict else continue
     distribute(edit ownership, :named(terms.grantors[at].name), share, terms.grantees)
   }

@@ -137,6 +137,11 @@ pub proof fn order_of_ratios(a: Int, b: Int, c: Int, d: Int) {
   unfold x.is_at_most(y)
 }
 
+pub proof fn one_more(values: [Rational], at: Int) {
+  require 0 <= at < values.size
+  claim sum(values[..at + 1]) == sum(values[..at]).plus(values[at])
+}
+
 pub proof fn common_denominator(values: [Rational], tops: [Int], bottom: Int) {
   require bottom > 0, values.size == tops.size
   require every at in 0..values.size { values[at] == ratio(tops[at], bottom) }
