@@ -6,7 +6,7 @@ import ./index { Document }
 import ./layout { Party }
 import ./names { Aliases }
 import ./ownership { Owner, Ownership }
-import ./rational { Rational, one, sum, zero }
+import ./rational { Rational, one, ratio, sum, zero }
 
 // A party under their approved name. `indexed_as` has the aliases that the document used for them.
 pub data Person { name: Text, indexed_as: List<Text>, fraction: Fraction? }
@@ -32,11 +32,40 @@ pub table Defect | message: Str {
   bad_portions   | "the grantees' portions don't total one"
 }
 
+// These are the parties under their approved names, each once and with the fraction that's stated.
+pub spec fn stand_for(people: [Person], parties: [Party], aliases: Aliases) -> Bool {
+  (every party in parties {
+    any person in people { is_party(person, party, aliases) }
+  })
+    and (every person in people {
+      any party in parties { is_party(person, party, aliases) }
+    })
+    and every j in 0..people.size {
+      every i in 0..j { people[i].name != people[j].name }
+    }
+}
+
+spec fn is_party(person: Person, party: Party, aliases: Aliases) -> Bool {
+  person.name == aliases.approved(party.name) and person.fraction == party.fraction
+}
+
 // Indexes often list a person once for each name that they use. That counts once, but if a fraction
 // is stated, there's no telling whether it's repeated or meant to be added.
 pub fn identify(parties: [Party], aliases: Aliases) -> List<Person> {
+  claim if succeeds { stand_for(result, parties, aliases) }
+  claim if every party in parties { party.fraction is none } { succeeds }
+
   var people = Map<Text, Person>()
-  for party in parties {
+  for at, party in parties {
+    invariant every key, each in people { each.name == key }
+    invariant every done in parties[..at] {
+      people.get(aliases.approved(done.name)) is some(each) and is_party(each, done, aliases)
+    }
+
+    invariant every _, each in people {
+      any done in parties[..at] { is_party(each, done, aliases) }
+    }
+
     name = aliases.resolve(party.name)
     if people.get(name) is some(earlier) and (earlier.fraction else party.fraction) is not none {
       fail Defect.repeated_party
@@ -50,11 +79,38 @@ pub fn identify(parties: [Party], aliases: Aliases) -> List<Person> {
   people.values()
 }
 
+spec fn stated_fractions(people: [Person]) -> [Rational] {
+  people.map(person => if person.fraction is some(stated) { stated.value() } else { zero() })
+}
+
+// What one of these people is due.
+pub spec fn Person.portion(self, people: [Person]) -> Rational {
+  if @fraction is some(stated) { return stated.value() }
+  unstated = people.count(person => person.fraction is none)
+  if unstated == 0 { return zero() }
+  one().minus(sum(stated_fractions(people))).times(ratio(1, unstated))
+}
+
 // Those with no stated fraction divide the rest of one equally. Returns none if the stated
 // fractions exceed one, or leave nothing for the others.
 pub fn apportion(people: [Person]) -> List<Allotment>? {
+  claim if result is some(allotments) {
+    allotments.map(each => each.person) == people
+      and every each in allotments { each.fraction.value() == each.person.portion(people) }
+  }
+
+  spec parts = stated_fractions(people)
   var rest = Fraction.one()
-  for person in people {
+  proof rational.identities(one())
+  for at, person in people {
+    invariant rest.value() == one().minus(sum(parts[..at]))
+
+    proof {
+      rational.one_more(parts, at)
+      rational.identities(sum(parts[..at]))
+      rational.associates(one(), sum(parts[..at]), parts[at])
+    }
+
     if person.fraction is some(stated) { rest = try rest.minus(stated) }
   }
 
@@ -68,8 +124,19 @@ pub fn apportion(people: [Person]) -> List<Allotment>? {
 
 pub type Terms { pub readonly grantors: List<Person>, pub readonly grantees: List<Allotment> }
   claim sum(fractions(@grantees)) == one()
+  claim every grantee in @grantees {
+    grantee.fraction.value() == grantee.person.portion(@grantees.map(each => each.person))
+  }
 
 pub fn terms_of(deed: Document, aliases: Aliases) -> Terms {
+  claim if succeeds {
+    result.grantors.size > 0 and stand_for(result.grantors, deed.grantors, aliases)
+  }
+
+  claim if succeeds {
+    stand_for(result.grantees.map(each => each.person), deed.grantees, aliases)
+  }
+
   if deed.grantors.is_empty() { fail Defect.no_grantor }
   if deed.grantees.is_empty() { fail Defect.no_grantee }
   grantors = identify(deed.grantors, aliases)

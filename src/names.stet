@@ -17,13 +17,13 @@ pub fn Aliases.new() -> Aliases {
   Aliases { approved_names: Map() }
 }
 
+pub spec fn Aliases.approved(self, name: Str) -> Str {
+  if @approved_names.get(name) is some(approved) { approved } else { name }
+}
+
 // The name under which a person is followed through the chain.
 pub fn Aliases.resolve(self, name: Str) -> Text {
-  claim if @approved_names.get(name) is some(approved) {
-    result == approved
-  } else {
-    result == name
-  }
+  claim result == @approved(name)
 
   @approved_names.get(name) else name
 }

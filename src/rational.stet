@@ -189,7 +189,7 @@ proof fn commutes(x: Rational, y: Rational) {
   unfold y.times(x)
 }
 
-proof fn associates(x: Rational, y: Rational, z: Rational) {
+pub proof fn associates(x: Rational, y: Rational, z: Rational) {
   claim x.plus(y).plus(z) == x.plus(y.plus(z))
   claim x.minus(y).minus(z) == x.minus(y.plus(z))
   claim x.plus(y).minus(z) == x.minus(z).plus(y)
