@@ -1,9 +1,12 @@
 // Follows a parcel's deeds from its first owners to its present ones.
-import ./deeds { Allotment, Defect, Person, Verdict }
+part proofs/chain
+
+import ./deeds { Allotment, Defect, Person, Verdict, stand_for }
 import ./fraction { Fraction }
 import ./index { Document }
 import ./names { Aliases }
-import ./ownership { Holding, Ownership, totals_one }
+import ./ownership { Holding, Owner, Ownership, totals_one }
+import ./rational { Rational, sum, zero }
 
 pub data Grant { grantor: Person, verdict: Verdict, now_holds: Fraction }
 pub data Receipt { grantee: Person, share: Fraction, now_holds: Fraction }
@@ -15,6 +18,37 @@ pub fn Link.is_break(self) -> Bool {
     :followed(grants, _) => grants.any(grant => grant.verdict is not :conveys(_))
     :defective(_) => true
   }
+}
+
+// What an owner is left with, going by the shares that are shown beside the deed's parties.
+spec fn Effect.leaves(self, owner: Owner, held: Rational) -> Rational {
+  :followed(grants, receipts) = self else return held
+  held.minus(sum(losses(grants, owner))).plus(sum(gains(receipts, owner)))
+}
+
+spec fn losses(grants: [Grant], owner: Owner) -> [Rational] {
+  grants.map(grant => grant.verdict.conveyed().only_if(grant.grantor.is_owner(owner)))
+}
+
+spec fn gains(receipts: [Receipt], owner: Owner) -> [Rational] {
+  receipts.map(receipt => receipt.share.value().only_if(receipt.grantee.is_owner(owner)))
+}
+
+// It shows the deed's own parties, and beside each grantee their portion of all that's conveyed.
+spec fn Effect.describes(self, deed: Document, aliases: Aliases) -> Bool {
+  :followed(grants, receipts) = self else return true
+  grantees = receipts.map(receipt => receipt.grantee)
+  conveyed = sum(grants.map(grant => grant.verdict.conveyed()))
+  stand_for(grants.map(grant => grant.grantor), deed.grantors, aliases)
+    and stand_for(grantees, deed.grantees, aliases)
+    and every receipt in receipts {
+      receipt.share.value() == conveyed.times(receipt.grantee.portion(grantees))
+    }
+}
+
+spec fn Effect.is_break(self) -> Bool {
+  :followed(grants, _) = self else return true
+  any grant in grants { grant.verdict is not :conveys(_) }
 }
 
 // Where the first owners came from.
@@ -64,22 +98,96 @@ fn presumed_owners(deed: Document, aliases: Aliases) -> List<Allotment>? {
 }
 
 fn follow(edit ownership: Ownership, deed: Document, aliases: Aliases) -> Effect {
-  terms = deeds.terms_of(deed, aliases) catch defect { return :defective(defect) }
-  var grants = List<Grant>(), conveyed = Fraction.zero()
-  verdicts = deeds.apply(edit ownership, terms)
-  for at, verdict in verdicts {
-    grantor = terms.grantors[at]
-    if verdict is :conveys(share) { conveyed = conveyed.plus(share) }
-    grants.push(Grant { grantor, verdict, now_holds: ownership.share_of(:named(grantor.name)) })
+  claim result.describes(deed, aliases)
+  claim if result is :followed(grants, _) {
+    every grant in grants {
+      grant.verdict.fits(grant.grantor, (old ownership).share(:named(grant.grantor.name)))
+        and grant.now_holds.value() == ownership.share(:named(grant.grantor.name))
+    }
   }
 
-  receipts = terms.grantees.map(portion => Receipt {
+  claim if result is :followed(_, receipts) {
+    every receipt in receipts {
+      receipt.now_holds.value() == ownership.share(:named(receipt.grantee.name))
+    }
+  }
+
+  // The shares that are shown are the ones that the ledger moved.
+  claim every owner: Owner {
+    ownership.share(owner) == result.leaves(owner, (old ownership).share(owner))
+  }
+
+  claim if has_no_known_owner(old ownership) {
+    result.is_break() and identical(ownership, old ownership)
+  }
+
+  terms = deeds.terms_of(deed, aliases) catch defect { return :defective(defect) }
+  verdicts = deeds.apply(edit ownership, terms)
+  grants = grants_of(terms.grantors, verdicts, ownership)
+  :followed(grants, receipts_of(terms.grantees, total_conveyed(verdicts), ownership))
+}
+
+spec fn has_no_known_owner(ownership: Ownership) -> Bool {
+  every name: Text { ownership.share(:named(name)) == zero() }
+}
+
+fn grants_of(grantors: [Person], verdicts: [Verdict], after: Ownership) -> List<Grant> {
+  proved require verdicts.size == grantors.size
+  claim result.map(grant => grant.grantor) == grantors
+  claim result.map(grant => grant.verdict.conveyed()) == deeds.conveyances(verdicts)
+  claim every at, grant in result {
+    grant.grantor == grantors[at]
+      and grant.verdict == verdicts[at]
+      and grant.now_holds.value() == after.share(:named(grant.grantor.name))
+  }
+
+  claim every owner: Owner {
+    losses(result, owner) == deeds.conveyances_by(verdicts, grantors, owner)
+  }
+
+  List.filled_by(grantors.size, at => Grant {
+    grantor: grantors[at],
+    verdict: verdicts[at],
+    now_holds: after.share_of(:named(grantors[at].name)),
+  })
+}
+
+fn total_conveyed(verdicts: [Verdict]) -> Fraction {
+  spec shares = deeds.conveyances(verdicts)
+  claim result.value() == sum(shares)
+
+  var total = Fraction.zero()
+  for at, verdict in verdicts {
+    invariant total.value() == sum(shares[..at])
+
+    proof rational.one_more(shares, at)
+    proof rational.identities(total.value())
+    if verdict is :conveys(share) { total = total.plus(share) }
+  }
+
+  total
+}
+
+fn receipts_of(grantees: [Allotment], conveyed: Fraction, after: Ownership) -> List<Receipt> {
+  claim result.map(receipt => receipt.grantee) == grantees.map(each => each.person)
+  claim every at, receipt in result {
+    receipt.grantee == grantees[at].person
+      and receipt.share.value() == conveyed.value().times(grantees[at].fraction.value())
+      and receipt.now_holds.value() == after.share(:named(receipt.grantee.name))
+  }
+
+  claim every owner: Owner {
+    sum(gains(result, owner)) == conveyed.value().times(sum(deeds.fractions_for(grantees, owner)))
+  }
+
+  receipts = grantees.map(portion => Receipt {
     grantee: portion.person,
     share: conveyed.times(portion.fraction),
-    now_holds: ownership.share_of(:named(portion.person.name)),
+    now_holds: after.share_of(:named(portion.person.name)),
   })
 
-  :followed(grants, receipts)
+  proof gains_are_portions(receipts, grantees, conveyed.value())
+  receipts
 }
 
 // `parcel_deeds` are in recording order. `given_owners` are the examiner's, and may be empty.

@@ -167,16 +167,24 @@ spec fn is_entitled(ownership: Ownership, grantor: Person) -> Bool {
     }
 }
 
+// What a grantor who held that much sets out to convey.
+pub spec fn Person.offer(self, held: Rational) -> Rational {
+  if @fraction is some(stated) { stated.value() } else { held }
+}
+
+pub spec fn Person.is_sound(self, held: Rational) -> Bool {
+  held != zero() and @offer(held).is_at_most(held)
+}
+
 // Whether this is the verdict for a grantor who held that much.
 pub spec fn Verdict.fits(self, grantor: Person, held: Rational) -> Bool {
-  offered = if grantor.fraction is some(stated) { stated.value() } else { held }
   match self {
-    :conveys(share) => held != zero() and offered.is_at_most(held) and share.value() == offered
+    :conveys(share) => grantor.is_sound(held) and share.value() == grantor.offer(held)
     :holds_nothing => held == zero()
     :holds_less(actual, stated) => held != zero()
-      and not offered.is_at_most(held)
+      and not grantor.is_sound(held)
       and actual.value() == held
-      and stated.value() == offered
+      and stated.value() == grantor.offer(held)
   }
 }
 
@@ -267,6 +275,8 @@ pub fn apply(edit ownership: Ownership, terms: Terms) -> List<Verdict> {
         .minus(sum(conveyances_by(result, terms.grantors, owner)))
         .plus(sum(conveyances(result)).times(sum(fractions_for(terms.grantees, owner))))
   }
+
+  claim identical(ownership, old ownership) or any verdict in result { verdict is :conveys(_) }
 
   // Nobody loses anything unless they are a grantor, and held what they conveyed.
   claim every owner: Owner {

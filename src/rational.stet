@@ -244,3 +244,16 @@ pub proof fn changes_add_up(
   associates(start, loss, next_loss)
   associates(start.minus(loss.plus(next_loss)), gain, next_gain)
 }
+
+pub proof fn common_factor(products: [Rational], values: [Rational], factor: Rational) {
+  require products.size == values.size
+  require every at in 0..values.size { products[at] == factor.times(values[at]) }
+  claim sum(products) == factor.times(sum(values))
+
+  identities(factor)
+  if values.last() is some(last) {
+    rest = values[..values.size - 1]
+    common_factor(products[..rest.size], rest, factor)
+    distributes(factor, sum(rest), last)
+  }
+}
