@@ -5,7 +5,7 @@ import ./deeds { Allotment, Defect, Person, Verdict, stand_for }
 import ./fraction { Fraction }
 import ./index { Document }
 import ./names { Aliases }
-import ./ownership { Holding, Owner, Ownership, totals_one }
+import ./ownership { Holding, Owner, Ownership, share_in, totals_one }
 import ./rational { Rational, sum, zero }
 
 pub data Grant { grantor: Person, verdict: Verdict, now_holds: Fraction }
@@ -14,6 +14,8 @@ pub type Effect = followed(grants: List<Grant>, receipts: List<Receipt>) | defec
 pub data Link { deed: Document, effect: Effect }
 
 pub fn Link.is_break(self) -> Bool {
+  claim result == @effect.is_break()
+
   match @effect {
     :followed(grants, _) => grants.any(grant => grant.verdict is not :conveys(_))
     :defective(_) => true
@@ -35,7 +37,7 @@ spec fn gains(receipts: [Receipt], owner: Owner) -> [Rational] {
 }
 
 // It shows the deed's own parties, and beside each grantee their portion of all that's conveyed.
-spec fn Effect.describes(self, deed: Document, aliases: Aliases) -> Bool {
+pub spec fn Effect.describes(self, deed: Document, aliases: Aliases) -> Bool {
   :followed(grants, receipts) = self else return true
   grantees = receipts.map(receipt => receipt.grantee)
   conveyed = sum(grants.map(grant => grant.verdict.conveyed()))
@@ -51,6 +53,31 @@ spec fn Effect.is_break(self) -> Bool {
   any grant in grants { grant.verdict is not :conveys(_) }
 }
 
+// An owner's share, found by adding up the links.
+spec fn share_after(first_owners: [Holding], links: [Link], owner: Owner) -> Rational {
+  link = links.last() else return share_in(first_owners, owner)
+  link.effect.leaves(owner, share_after(first_owners, links[..links.size - 1], owner))
+}
+
+// Each grantor is judged by what the earlier links left them. The deed is a break if, and only if,
+// one of them didn't hold what they set out to convey.
+spec fn Effect.is_judged(self, first_owners: [Holding], earlier: [Link]) -> Bool {
+  :followed(grants, _) = self else return true
+  (every grant in grants {
+    grant.verdict.fits(
+      grant.grantor,
+      share_after(first_owners, earlier, :named(grant.grantor.name)),
+    )
+  })
+    and @is_break() == any grant in grants {
+      not grant.grantor.is_sound(share_after(first_owners, earlier, :named(grant.grantor.name)))
+    }
+}
+
+spec fn are_judged(first_owners: [Holding], links: [Link]) -> Bool {
+  every at, link in links { link.effect.is_judged(first_owners, links[..at]) }
+}
+
 // Where the first owners came from.
 pub type Root = given | presumed(deed: Text) | not_found
 
@@ -59,9 +86,17 @@ pub type Chain {
   pub readonly first_owners: List<Holding>,
   pub readonly links: List<Link>,
   pub readonly owners: List<Holding>,
+  start: ProofOnly<Size>,  // The first owners are those just before this link.
 }
   // The shares that are reported total one, at both ends of the chain.
   claim totals_one(@first_owners) and totals_one(@owners)
+  // A deed that comes before the first owners are known is a break.
+  claim @start <= @links.size and every link in @links[..@start] { link.effect.is_break() }
+  claim are_judged(@first_owners, @links[@start..])
+  // The links add up to the present owners.
+  claim every owner: Owner {
+    share_in(@owners, owner) == share_after(@first_owners, @links[@start..], owner)
+  }
 
 pub fn Chain.past_and_present_owners(self) -> Set<Text> {
   var names = Set<Text>()
@@ -192,18 +227,39 @@ fn receipts_of(grantees: [Allotment], conveyed: Fraction, after: Ownership) -> L
 
 // `parcel_deeds` are in recording order. `given_owners` are the examiner's, and may be empty.
 pub fn build(parcel_deeds: [Document], aliases: Aliases, given_owners: [Allotment]) -> Chain {
+  // Every deed gets a link, in the same order.
+  claim result.links.map(link => link.deed) == parcel_deeds
+  claim every link in result.links { link.effect.describes(link.deed, aliases) }
+  claim given_owners.is_empty() or (result.root is :given and result.start == 0)
+
   var ownership = starting_with(given_owners), links = List<Link>()
   var root: Root = if given_owners.is_empty() { :not_found } else { :given }
   var first_owners = ownership.holdings()
-  for deed in parcel_deeds {
+  spec var start = 0
+  for at, deed in parcel_deeds {
+    invariant links.size == at and every i in 0..at { links[i].deed == parcel_deeds[i] }
+    invariant every link in links { link.effect.describes(link.deed, aliases) }
+    invariant given_owners.is_empty() or (root is :given and start == 0)
+    invariant 0 <= start <= links.size and every link in links[..start] { link.effect.is_break() }
+    invariant if root is :not_found {
+      has_no_known_owner(ownership) and every link in links { link.effect.is_break() }
+    }
+
+    invariant totals_one(first_owners) and lead_to(first_owners, links[start..], ownership)
+
     if root is :not_found and presumed_owners(deed, aliases) is some(owners) {
       ownership = starting_with(owners)
       root = :presumed(deed.number)
       first_owners = ownership.holdings()
+      spec start = links.size
     }
 
-    links.push(Link { deed, effect: follow(edit ownership, deed, aliases) })
+    spec (earlier, before) = (links[start..], ownership)
+    link = Link { deed, effect: follow(edit ownership, deed, aliases) }
+    proof one_more_link(first_owners, earlier, link, before, ownership)
+    links.push(link)
+    prove links[start..] == earlier + [links[at]]
   }
 
-  Chain { root, first_owners, links, owners: ownership.holdings() }
+  Chain { root, first_owners, links, owners: ownership.holdings(), start: proof_only(start) }
 }

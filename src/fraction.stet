@@ -17,12 +17,11 @@ pub spec fn Fraction.equals(self, top: Int, bottom: Int) -> Bool {
   @top() * bottom == top * @bottom()
 }
 
-fn divide_exactly(number: Nat, divisor: Nat) -> Nat {
-  claim result.value() * divisor.value() == number.value()
+fn divide_exactly(number: Nat, divisor: Nat) -> Nat? {
+  claim if result is some(quotient) { quotient.value() * divisor.value() == number.value() }
 
-  division = number.div_rem(divisor) else panic("a common divisor isn't zero")
-  if not division.remainder.is_zero() { panic("a common divisor leaves no remainder") }
-  division.quotient
+  division = try number.div_rem(divisor)
+  if division.remainder.is_zero() { division.quotient } else { none }
 }
 
 // Returns the fraction in lowest terms.
@@ -35,8 +34,8 @@ pub fn Fraction.of(numerator: Nat, denominator: Nat) -> Fraction {
 
   common = numerator.gcd(denominator)
   Fraction {
-    numerator: divide_exactly(numerator, common),
-    denominator: divide_exactly(denominator, common),
+    numerator: divide_exactly(numerator, common) else panic("a divisor leaves no remainder"),
+    denominator: divide_exactly(denominator, common) else panic("a divisor leaves no remainder"),
   }
 }
 

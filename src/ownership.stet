@@ -1,4 +1,6 @@
 // Who holds what share of one parcel.
+part proofs/ownership
+
 import big { Nat }
 import ./fraction { Fraction }
 import ./rational { Rational, ratio }
@@ -32,6 +34,7 @@ pub spec fn Ownership.holds(self, owner: Owner, share: Fraction) -> Bool {
 
 pub fn Ownership.new() -> Ownership {
   claim result.units_of(:unknown) == result.all_units()
+  claim every name: Text { result.share(:named(name)) == rational.zero() }
 
   var units = Map<Owner, Nat>()
   units[:unknown] = Nat.from_u64(1)
@@ -73,17 +76,18 @@ pub spec fn totals_one(holdings: [Holding]) -> Bool {
   rational.sum(holdings.map(holding => holding.share.value())) == rational.one()
 }
 
+pub spec fn share_in(holdings: [Holding], owner: Owner) -> Rational {
+  holding = holdings.first_where(each => each.owner == owner) else return rational.zero()
+  holding.share.value()
+}
+
 pub fn Ownership.holdings(self) -> List<Holding> {
   claim totals_one(result)
+  claim every owner: Owner { share_in(result, owner) == @share(owner) }
 
   owners = @owners()
   holdings = owners.map(owner => Holding { owner, share: @share_of(owner) })
-  proof {
-    shares = holdings.map(holding => holding.share.value())
-    rational.common_denominator(shares, owners.map(owner => @units_of(owner)), @all_units())
-    rational.equal_ratios(@all_units(), @all_units(), 1, 1)
-  }
-
+  proof holdings_are_complete(self, owners, holdings)
   holdings
 }
 
@@ -100,14 +104,6 @@ fn multiply_all(edit units: Map<Owner, Nat>, factor: Nat) {
   }
 
   proof scaled_total(before.values(), units.values(), factor.value())
-}
-
-proof fn scaled_total(before: [Nat], after: [Nat], factor: Int) {
-  require after.size == before.size
-  require every i in 0..after.size { after[i].value() == factor * before[i].value() }
-  claim after.sum(held => held.value()) == factor * before.sum(held => held.value())
-
-  if after.size > 0 { scaled_total(before[1..], after[1..], factor) }
 }
 
 // Cuts every unit into `factor` smaller ones, which changes nobody's share.
@@ -181,39 +177,6 @@ pub fn Ownership.transfer(edit self, grantor: Owner, grantee: Owner, share: Frac
   }
 
   true
-}
-
-proof fn units_to_shares(
-  before: Ownership,
-  after: Ownership,
-  owner: Owner,
-  grantor: Owner,
-  grantee: Owner,
-  share: Fraction,
-) {
-  (a, b) = (before.units_of(owner), before.all_units())
-  (c, d) = (after.units_of(owner), after.all_units())
-
-  require (c * b - a * d) * share.bottom() == gain(owner, grantor, grantee) * share.top() * d * b
-
-  claim after.share(owner)
-    == before.share(owner)
-      .minus(share.value().only_if(owner == grantor))
-      .plus(share.value().only_if(owner == grantee))
-
-  (e, f) = if owner == grantor { (share.top(), share.bottom()) } else { (0, 1) }
-  (g, h) = if owner == grantee { (share.top(), share.bottom()) } else { (0, 1) }
-  rational.difference_of_ratios(a, b, e, f)
-  rational.sum_of_ratios(a * f - e * b, b * f, g, h)
-  rational.equal_ratios(c, d, (a * f - e * b) * h + g * b * f, b * f * h)
-  prove if gain(owner, grantor, grantee) == 0 { c * b == a * d }
-  cases owner == grantor, owner == grantee
-}
-
-// If a/b is at most `held`, so is the equal fraction c/d.
-proof fn within_holding(a: Int, b: Int, c: Int, d: Int, held: Int) {
-  require b > 0, d > 0, c * b == a * d, a <= held * b
-  claim c <= d * held
 }
 
 // Whether the owner's share is at least what it was.

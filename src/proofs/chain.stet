@@ -15,3 +15,33 @@ proof fn gains_are_portions(receipts: [Receipt], grantees: [Allotment], conveyed
     rational.common_factor(gains(receipts, owner), deeds.fractions_for(grantees, owner), conveyed)
   }
 }
+
+spec fn lead_to(first_owners: [Holding], links: [Link], ownership: Ownership) -> Bool {
+  are_judged(first_owners, links) and every owner: Owner {
+    ownership.share(owner) == share_after(first_owners, links, owner)
+  }
+}
+
+proof fn one_more_link(
+  first_owners: [Holding],
+  links: [Link],
+  link: Link,
+  before: Ownership,
+  after: Ownership,
+) {
+  require lead_to(first_owners, links, before)
+  require if link.effect is :followed(grants, _) {
+    every grant in grants {
+      grant.verdict.fits(grant.grantor, before.share(:named(grant.grantor.name)))
+    }
+  }
+
+  require every owner: Owner {
+    after.share(owner) == link.effect.leaves(owner, before.share(owner))
+  }
+
+  claim lead_to(first_owners, links + [link], after)
+
+  prove link.effect.is_judged(first_owners, links)
+  prove every at in 0..=links.size { (links + [link])[..at] == links[..at] }
+}
