@@ -1,7 +1,9 @@
 // Assembles the lines of the index into documents.
+part proofs/index
+
 import time { Date }
-import ./input { BadLine, Damaged, Problem }
-import ./layout { Line, Party }
+import ./input { BadLine, Damaged, Problem, RawLine }
+import ./layout { Heading, Line, Party }
 
 pub type Kind = deed | mortgage | release | other
 
@@ -27,7 +29,31 @@ pub fn Document.is_only_for_other_parcels(self, parcel: Str) -> Bool {
   not @parcels.is_empty() and not @parcels.has(parcel)
 }
 
+// One thing that a line says about its document.
+spec type Entry = parcel(Text) | reference(Text) | grantor(Party) | grantee(Party)
+
+spec fn says(line: Line, entry: Entry) -> Bool {
+  match entry {
+    :parcel(parcel) => line.parcel == parcel
+    :reference(number) => line.reference == number
+    :grantor(party) => line.grantor == party
+    :grantee(party) => line.grantee == party
+  }
+}
+
+// Whether it's what that many lines with this entry would leave. A party is kept once for each.
+spec fn Document.reflects(self, entry: Entry, count: Int) -> Bool {
+  match entry {
+    :parcel(parcel) => @parcels.has(parcel) == (count > 0)
+    :reference(number) => @references.has(number) == (count > 0)
+    :grantor(party) => @grantors.count_of(party) == count
+    :grantee(party) => @grantees.count_of(party) == count
+  }
+}
+
 fn Document.add(edit self, line: Line) {
+  claim @extends(old self, line)
+
   if line.parcel is some(parcel) { @parcels.push_unique(parcel) }
   if line.reference is some(reference) { @references.push_unique(reference) }
   if line.grantor is some(grantor) { @grantors.push(grantor) }
@@ -37,11 +63,54 @@ fn Document.add(edit self, line: Line) {
 // Documents by number.
 pub type Index = Map<Text, Document>
 
+pub spec fn is_by_number(index: Index) -> Bool {
+  every number, document in index { document.number == number }
+}
+
+spec fn mentions(lines: [Line], number: Str, entry: Entry) -> Int {
+  lines.count(line => line.document == number and says(line, entry))
+}
+
+spec fn opens(line: Line, document: Document) -> Bool {
+  line.document == document.number
+    and line.heading is some(heading)
+    and heading.recorded == document.recorded
+    and heading.code == document.code
+    and kind_of(heading.code) == document.kind
+}
+
+// It has all that the lines with its number say, and nothing else.
+spec fn Document.is_made_of(self, lines: [Line]) -> Bool {
+  (any line in lines { opens(line, self) })
+    and every entry: Entry { @reflects(entry, mentions(lines, @number, entry)) }
+}
+
+spec fn is_assembled(index: Index, lines: [Line]) -> Bool {
+  is_by_number(index)
+    and (every line in lines { index.has(line.document) })
+    and every _, document in index { document.is_made_of(lines) }
+}
+
 // A continuation line belongs to the document whose number it carries, wherever it is in the file.
-fn attach_continuations(edit index: Index, take continuations: List<(Int, Line)>) {
+fn attach_continuations(
+  edit index: Index,
+  take continuations: List<(Int, Line)>,
+  headings: ProofOnly<List<Line>>,
+) {
+  proved require is_assembled(index, headings)
+  claim if succeeds {
+    is_assembled(index, headings + continuations.map(each => each.1))
+  }
+
+  spec unsorted = continuations
   continuations.sort_by_int(((_, line)) => line.sequence)
+  spec sorted = continuations
+  spec lines = sorted.map(each => each.1)
   var last_sequences = Map<Text, Int>(), bad_lines = List<BadLine>()
-  for (number, line) in take continuations {
+  for at, (number, line) in take continuations {
+    invariant if bad_lines.is_empty() { is_assembled(index, headings + lines[..at]) }
+
+    spec before = index
     edit document = index.get(line.document) else {
       bad_lines.push(BadLine { number, message: "document {line.document} has no line 1" })
       continue
@@ -55,40 +124,99 @@ fn attach_continuations(edit index: Index, take continuations: List<(Int, Line)>
     }
 
     document.add(line)
+    proof if bad_lines.is_empty() {
+      one_more_continuation(before, index, headings + lines[..at], line)
+    }
+
+    prove headings + lines[..at] + [line] == headings + lines[..at + 1]
   }
 
   if not bad_lines.is_empty() {
     fail Damaged { lines: bad_lines.sorted_by(bad => bad.number) }
   }
+
+  proof order_is_ignored(index, headings + lines, headings + unsorted.map(each => each.1))
 }
 
 fn repeated(line: Line) -> Text {
   "document {line.document} already has a line {line.sequence}"
 }
 
+fn Document.new(line: Line, heading: Heading) -> Document {
+  proved require line.heading == heading
+  claim opens(line, result)
+  claim every entry: Entry {
+    result.reflects(entry, if says(line, entry) { 1 } else { 0 })
+  }
+
+  var document = Document {
+    number: line.document,
+    recorded: heading.recorded,
+    code: heading.code,
+    kind: kind_of(heading.code),
+  }
+
+  document.add(line)
+  document
+}
+
+fn read_line(raw: RawLine) -> Line { layout.parse_line(input.decode(raw.bytes)) }
+
+fn readable(raw: RawLine) -> Line? {
+  read_line(raw) catch _ { return none }
+}
+
 // Any damage refuses the whole index, since an unreadable line could be about any parcel.
 pub fn read_index(file: [u8]) -> Index {
-  var index = Map<Text, Document>(), continuations = List<(Int, Line)>()
-  input.each_line(file, (number, text) => {
-    line = layout.parse_line(text)
+  // No line is dropped, or attached to the wrong document.
+  spec raws = input.lines(file)
+  claim if succeeds {
+    every raw in raws { readable(raw) is not none }
+  }
+
+  claim if succeeds { is_assembled(result, raws.filter_map(raw => readable(raw))) }
+  claim if succeeds { is_by_number(result) }
+
+  var index = Map<Text, Document>()
+  var continuations = List<(Int, Line)>()
+  var bad_lines = List<BadLine>()
+  spec var headings = List<Line>()
+  spec var lines = List<Line>()
+  for at, raw in input.lines(file) {
+    invariant is_assembled(index, headings)
+    invariant is_permutation(headings + continuations.map(each => each.1), lines)
+    invariant if bad_lines.is_empty() { lines == raws[..at].filter_map(each => readable(each)) }
+    invariant if bad_lines.is_empty() {
+      every each in raws[..at] { readable(each) is not none }
+    }
+
+    line = read_line(raw) catch problem {
+      bad_lines.push(BadLine { number: raw.number, message: problem.message })
+      continue
+    }
+
     heading = line.heading else {
-      continuations.push((number, line))
-      return
+      spec lines = lines + [line]
+      continuations.push((raw.number, line))
+      continue
     }
 
-    if index.has(line.document) { fail Problem { message: repeated(line) } }
-    var document = Document {
-      number: line.document,
-      recorded: heading.recorded,
-      code: heading.code,
-      kind: kind_of(heading.code),
+    if index.has(line.document) {
+      bad_lines.push(BadLine { number: raw.number, message: repeated(line) })
+      continue
     }
 
-    document.add(line)
-    index[line.document] = document
-  })
+    spec before = index
+    index[line.document] = Document(line, heading)
+    proof one_more_heading(before, index, headings, line)
+    spec headings = headings + [line]
+    spec lines = lines + [line]
+  }
 
-  attach_continuations(edit index, continuations)
+  if not bad_lines.is_empty() { fail Damaged { lines: bad_lines } }
+  spec attached = headings + continuations.map(each => each.1)
+  attach_continuations(edit index, continuations, proof_only(headings))
+  proof order_is_ignored(index, attached, lines)
   index
 }
 

@@ -8,7 +8,9 @@ pub data BadLine { number: Int, message: Text }
 // A file that was refused, with its faults in the order of their lines.
 pub data Damaged { lines: List<BadLine> }
 
-fn decode(bytes: [u8]) -> Str {
+pub fn decode(bytes: [u8]) -> Str {
+  claim if succeeds { result == bytes }
+
   text = bytes.utf8() else fail Problem { message: "the line isn't UTF-8" }
   for char in text.chars {
     if char.is_unsafe_to_print() {
@@ -25,16 +27,43 @@ fn is_comment(line: [u8]) -> Bool {
   line == "#" or (line.starts_with("# ") and not line.has('\r'))
 }
 
-// Passes `handle` the number and text of each line that isn't blank or a comment. It goes on past a
-// bad line and fails at the end, so that the user can mend them all at once.
-pub fn each_line(file: [u8], handle: fn(Int, Str) fails Problem) {
-  var bad_lines = List<BadLine>(), number = 0
-  for raw_line in (file.strip_prefix("\u{feff}") else file).split('\n') {
+pub data RawLine { number: Int, bytes: [u8] }
+
+spec fn is_content(line: [u8]) -> Bool {
+  line.trim().size > 0 and line != "#" and (not line.starts_with("# ") or line.has('\r'))
+}
+
+spec fn content_of(parts: [[u8]]) -> [[u8]] {
+  parts.map(part => part.strip_suffix("\r") else part).filter(line => is_content(line))
+}
+
+// Every line that isn't blank or a comment.
+pub fn lines(file: [u8]) -> List<RawLine> {
+  spec parts = (file.strip_prefix("\u{feff}") else file).parts('\n')
+  claim result.map(line => line.bytes) == content_of(parts)
+
+  var found = List<RawLine>(), number = 0
+  for part in (file.strip_prefix("\u{feff}") else file).split('\n') {
+    invariant 0 <= number <= parts.size and _rest.remaining() == parts[number..]
+    invariant found.map(line => line.bytes) == content_of(parts[..number])
+
     number += 1
-    line = raw_line.strip_suffix("\r") else raw_line
-    if line.trim().is_empty() or is_comment(line) { continue }
-    handle(number, decode(line)) catch problem {
-      bad_lines.push(BadLine { number, message: problem.message })
+    bytes = part.strip_suffix("\r") else part
+    if not bytes.trim().is_empty() and not is_comment(bytes) {
+      found.push(RawLine { number, bytes })
+    }
+  }
+
+  found
+}
+
+// Passes `handle` the number and text of each of those lines. It goes on past a bad line and fails
+// at the end, so that the user can mend them all at once.
+pub fn each_line(file: [u8], handle: fn(Int, Str) fails Problem) {
+  var bad_lines = List<BadLine>()
+  for line in lines(file) {
+    handle(line.number, decode(line.bytes)) catch problem {
+      bad_lines.push(BadLine { number: line.number, message: problem.message })
     }
   }
 
