@@ -228,9 +228,15 @@ pub fn sortable_number(number: Str) -> List<u8> {
   })
 }
 
+pub spec fn is_by_date(documents: [Document]) -> Bool {
+  every j in 0..documents.size {
+    every i in 0..j { documents[i].recorded <= documents[j].recorded }
+  }
+}
+
 // By date, and within a day by number.
 pub fn in_recording_order(documents: [Document]) -> List<Document> {
-  claim is_permutation(result, documents)
+  claim is_permutation(result, documents) and is_by_date(result)
 
   documents.sorted_by(each => (each.recorded, sortable_number(each.number), each.number[..]))
 }

@@ -32,22 +32,35 @@ fn pair_one(mortgage: Document, documents: [Document], parcel: Str) -> Pairing {
   Pairing { mortgage, release: documents.first_where(each => closes(each, mortgage, parcel)) }
 }
 
-// Returns each mortgage on the parcel, with the first release that closes it.
-pub fn pair(documents: [Document], parcel: Str) -> List<Pairing> {
-  // No mortgage is left out.
-  claim every document in documents {
+// No mortgage on the parcel is left out, and nothing else is taken for one.
+pub spec fn has_every_mortgage(pairings: [Pairing], documents: [Document], parcel: Str) -> Bool {
+  (every document in documents {
     if document.kind == :mortgage and document.parcels.has(parcel) {
-      any pairing in result { pairing.mortgage == document }
+      any pairing in pairings { pairing.mortgage == document }
     }
-  }
+  })
+    and every pairing in pairings {
+      documents.has(pairing.mortgage)
+        and pairing.mortgage.kind == :mortgage
+        and pairing.mortgage.parcels.has(parcel)
+    }
+}
 
-  claim every pairing in result {
+// Each mortgage is open unless one of the documents is a release of it.
+pub spec fn has_every_release(pairings: [Pairing], documents: [Document], parcel: Str) -> Bool {
+  every pairing in pairings {
     if pairing.release is some(release) {
       documents.has(release) and is_release_of(release, pairing.mortgage, parcel)
     } else {
       every document in documents { not is_release_of(document, pairing.mortgage, parcel) }
     }
   }
+}
+
+// Returns each mortgage on the parcel, with the first release that closes it.
+pub fn pair(documents: [Document], parcel: Str) -> List<Pairing> {
+  claim has_every_mortgage(result, documents, parcel)
+  claim has_every_release(result, documents, parcel)
 
   // A buyer is never told that a debt is gone when nothing on record mentions it.
   claim every pairing in result {

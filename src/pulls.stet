@@ -32,7 +32,7 @@ pub spec fn covers_breaks(pulls: [Pull], chain: Chain) -> Bool {
 
 pub spec fn covers_open_mortgages(pulls: [Pull], pairings: [Pairing]) -> Bool {
   every pairing in pairings {
-    if pairing.is_open() {
+    if pairing.release is none {
       any pull in pulls { pull.number == pairing.mortgage.number }
     }
   }
@@ -43,7 +43,7 @@ fn assumes_portions(link: Link) -> Bool {
     and receipts.count(each => each.grantee.fraction is none) > 1
 }
 
-pub fn for_chain(chain: Chain) -> List<Pull> {
+fn for_chain(chain: Chain) -> List<Pull> {
   claim covers_breaks(result, chain)
 
   var root = List<Pull>()
@@ -55,11 +55,19 @@ pub fn for_chain(chain: Chain) -> List<Pull> {
     + assumed.map(link => Pull { number: link.deed.number, reason: :portions_assumed })
 }
 
-pub fn for_mortgages(pairings: [Pairing]) -> List<Pull> {
+fn for_mortgages(pairings: [Pairing]) -> List<Pull> {
   claim covers_open_mortgages(result, pairings)
 
   open = pairings.filter(pairing => pairing.is_open())
   open.map(pairing => Pull { number: pairing.mortgage.number, reason: :open_mortgage })
+}
+
+// The whole list, given what else is in doubt.
+pub fn list(chain: Chain, pairings: [Pairing], doubts: [Pull]) -> List<Pull> {
+  claim covers_breaks(result, chain) and covers_open_mortgages(result, pairings)
+  claim every pull in doubts { result.has(pull) }
+
+  for_chain(chain) + for_mortgages(pairings) + doubts
 }
 
 fn is_by_every_lender(release: Document, mortgage: Document, aliases: Aliases) -> Bool {

@@ -1,24 +1,103 @@
 // Searches the index for everything that bears on one parcel.
+part proofs/search
+
 import ./chain { Chain }
 import ./deeds { Allotment }
-import ./index { Document, Index, in_recording_order }
-import ./mortgages { Pairing }
+import ./index { Document, Index, in_recording_order, is_by_date, is_by_number }
+import ./mortgages { Pairing, has_every_mortgage, has_every_release }
 import ./names { Aliases }
 import ./pulls { Pull }
 
 pub data Findings { parcel: Text, chain: Chain, mortgages: List<Pairing>, pulls: List<Pull> }
 
+type Referrers = Map<Str, List<Str>>
+
+spec fn refers(referrers: Referrers, number: Str, reference: Str) -> Bool {
+  referrers.get(reference) is some(numbers) and numbers.has(number)
+}
+
+// For each document number, the documents that reference it.
+fn referrers_in(index: Index) -> Referrers {
+  claim every number, document in index {
+    every reference in document.references { refers(result, number, reference) }
+  }
+
+  var referrers = Map<Str, List<Str>>()
+  for number, document in index {
+    invariant every done, earlier in index {
+      _rest.has(done) or every each in earlier.references { refers(referrers, done, each) }
+    }
+
+    spec before = referrers
+    for at, reference in document.references {
+      invariant every from: Text {
+        every to: Text {
+          if refers(before, from, to) { refers(referrers, from, to) }
+        }
+      }
+
+      invariant every each in document.references[..at] { refers(referrers, number, each) }
+
+      referrers.get_or_insert(reference, []).push(number)
+    }
+  }
+
+  referrers
+}
+
+// Nothing is missing that lists the parcel, or that refers to one of these which may affect it.
+spec fn is_complete(related: [Document], index: Index, parcel: Str) -> Bool {
+  (every _, document in index {
+    if document.parcels.has(parcel) { related.has(document) }
+  })
+    and every earlier in related {
+      if earlier.parcels.size == 0 or earlier.parcels.has(parcel) {
+        every _, document in index {
+          if document.references.has(earlier.number) { related.has(document) }
+        }
+      }
+    }
+}
+
+// Each is from the index, and none is here twice.
+spec fn is_drawn_from(documents: [Document], index: Index) -> Bool {
+  every document in documents {
+    index.get(document.number) == document and documents.count_of(document) == 1
+  }
+}
+
 // The documents that list the parcel, and those that refer back to them. References are followed
 // through documents that list no parcel, but not on into another parcel's history.
 fn related_documents(index: Index, parcel: Str) -> List<Document> {
-  var referrers = Map<Str, List<Str>>(), pending = List<Str>()
+  proved require is_by_number(index)
+  claim is_complete(result, index, parcel) and is_drawn_from(result, index)
+  claim result.is_empty() == every _, document in index { not document.parcels.has(parcel) }
+
+  referrers = referrers_in(index)
+  var pending = List<Str>()
   for number, document in index {
     if document.parcels.has(parcel) { pending.push(number) }
-    for reference in document.references { referrers.get_or_insert(reference, []).push(number) }
   }
 
   var seen = Set<Str>(), related = List<Document>()
   while pending.pop() is some(number) {
+    invariant is_drawn_from(related, index)
+    invariant every key, each in index { seen.has(key) == related.has(each) }
+    invariant every key, each in index {
+      if each.parcels.has(parcel) { seen.has(key) or pending.has(key) }
+    }
+
+    invariant every earlier in related {
+      if earlier.parcels.size == 0 or earlier.parcels.has(parcel) {
+        every key, each in index {
+          if each.references.has(earlier.number) { seen.has(key) or pending.has(key) }
+        }
+      }
+    }
+
+    invariant (pending.is_empty() and related.is_empty())
+      or any _, each in index { each.parcels.has(parcel) }
+
     if not seen.add(number) { continue }
     document = index[number]
     related.push(document)
@@ -27,7 +106,18 @@ fn related_documents(index: Index, parcel: Str) -> List<Document> {
     }
   }
 
-  in_recording_order(related)
+  related
+}
+
+// Each deed that the index lists for the parcel has one link, in order of date, and no other has.
+spec fn has_every_deed(title: Chain, index: Index, parcel: Str, aliases: Aliases) -> Bool {
+  deeds = title.links.map(link => link.deed)
+  is_drawn_from(deeds, index)
+    and is_by_date(deeds)
+    and (every _, document in index {
+      deeds.has(document) == (document.kind == :deed and document.parcels.has(parcel))
+    })
+    and every link in title.links { link.effect.describes(link.deed, aliases) }
 }
 
 // Returns none if no document lists the parcel, since an empty report would look like a clean one.
@@ -37,26 +127,31 @@ pub fn examine(
   aliases: Aliases,
   given_owners: [Allotment] = [],
 ) -> Findings? {
+  proved require is_by_number(index)
+  claim (result is none) == every _, document in index { not document.parcels.has(parcel) }
+
+  claim if result is some(found) { has_every_deed(found.chain, index, parcel, aliases) }
+  claim if result is some(found) { has_every_mortgage(found.mortgages, index.values(), parcel) }
+  claim if result is some(found) { has_every_release(found.mortgages, index.values(), parcel) }
+
   // Every break and every open mortgage is on the list to pull.
   claim if result is some(found) {
     pulls.covers_breaks(found.pulls, found.chain)
       and pulls.covers_open_mortgages(found.pulls, found.mortgages)
   }
 
-  related = related_documents(index, parcel)
-  if related.is_empty() { return none }
+  unordered = related_documents(index, parcel)
+  if unordered.is_empty() { return none }
 
+  related = in_recording_order(unordered)
+  proof order_is_ignored(unordered, related, index, parcel)
   parcel_deeds = related.filter(each => each.kind == :deed and each.parcels.has(parcel))
   title = chain.build(parcel_deeds, aliases, given_owners)
+  proof no_deed_is_missed(title, related, index, parcel, aliases)
   pairings = mortgages.pair(related, parcel)
-  Findings {
-    parcel,
-    chain: title,
-    mortgages: pairings,
-    pulls: pulls.for_chain(title)
-      + pulls.for_mortgages(pairings)
-      + pulls.for_others(related, pairings, parcel, aliases)
-      + pulls.for_references(related, index, parcel)
-      + pulls.for_names(related, index, title, aliases),
-  }
+  proof no_mortgage_is_missed(pairings, related, index, parcel)
+  doubts = pulls.for_others(related, pairings, parcel, aliases)
+    + pulls.for_references(related, index, parcel)
+    + pulls.for_names(related, index, title, aliases)
+  Findings { parcel, pulls: pulls.list(title, pairings, doubts), chain: title, mortgages: pairings }
 }

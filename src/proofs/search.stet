@@ -1,0 +1,43 @@
+// Lemmas that carry what's true of the documents that were found over to the whole index.
+part of search
+
+proof fn order_is_ignored(found: [Document], ordered: [Document], index: Index, parcel: Str) {
+  require is_permutation(ordered, found),
+    is_complete(found, index, parcel),
+    is_drawn_from(found, index)
+  claim is_complete(ordered, index, parcel) and is_drawn_from(ordered, index)
+
+  prove every document: Document { ordered.has(document) == found.has(document) }
+}
+
+proof fn no_deed_is_missed(
+  title: Chain,
+  related: [Document],
+  index: Index,
+  parcel: Str,
+  aliases: Aliases,
+) {
+  deeds = related.filter(each => each.kind == :deed and each.parcels.has(parcel))
+
+  require is_complete(related, index, parcel), is_drawn_from(related, index), is_by_date(related)
+  require title.links.map(link => link.deed) == deeds
+  require every link in title.links { link.effect.describes(link.deed, aliases) }
+
+  claim has_every_deed(title, index, parcel, aliases)
+
+  prove is_drawn_from(deeds, index)
+  prove is_by_date(deeds)
+}
+
+proof fn no_mortgage_is_missed(
+  pairings: [Pairing],
+  related: [Document],
+  index: Index,
+  parcel: Str,
+) {
+  require is_complete(related, index, parcel), is_drawn_from(related, index)
+  require has_every_mortgage(pairings, related, parcel),
+    has_every_release(pairings, related, parcel)
+  claim has_every_mortgage(pairings, index.values(), parcel)
+  claim has_every_release(pairings, index.values(), parcel)
+}
