@@ -1,10 +1,15 @@
 // People's names, and the aliases that the examiner has approved.
 import unicode
-import ./input { Problem }
+import ./input { Problem, RawLine }
 
 // A name, parcel or document number in the form that's compared and printed. Only case, spacing and
 // the encoding of accents are ignored. Anything looser would be a guess that two people are one.
 pub fn normalize(text: Str) -> Text {
+  // An ASCII name keeps every word, and every letter and mark in it.
+  claim if text.is_ascii() {
+    result == text.word_list().join(" ").map(byte => byte.upper_ascii())
+  }
+
   if text.is_ascii() { return text.words().list().join(" ").upper_ascii() }
   unicode.nfc(unicode.upper(unicode.words(text).join(" ")))
 }
@@ -28,13 +33,35 @@ pub fn Aliases.resolve(self, name: Str) -> Text {
   @approved_names.get(name) else name
 }
 
+// The alias and the approved name, if the line has just those.
+fn parse_pair(text: Str) -> (Text, Text)? {
+  [alias, approved] = text.split('=').map(normalize) else return none
+  if alias.is_empty() or approved.is_empty() { none } else { (alias, approved) }
+}
+
+spec fn approves(lines: [RawLine], alias: Str, approved: Str) -> Bool {
+  any line in lines {
+    line.bytes.utf8() is some(text)
+      and parse_pair(text) is some(pair)
+      and pair.0 == alias
+      and pair.1 == approved
+  }
+}
+
 // Reads lines of the form `ALIAS = APPROVED NAME`. Aliases can't be chained or given two meanings,
 // so one mistaken line can't merge two people who each have a line of their own.
 pub fn read_aliases(file: [u8]) -> Aliases {
+  // A name only stands for another if a line of the file says so.
+  spec lines = input.lines(file)
+  claim if succeeds {
+    every alias, approved in result.approved_names { approves(lines, alias, approved) }
+  }
+
   var approved_names = Map<Text, Text>(), targets = Set<Text>()
   input.each_line(file, (_, text) => {
-    [alias, approved] = text.split('=').map(normalize) else fail expected_pair()
-    if alias.is_empty() or approved.is_empty() { fail expected_pair() }
+    invariant every key, name in approved_names { approves(lines, key, name) }
+
+    (alias, approved) = parse_pair(text) else fail expected_pair()
     if alias == approved { return }
     if approved_names.get(alias) is some(earlier) and earlier != approved {
       fail Problem { message: "{alias} is already an alias of {earlier}" }

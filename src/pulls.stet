@@ -71,6 +71,13 @@ pub fn list(chain: Chain, pairings: [Pairing], doubts: [Pull]) -> List<Pull> {
 }
 
 fn is_by_every_lender(release: Document, mortgage: Document, aliases: Aliases) -> Bool {
+  claim result
+    == (mortgage.grantees.size > 0 and every lender in mortgage.grantees {
+      any signer in release.grantors {
+        aliases.approved(signer.name) == aliases.approved(lender.name)
+      }
+    })
+
   signers = Set.of(release.grantors.map(party => aliases.resolve(party.name)))
   not mortgage.grantees.is_empty()
     and mortgage.grantees.all(lender => signers.has(aliases.resolve(lender.name)))
@@ -142,13 +149,36 @@ fn has_no_known_parcel(document: Document, index: Index) -> Bool {
     )
 }
 
+spec fn names_any(document: Document, names: Set<Text>, aliases: Aliases) -> Bool {
+  any party in document.grantors + document.grantees { names.has(aliases.approved(party.name)) }
+}
+
+fn first_named(document: Document, owners: Set<Text>, aliases: Aliases) -> Text? {
+  claim (result is not none) == names_any(document, owners, aliases)
+
+  names = (document.grantors + document.grantees).map(party => aliases.resolve(party.name))
+  names.first_where(name => owners.has(name))
+}
+
 // A judgment, or a deed whose parcel was left blank, can only be found by name.
-pub fn for_names(related: [Document], index: Index, chain: Chain, aliases: Aliases) -> List<Pull> {
+pub fn for_names(
+  related: [Document],
+  index: Index,
+  owners: Set<Text>,
+  aliases: Aliases,
+) -> List<Pull> {
+  claim every number, document in index {
+    if document.parcels.size == 0
+        and document.references.size == 0
+        and names_any(document, owners, aliases) {
+      (any each in related { each.number == number })
+        or any pull in result { pull.number == number }
+    }
+  }
+
   known = Set.of(related.map(document => document.number))
-  owners = chain.past_and_present_owners()
   index.filter_map((number, document) => {
     if not has_no_known_parcel(document, index) or known.has(number) { return none }
-    names = (document.grantors + document.grantees).map(party => aliases.resolve(party.name))
-    some(Pull { number, reason: :names_an_owner(try names.first_where(name => owners.has(name))) })
+    some(Pull { number, reason: :names_an_owner(try first_named(document, owners, aliases)) })
   })
 }

@@ -152,6 +152,6 @@ pub fn examine(
   proof no_mortgage_is_missed(pairings, related, index, parcel)
   doubts = pulls.for_others(related, pairings, parcel, aliases)
     + pulls.for_references(related, index, parcel)
-    + pulls.for_names(related, index, title, aliases)
+    + pulls.for_names(related, index, title.past_and_present_owners(), aliases)
   Findings { parcel, pulls: pulls.list(title, pairings, doubts), chain: title, mortgages: pairings }
 }
