@@ -25,7 +25,7 @@ type Sixths = u64 where 1 <= it <= 6
 type Event =
   | deed(Parcel, grantor: Name, share: Sixths?, cosigner: Name?, grantee: Name, partner: Name?)
   | mortgage(Parcel)
-  | release(Parcel, target: u8)
+  | release(Parcel, target: u8, second_target: u8?)
 
 fn sixth(number: Nat) -> Nat {
   division = number.div_rem(Nat.from_u64(6)) else panic("six isn't zero")
@@ -34,7 +34,12 @@ fn sixth(number: Nat) -> Nat {
 }
 
 // The parcel starts out cut so finely that every division comes out even.
-type Model { whole: Nat, held: List<Nat>, breaks: Int = 0 }
+type Model {
+  whole: Nat,
+  held: List<Nat>,
+  breaks: Int = 0,
+  receipts: List<(Size, Nat)>,  // Each grantee of each deed, and what they got.
+}
 
 fn Model.record_deed(edit self, grantors: [(Name, Sixths?)], grantee: Name, partner: Name) {
   var conveyed = Nat.zero()
@@ -51,6 +56,11 @@ fn Model.record_deed(edit self, grantors: [(Name, Sixths?)], grantee: Name, part
 
   half = sixth(conveyed).mul(Nat.from_u64(3))
   for name in [grantee, partner] { @held[name.person] = @held[name.person].add(half) }
+  if grantee.person == partner.person {
+    @receipts.push((grantee.person, conveyed))
+  } else {
+    for name in [grantee, partner] { @receipts.push((name.person, half)) }
+  }
 }
 
 fn section_of(report: Str, title: Str) -> List<Str> {
@@ -60,10 +70,29 @@ fn section_of(report: Str, title: Str) -> List<Str> {
   rest.cut_text("\n\n").0.lines()
 }
 
+// The numbers of the documents that the report says to pull for this reason.
+fn pulled_for(report: Str, reason: Str) -> List<Text> {
+  var numbers = List<Text>(), number = ""
+  for line in section_of(report, "DOCUMENTS TO PULL AND READ") {
+    if not line.starts_with("    ") { number = line.trim() }
+    if line.trim() == reason { numbers.push(number) }
+  }
+
+  numbers
+}
+
+fn Model.is_share(self, printed: Str, units: Nat) -> Bool {
+  (top, bottom) = (if printed == "nothing" { "0" } else { printed }).cut('/')
+  numerator = Nat.parse_decimal(top) else return false
+  denominator = Nat.parse_decimal(bottom else "1") else return false
+  @whole.mul(numerator) == units.mul(denominator)
+}
+
 test "the report agrees with a plain model" (events: List<Event>, is_reversed: Bool) {
   whole = Nat.from_u64(6).pow(events.size + 2)
-  var model = Model { whole, held: [whole, Nat.zero(), Nat.zero()] }
-  var rows: List<Text> = ["ROOT|1|19000101|DEED|P1||BOB||ANN"], open = List<Text>()
+  var model = Model { whole, held: [whole, Nat.zero(), Nat.zero()], receipts: [(0, whole)] }
+  var rows: List<Text> = ["ROOT|1|19000101|DEED|P1||BOB||ANN"]
+  var open = List<Text>(), broken = List<Text>()
   for at, event in events {
     match event {
       :deed(parcel, grantor, share, cosigner, grantee, partner) => {
@@ -76,18 +105,22 @@ test "the report agrees with a plain model" (events: List<Event>, is_reversed: B
           grantors.push((second, none))
         }
 
+        earlier_breaks = model.breaks
         if parcel == :this { model.record_deed(grantors, grantee, partner else grantee) }
+        if model.breaks > earlier_breaks { broken.push("{at}") }
       }
       :mortgage(parcel) => {
         rows.push("{at}|1|20000101|MTG|{parcel.cell}||ANN||BANK")
         is_released = events.any(other => {
-          other is :release(:this | :blank, target) and Int(target) % events.size == at
+          other is :release(:this | :blank, target, second)
+            and [target, second else target].any(each => Int(each) % events.size == at)
         })
 
-        if parcel == :this and not is_released { open.push("  {at}  2000-01-01  MTG") }
+        if parcel == :this and not is_released { open.push("{at}") }
       }
-      :release(parcel, target) => {
+      :release(parcel, target, second_target) => {
         rows.push("{at}|1|20000101|REL|{parcel.cell}|{Int(target) % events.size}|BANK||ANN")
+        if second_target is some(second) { rows.push("{at}|2||||{Int(second) % events.size}") }
       }
     }
   }
@@ -99,14 +132,21 @@ test "the report agrees with a plain model" (events: List<Event>, is_reversed: B
   expect report.count("BREAK: ") == model.breaks
   printed_open =
     section_of(report, "APPARENTLY OPEN MORTGAGES").filter(line => line.ends_with("MTG"))
-  expect printed_open.join("\n") == open.join("\n")
+  expect printed_open.join("\n") == open.map(number => "  {number}  2000-01-01  MTG").join("\n")
+  expect pulled_for(report, "break in the chain") == broken
+  expect pulled_for(report, "apparently open mortgage") == open
+
+  receipts = report.lines().filter_map(line => line.strip_prefix("    to   "))
+  expect receipts.size == model.receipts.size
+  for at, (person, units) in model.receipts {
+    (name, shares) = receipts[at].cut_text(": ")
+    expect name.cut(' ').0 == people[person] and model.is_share((try shares).cut(',').0, units)
+  }
 
   owners = section_of(report, "APPARENT OWNERS")
   expect owners.size == model.held.count(held => not held.is_zero())
   for line in owners {
     [share, name] = line.words().list() else panic("an owner's line has a share and a name")
-    (top, bottom) = share.cut('/')
-    expect whole.mul(try Nat.parse_decimal(top))
-      == model.held[try people.find(name)].mul(try Nat.parse_decimal(bottom else "1"))
+    expect model.is_share(share, model.held[try people.find(name)])
   }
 }
