@@ -33,6 +33,17 @@ test "an impossible first deed is a break, and the next is the root" {
   expect chain.root is :presumed("D2")
 }
 
+test "so is a first deed whose grantors are missing or ambiguous" {
+  (first, second) = each(("|", ""), ("CY|1/2", "CY"))
+  chain = chain_of([
+    "D1|1|20010101|DEED|P1||{first}|BOB",
+    "D1|2|||||{second}",
+    "D2|1|20020101|DEED|P1||CY||DEE",
+  ])
+  expect chain.summary() == "DEE 1, break D1"
+  expect chain.root is :presumed("D2")
+}
+
 test "a changed name breaks the chain, and all that follows, until its alias is approved" {
   rows: List<Str> = [
     "D1|1|20010101|DEED|P1||ANN||SMITH MARY",

@@ -60,6 +60,7 @@ test "an entry that can't be followed isn't guessed at" {
   expect after(["||CY"]) == "no_grantor"
   expect after(["ANN"]) == "no_grantee"
   expect after(["ANN|1/2|CY", each("ANN|1/2", "ANNIE")]) == "repeated_party"
+  expect after(["ANN||CY", each("ANNIE|1/2", "||CY|1/2")]) == "repeated_party"
   expect after(["ANN||CY|1/2"]) == "bad_portions"
   expect after(["ANN||CY|2/3", "||DEE|2/3"]) == "bad_portions"
   expect after(["ANN||CY|1", "||DEE"]) == "bad_portions"

@@ -49,3 +49,10 @@ test "a line that has slipped or overrun is refused" {
   expect refusal(" " + line) == "column 26 should be blank; is the line misaligned?"
   expect refusal(line + " X") == "there is text after column 144"
 }
+
+test "no field may run into the blank column after it" {
+  column = each(13, 17, 26, 31, 50, 63, 94, 104, 135, 145)
+  line = fixed_line("D1|1|20010101|DEED|P1||ANN||BOB|")
+  expect refusal("{line[..column - 1]}X{line[column..]}")
+    == "column {column} should be blank; is the line misaligned?"
+}

@@ -78,6 +78,13 @@ test "each kind of break is printed, with exit code 1" with scenarios {
   })
 }
 
+test "a later sound deed doesn't clear a break's exit code" with scenarios {
+  with_tool(() => {
+    run = run_command("- P1", input: sample() + fixed_index(["D3|1|20000101|WD|P1||BOB||CY"]))
+    expect run.exit_code == 1 and run.stdout.contains("(1 break)")
+  })
+}
+
 fn refused(messages: [Str]) -> CommandResult {
   CommandResult { exit_code: 2, stderr: messages.map(each => "deedchain: {each}\n").join("") }
 }

@@ -33,3 +33,22 @@ test "no word of a name is dropped, and no mark" {
   expect normalize(name) == name
   expect normalize(" {unicode.lower(name).replace(" ", "  ")} ") == name
 }
+
+table Piece       | written: Str | compared: Str {
+  lower_e         | "e"          | "E"
+  upper_e         | "E"          | "E"
+  lower_acute     | "é"          | "É"
+  upper_acute     | "É"          | "É"
+  combining_acute | "e\u{301}"   | "É"
+  grave           | "è"          | "È"
+  hyphen          | "-"          | "-"
+  apostrophe      | "'"          | "'"
+  space           | " "          | " "
+  no_break_space  | "\u{a0}"     | " "
+}
+
+test "only case, spacing and the encoding of accents are ignored" (pieces: List<Piece>) {
+  compared = pieces.map(piece => piece.compared).join("")
+  expect normalize(pieces.map(piece => piece.written).join(""))
+    == compared.split(' ').filter(word => not word.is_empty()).join(" ")
+}

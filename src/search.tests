@@ -97,3 +97,14 @@ test "an owner is recognized on either side of any document, on any line and und
 test "a grantee who got nothing isn't searched for by name" {
   expect reasons("X", ["D2|1|20020101|DEED|P1||ZED||CY", "X|1|20030101|MTG|||CY"]).is_empty()
 }
+
+test "a later reference is doubted like the first" {
+  rows: List<Str> = ["X|1|20020101|REL|P1|M1|FIRST BANK", "X|2||||M404"]
+  expect reasons("X", rows) == [:release_of_something_else("M404")]
+  expect reasons("M404", rows) == [:not_in_index("X")]
+}
+
+test "a document is searched by name unless it, or one that it references, lists a parcel" {
+  expect reasons("X", ["J|1|20010101|JUDG", "X|1|20020101|LIEN||J|BOB"]) == [:names_an_owner("BOB")]
+  expect reasons("X", ["X|1|20020101|LIEN|P7||BOB"]).is_empty()
+}
