@@ -238,8 +238,6 @@ pub fn build(parcel_deeds: [Document], aliases: Aliases, given_owners: [Allotmen
   spec var start = 0
   for at, deed in parcel_deeds {
     invariant links.size == at and every i in 0..at { links[i].deed == parcel_deeds[i] }
-    invariant every link in links { link.effect.describes(link.deed, aliases) }
-    invariant given_owners.is_empty() or (root is :given and start == 0)
     invariant 0 <= start <= links.size and every link in links[..start] { link.effect.is_break() }
     invariant if root is :not_found {
       has_no_known_owner(ownership) and every link in links { link.effect.is_break() }
@@ -258,7 +256,6 @@ pub fn build(parcel_deeds: [Document], aliases: Aliases, given_owners: [Allotmen
     link = Link { deed, effect: follow(edit ownership, deed, aliases) }
     proof one_more_link(first_owners, earlier, link, before, ownership)
     links.push(link)
-    prove links[start..] == earlier + [links[at]]
   }
 
   Chain { root, first_owners, links, owners: ownership.holdings(), start: proof_only(start) }

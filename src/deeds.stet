@@ -209,7 +209,6 @@ fn judge(ownership: Ownership, grantor: Person) -> Verdict {
   proof {
     (units, whole) = (ownership.units_of(:named(grantor.name)), ownership.all_units())
     rational.equal_ratios(units, whole, 0, 1)
-    rational.order_of_ratios(units, whole, units, whole)
     if grantor.fraction is some(share) {
       rational.order_of_ratios(share.top(), share.bottom(), units, whole)
     }
@@ -240,7 +239,6 @@ fn distribute(edit ownership: Ownership, grantor: Owner, share: Fraction, grante
 
   spec before = ownership
   for at, grantee in grantees {
-    invariant every owner: Owner { owner == grantor or ownership.is_no_worse(before, owner) }
     invariant every owner: Owner {
       ownership.share(owner)
         == after_portions(before.share(owner), owner, grantor, share.value(), grantees, at)

@@ -66,7 +66,6 @@ pub fn Ownership.owners(self) -> List<Owner> {
   claim result.sum(owner => @units_of(owner)) == @all_units()
 
   prove @units.keys().map(owner => @units_of(owner)) == @units.values().map(held => held.value())
-  prove @units.keys().sum(owner => @units_of(owner)) == @all_units()
   @units.keys().filter(owner => not @held_by(owner).is_zero())
 }
 

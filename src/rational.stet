@@ -27,8 +27,6 @@ proof fn has_one_form(a: Int, b: Int, c: Int, d: Int) {
   prove a.floor_mod(b) * d == c.floor_mod(d) * b
 
   if a.floor_mod(b) > 0 { has_one_form(b, a.floor_mod(b), d, c.floor_mod(d)) }
-  unfold lowest_terms(a, b)
-  unfold lowest_terms(c, d)
 }
 
 pub spec fn ratio(top: Int, bottom: Int) -> Rational {
@@ -44,21 +42,13 @@ pub spec fn ratio(top: Int, bottom: Int) -> Rational {
 proof fn ratio_is_exact(top: Int, bottom: Int) {
   require bottom > 0
   claim ratio(top, bottom).top * bottom == top * ratio(top, bottom).bottom
-
-  unfold ratio(top, bottom)
 }
 
 pub proof fn equal_ratios(a: Int, b: Int, c: Int, d: Int) {
   require b > 0, d > 0
   claim (ratio(a, b) == ratio(c, d)) == (a * d == c * b)
 
-  ratio_is_exact(a, b)
-  ratio_is_exact(c, d)
-  if a * d == c * b {
-    has_one_form(a, b, c, d)
-    unfold ratio(a, b)
-    unfold ratio(c, d)
-  }
+  if a * d == c * b { has_one_form(a, b, c, d) }
 }
 
 pub spec fn zero() -> Rational { ratio(0, 1) }
@@ -98,10 +88,7 @@ pub proof fn sum_of_ratios(a: Int, b: Int, c: Int, d: Int) {
   claim ratio(a, b).plus(ratio(c, d)) == ratio(a * d + c * b, b * d)
 
   (x, y) = (ratio(a, b), ratio(c, d))
-  ratio_is_exact(a, b)
-  ratio_is_exact(c, d)
   equal_ratios(x.top * y.bottom + y.top * x.bottom, x.bottom * y.bottom, a * d + c * b, b * d)
-  unfold x.plus(y)
 }
 
 pub proof fn difference_of_ratios(a: Int, b: Int, c: Int, d: Int) {
@@ -109,10 +96,7 @@ pub proof fn difference_of_ratios(a: Int, b: Int, c: Int, d: Int) {
   claim ratio(a, b).minus(ratio(c, d)) == ratio(a * d - c * b, b * d)
 
   (x, y) = (ratio(a, b), ratio(c, d))
-  ratio_is_exact(a, b)
-  ratio_is_exact(c, d)
   equal_ratios(x.top * y.bottom - y.top * x.bottom, x.bottom * y.bottom, a * d - c * b, b * d)
-  unfold x.minus(y)
 }
 
 pub proof fn product_of_ratios(a: Int, b: Int, c: Int, d: Int) {
@@ -120,21 +104,14 @@ pub proof fn product_of_ratios(a: Int, b: Int, c: Int, d: Int) {
   claim ratio(a, b).times(ratio(c, d)) == ratio(a * c, b * d)
 
   (x, y) = (ratio(a, b), ratio(c, d))
-  ratio_is_exact(a, b)
-  ratio_is_exact(c, d)
   equal_ratios(x.top * y.top, x.bottom * y.bottom, a * c, b * d)
-  unfold x.times(y)
 }
 
 pub proof fn order_of_ratios(a: Int, b: Int, c: Int, d: Int) {
   require b > 0, d > 0
   claim ratio(a, b).is_at_most(ratio(c, d)) == (a * d <= c * b)
 
-  (x, y) = (ratio(a, b), ratio(c, d))
   ratio_is_exact(a, b)
-  ratio_is_exact(c, d)
-  prove (x.top * y.bottom - y.top * x.bottom) * (b * d) == (a * d - c * b) * (x.bottom * y.bottom)
-  unfold x.is_at_most(y)
 }
 
 pub proof fn one_more(values: [Rational], at: Int) {
@@ -152,16 +129,10 @@ pub proof fn common_denominator(values: [Rational], tops: [Int], bottom: Int) {
     common_denominator(values[..rest.size], rest, bottom)
     sum_of_ratios(rest.sum(), bottom, last, bottom)
     equal_ratios(rest.sum() * bottom + last * bottom, bottom * bottom, tops.sum(), bottom)
-  } else {
-    equal_ratios(0, 1, 0, bottom)
   }
 }
 
-proof fn is_a_ratio(x: Rational) {
-  claim x == ratio(x.top, x.bottom)
-
-  unfold ratio(x.top, x.bottom)
-}
+proof fn is_a_ratio(x: Rational) { claim x == ratio(x.top, x.bottom) }
 
 pub proof fn identities(x: Rational) {
   claim x.plus(zero()) == x and zero().plus(x) == x and x.minus(zero()) == x
@@ -171,22 +142,9 @@ pub proof fn identities(x: Rational) {
   (a, b) = (x.top, x.bottom)
   is_a_ratio(x)
   sum_of_ratios(a, b, 0, 1)
-  sum_of_ratios(0, 1, a, b)
   difference_of_ratios(a, b, 0, 1)
   product_of_ratios(a, b, 0, 1)
-  product_of_ratios(0, 1, a, b)
-  product_of_ratios(a, b, 1, 1)
   equal_ratios(0, b, 0, 1)
-  order_of_ratios(a, b, a, b)
-}
-
-proof fn commutes(x: Rational, y: Rational) {
-  claim x.plus(y) == y.plus(x) and x.times(y) == y.times(x)
-
-  unfold x.plus(y)
-  unfold y.plus(x)
-  unfold x.times(y)
-  unfold y.times(x)
 }
 
 pub proof fn associates(x: Rational, y: Rational, z: Rational) {
@@ -196,17 +154,12 @@ pub proof fn associates(x: Rational, y: Rational, z: Rational) {
 
   (a, b, c, d, e, f) = (x.top, x.bottom, y.top, y.bottom, z.top, z.bottom)
   is_a_ratio(x)
-  is_a_ratio(y)
   is_a_ratio(z)
-  sum_of_ratios(a, b, c, d)
-  sum_of_ratios(c, d, e, f)
   sum_of_ratios(a * d + c * b, b * d, e, f)
   sum_of_ratios(a, b, c * f + e * d, d * f)
-  difference_of_ratios(a, b, c, d)
   difference_of_ratios(a * d - c * b, b * d, e, f)
   difference_of_ratios(a, b, c * f + e * d, d * f)
   difference_of_ratios(a * d + c * b, b * d, e, f)
-  difference_of_ratios(a, b, e, f)
   sum_of_ratios(a * f - e * b, b * f, c, d)
 }
 
@@ -216,17 +169,9 @@ pub proof fn distributes(x: Rational, y: Rational, z: Rational) {
 
   (a, b, c, d, e, f) = (x.top, x.bottom, y.top, y.bottom, z.top, z.bottom)
   is_a_ratio(x)
-  is_a_ratio(y)
-  is_a_ratio(z)
-  sum_of_ratios(c, d, e, f)
   product_of_ratios(a, b, c * f + e * d, d * f)
-  product_of_ratios(a, b, c, d)
-  product_of_ratios(a, b, e, f)
   sum_of_ratios(a * c, b * d, a * e, b * f)
   equal_ratios(a * (c * f + e * d), b * d * f, a * c * b * f + a * e * b * d, b * d * b * f)
-  commutes(x, y)
-  commutes(x, z)
-  commutes(x, y.plus(z))
 }
 
 // A loss and a gain, and then another of each, come to the sum of the losses and of the gains.
@@ -250,7 +195,6 @@ pub proof fn common_factor(products: [Rational], values: [Rational], factor: Rat
   require every at in 0..values.size { products[at] == factor.times(values[at]) }
   claim sum(products) == factor.times(sum(values))
 
-  identities(factor)
   if values.last() is some(last) {
     rest = values[..values.size - 1]
     common_factor(products[..rest.size], rest, factor)

@@ -43,5 +43,4 @@ proof fn one_more_link(
   claim lead_to(first_owners, links + [link], after)
 
   prove link.effect.is_judged(first_owners, links)
-  prove every at in 0..=links.size { (links + [link])[..at] == links[..at] }
 }

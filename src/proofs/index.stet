@@ -20,33 +20,9 @@ spec fn listed(party: Party?) -> [Party] {
   if party is some(found) { [found] } else { [] }
 }
 
-proof fn one_more_line(lines: [Line], line: Line, number: Str, entry: Entry) {
-  claim mentions(lines + [line], number, entry)
-    == mentions(lines, number, entry)
-      + if line.document == number and says(line, entry) { 1 } else { 0 }
-}
-
-proof fn another_documents_line(document: Document, lines: [Line], line: Line) {
-  require document.is_made_of(lines), line.document != document.number
-  claim document.is_made_of(lines + [line])
-
-  prove every entry: Entry {
-    document.reflects(entry, mentions(lines + [line], document.number, entry))
-  } by {
-    one_more_line(lines, line, document.number, entry)
-  }
-}
-
 proof fn its_own_line(before: Document, after: Document, lines: [Line], line: Line) {
   require before.is_made_of(lines), line.document == before.number, after.extends(before, line)
   claim after.is_made_of(lines + [line])
-
-  prove every entry: Entry {
-    after.reflects(entry, mentions(lines + [line], after.number, entry))
-  } by {
-    one_more_line(lines, line, after.number, entry)
-    prove before.reflects(entry, mentions(lines, before.number, entry))
-  }
 }
 
 proof fn its_first_line(document: Document, lines: [Line], line: Line) {
@@ -56,14 +32,6 @@ proof fn its_first_line(document: Document, lines: [Line], line: Line) {
   }
 
   claim document.is_made_of(lines + [line])
-
-  prove opens((lines + [line])[lines.size], document)
-  prove every entry: Entry {
-    document.reflects(entry, mentions(lines + [line], document.number, entry))
-  } by {
-    one_more_line(lines, line, document.number, entry)
-    prove mentions(lines, document.number, entry) == 0
-  }
 }
 
 spec fn differ_only_at(before: Index, after: Index, number: Str) -> Bool {
@@ -83,11 +51,7 @@ proof fn one_more_heading(before: Index, after: Index, lines: [Line], line: Line
   prove every number, document in after {
     document.number == number and document.is_made_of(lines + [line])
   } by {
-    if number == line.document {
-      its_first_line(document, lines, line)
-    } else {
-      another_documents_line(document, lines, line)
-    }
+    if number == line.document { its_first_line(document, lines, line) }
   }
 }
 
@@ -99,22 +63,11 @@ proof fn one_more_continuation(before: Index, after: Index, lines: [Line], line:
   prove every number, document in after {
     document.number == number and document.is_made_of(lines + [line])
   } by {
-    if number == line.document {
-      its_own_line(before[number], document, lines, line)
-    } else {
-      another_documents_line(document, lines, line)
-    }
+    if number == line.document { its_own_line(before[number], document, lines, line) }
   }
 }
 
 proof fn order_is_ignored(index: Index, lines: [Line], reordered: [Line]) {
   require is_assembled(index, lines), is_permutation(lines, reordered)
   claim is_assembled(index, reordered)
-
-  prove every _, document in index { document.is_made_of(reordered) } by {
-    prove document.is_made_of(lines)
-    prove every entry: Entry {
-      mentions(lines, document.number, entry) == mentions(reordered, document.number, entry)
-    }
-  }
 }

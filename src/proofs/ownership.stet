@@ -33,7 +33,6 @@ proof fn units_to_shares(
   rational.sum_of_ratios(a * f - e * b, b * f, g, h)
   rational.equal_ratios(c, d, (a * f - e * b) * h + g * b * f, b * f * h)
   prove if gain(owner, grantor, grantee) == 0 { c * b == a * d }
-  cases owner == grantor, owner == grantee
 }
 
 // If a/b is at most `held`, so is the equal fraction c/d.

@@ -6,8 +6,6 @@ proof fn order_is_ignored(found: [Document], ordered: [Document], index: Index, 
     is_complete(found, index, parcel),
     is_drawn_from(found, index)
   claim is_complete(ordered, index, parcel) and is_drawn_from(ordered, index)
-
-  prove every document: Document { ordered.has(document) == found.has(document) }
 }
 
 proof fn no_deed_is_missed(
@@ -26,7 +24,6 @@ proof fn no_deed_is_missed(
   claim has_every_deed(title, index, parcel, aliases)
 
   prove is_drawn_from(deeds, index)
-  prove is_by_date(deeds)
 }
 
 proof fn no_mortgage_is_missed(
