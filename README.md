@@ -44,15 +44,23 @@ Each line may add a parcel, a reference, a grantor and a grantee, and each of th
 
 ## What's proved, and what's tested
 
-Proved, for every input:
-- The shares in the parcel's ledger always total one, and each transfer in it moves exactly its fraction.
-- A grantor's transfer is judged a break exactly when, before the deed, they held nothing or less than its stated share. Applying a deed takes nothing from anyone but the grantors who held what they conveyed.
-- Among the documents that were found for the parcel, a mortgage is closed exactly when a release references it, isn't dated before it, and lists this parcel or none. Every other one is open. Finding the documents is only tested.
-- Every break and open mortgage that was found goes on the list to pull.
-- Looking up a name changes it only if the table of aliases has it.
+The proofs hold for every input, and run from the index's bytes to the findings. They're about runs that finish. **Printing the findings, and the exit code, are only tested.** The numbers are those of the rules in NOTES.md.
 
-Checked on every run: reducing a fraction leaves no remainder, and a grantor who was judged sound never runs short while their share is divided.
+| Rule | Proved | Only tested |
+|-|-|-|
+| 1. Shares | The first owners' shares total exactly one, and so do the present owners'. A sound grantor loses exactly what they convey. Each grantee gains exactly their portion of that, which is the share given beside them. Those losses and gains lead from the first owners to the present ones. | Choosing the first owners, and that fractions are in lowest terms |
+| 2. Breaks | Every deed that the index lists for the parcel has one link, in order of date. A deed that comes before the first owners, or can't be followed, is a break. Any other has the deed's own parties, and is a break exactly when the earlier links left one of its grantors with nothing, or less than they convey. That grantor loses nothing. | Deciding that a deed can't be followed, and the order within a day |
+| 3. Releases | Every mortgage that the index lists for the parcel is found. It's closed exactly when a release, anywhere in the index, references it, isn't dated before it, and lists this parcel or none. | Which type codes mean a deed, a mortgage or a release |
+| 4. Names | An ASCII name changes only in case and spacing. One name stands for another only if a line of the alias file says so. | Names that aren't ASCII, splitting an alias's line, and that every approved alias is kept |
+| 5. Lines | If an index is accepted, every line that isn't blank or a comment was read. Each document has just the parcels, references and parties of the lines that carry its number, and the date and code of a first line among them. | Reading a line's columns, refusing a repeated line or a gap, and accepting a sound index |
+| 6. Pulls | Every break and every open mortgage is on the list to pull. | The reason that's given, and listing the other documents. Two parts of that are proved: matching a release with every lender, and recognizing an owner on either side of a document, under any approved alias |
 
-Only tested: reading both files, ordering the documents, choosing the first owners, working out how much each grantor conveys and each grantee gets, the other reasons to pull a document, and printing the report. The printed owners, open mortgages and number of breaks are compared with a plain model's, on generated histories.
+Rule 5's proof assumes that reading one line comes to an end without a crash.
+
+Checked on every run: reducing a fraction leaves no remainder, the first owners' shares fit in the parcel, and a grantor who was judged sound never runs short while their share is divided.
+
+On generated histories, a plain model is compared with the printed owners, grantees' shares, number of breaks and open mortgages, and with the breaks and open mortgages on the printed list to pull.
+
+`stet prove --list-claims` lists the claims. Their lemmas are in src/proofs/, and their arithmetic in src/rational.stet.
 
 The whole index is held in memory. A million lines take about 3 seconds and 650 MB.
