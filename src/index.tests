@@ -32,6 +32,24 @@ test "a missing or repeated line refuses the index" {
   expect refusal(["D3|9", "D2|2"]) == "1: document D3 has no line 1\n2: document D2 has no line 1"
 }
 
+test "a document isn't mistaken for a comment" {
+  expect refusal(["{each("#", "# 12")}|{each("1", "001")}|20010101|MTG|P1"])
+    == "1: this is a document's first line, but it starts like a comment"
+}
+
+test "ordinary comments are skipped, and so are lines that were commented out" {
+  expect read_index(
+    each(
+      "#",
+      "# Updated on 100 parcels",
+      "# Exported as of 20190930",
+      "# Page number  1",
+      "# " + fixed_index(["M1|{each("1", "001", "  1")}|20010101|MTG|P1"]),
+      "# " + fixed_index(["M1|2|||P2"]),
+    )
+  ).is_empty()
+}
+
 test "documents are ordered by date, and then by the value of their numbers" {
   index = read_index(fixed_index([
     "1-1|1|99991231|DEED",
