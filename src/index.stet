@@ -166,15 +166,27 @@ fn readable(raw: RawLine) -> Line? {
   read_line(raw) catch _ { return none }
 }
 
+fn entry_line(raw: RawLine) -> Line? {
+  if raw.is_comment() { none } else { readable(raw) }
+}
+
+// A comment is only skipped if it couldn't be the start of a document.
+spec fn is_accounted_for(is_comment: Bool, line: Line?) -> Bool {
+  if is_comment { line?.heading is none } else { line is not none }
+}
+
 // Any damage refuses the whole index, since an unreadable line could be about any parcel.
 pub fn read_index(file: [u8]) -> Index {
   // No line is dropped, or attached to the wrong document.
   spec raws = input.lines(file)
   claim if succeeds {
-    every raw in raws { readable(raw) is not none }
+    every raw in raws { is_accounted_for(raw.is_comment(), readable(raw)) }
   }
 
-  claim if succeeds { is_assembled(result, raws.filter_map(raw => readable(raw))) }
+  claim if succeeds {
+    is_assembled(result, raws.filter_map(raw => entry_line(raw)))
+  }
+
   claim if succeeds { is_by_number(result) }
 
   var index = Map<Text, Document>()
@@ -185,11 +197,12 @@ pub fn read_index(file: [u8]) -> Index {
   for at, raw in input.lines(file) {
     invariant is_assembled(index, headings)
     invariant is_permutation(headings + continuations.map(each => each.1), lines)
-    invariant if bad_lines.is_empty() { lines == raws[..at].filter_map(each => readable(each)) }
+    invariant if bad_lines.is_empty() { lines == raws[..at].filter_map(each => entry_line(each)) }
     invariant if bad_lines.is_empty() {
-      every each in raws[..at] { readable(each) is not none }
+      every each in raws[..at] { is_accounted_for(each.is_comment(), readable(each)) }
     }
 
+    if raw.is_comment() { continue }
     line = read_line(raw) catch problem {
       bad_lines.push(BadLine { number: raw.number, message: problem.message })
       continue

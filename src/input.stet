@@ -21,23 +21,23 @@ pub fn decode(bytes: [u8]) -> Str {
   text
 }
 
-// The space is required, or a document that's numbered #123 would vanish from the index. So would
-// one that follows a comment which ends in a bare CR.
-fn is_comment(line: [u8]) -> Bool {
-  line == "#" or (line.starts_with("# ") and not line.has('\r'))
-}
-
 pub data RawLine { number: Int, bytes: [u8] }
 
-spec fn is_content(line: [u8]) -> Bool {
-  line.trim().size > 0 and line != "#" and (not line.starts_with("# ") or line.has('\r'))
+// The space is required, or a document that's numbered #123 would vanish from the index. So would
+// one that follows a comment which ends in a bare CR.
+pub fn RawLine.is_comment(self) -> Bool {
+  claim if result {
+    @bytes == "#" or (@bytes.starts_with("# ") and not @bytes.has('\r'))
+  }
+
+  @bytes == "#" or (@bytes.starts_with("# ") and not @bytes.has('\r'))
 }
 
 spec fn content_of(parts: [[u8]]) -> [[u8]] {
-  parts.map(part => part.strip_suffix("\r") else part).filter(line => is_content(line))
+  parts.map(part => part.strip_suffix("\r") else part).filter(line => line.trim().size > 0)
 }
 
-// Every line that isn't blank or a comment.
+// Every line that isn't blank.
 pub fn lines(file: [u8]) -> List<RawLine> {
   spec parts = (file.strip_prefix("\u{feff}") else file).parts('\n')
   claim result.map(line => line.bytes) == content_of(parts)
@@ -49,19 +49,18 @@ pub fn lines(file: [u8]) -> List<RawLine> {
 
     number += 1
     bytes = part.strip_suffix("\r") else part
-    if not bytes.trim().is_empty() and not is_comment(bytes) {
-      found.push(RawLine { number, bytes })
-    }
+    if not bytes.trim().is_empty() { found.push(RawLine { number, bytes }) }
   }
 
   found
 }
 
-// Passes `handle` the number and text of each of those lines. It goes on past a bad line and fails
-// at the end, so that the user can mend them all at once.
+// Passes `handle` the number and text of each line that isn't blank or a comment. It goes on past a
+// bad line and fails at the end, so that the user can mend them all at once.
 pub fn each_line(file: [u8], handle: fn(Int, Str) fails Problem) {
   var bad_lines = List<BadLine>()
   for line in lines(file) {
+    if line.is_comment() { continue }
     handle(line.number, decode(line.bytes)) catch problem {
       bad_lines.push(BadLine { number: line.number, message: problem.message })
     }

@@ -41,7 +41,8 @@ fn parse_pair(text: Str) -> (Text, Text)? {
 
 spec fn approves(lines: [RawLine], alias: Str, approved: Str) -> Bool {
   any line in lines {
-    line.bytes.utf8() is some(text)
+    not line.is_comment()
+      and line.bytes.utf8() is some(text)
       and parse_pair(text) is some(pair)
       and pair.0 == alias
       and pair.1 == approved
