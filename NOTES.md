@@ -2,7 +2,6 @@
 
 ## Open questions
 - **Which county's layout?** SPEC.md gives no columns or type codes, so the program defines its own (README.md). A real county's would replace the tables `Field` in src/layout.stet and `kind_of` in src/index.stet. This layout has no line counts, so a lost document, or a lost last line of one, can't be noticed.
-- **Can a document be numbered `#` or `# 12`?** Its lines would be skipped as comments, against rule 5. `#12` is read. If a county numbers them so, the index can't have comments.
 - **Who owns the parcel before its first deed?** The index can't say. Unless `--owner` is given, that deed's grantors are presumed to hold what they convey, and the deed is listed to be pulled.
 - **What moves at a break?** Nothing moves from that grantor, even if they hold a smaller share. The deed's other grantors still convey theirs.
 - **Does a release by someone other than the lender count?** It closes the mortgage that it references, since the loan may have been assigned, and it's listed to be pulled.
@@ -21,6 +20,7 @@
 - An alias has one approved name, and can't itself be an approved name.
 - A malformed, repeated or orphaned line, or a gap in a document's sequence, refuses the whole index. All malformed lines are reported together, and faults among continuation lines once those are mended.
 - Lines end in LF or CR LF. A comment with a CR inside it refuses its file, since it could hide a line.
+- A document can't be numbered `#` or `# 12`: a comment that's also a valid first line refuses the index. `#12` is read.
 - Lines may come in any order. Documents take effect by date, and within a day by number, with 999 before 1000.
 - A deed's grantors are all judged by what they held before it.
 - Someone who is listed twice on one side of a deed counts once, unless a fraction is stated for them. Then the deed is a break and moves nothing, as it is with no grantor, no grantee, or portions that don't total one.

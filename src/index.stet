@@ -202,7 +202,15 @@ pub fn read_index(file: [u8]) -> Index {
       every each in raws[..at] { is_accounted_for(each.is_comment(), readable(each)) }
     }
 
-    if raw.is_comment() { continue }
+    if raw.is_comment() {
+      if readable(raw)?.heading is not none {
+        message = "this is a document's first line, but it starts like a comment"
+        bad_lines.push(BadLine { number: raw.number, message })
+      }
+
+      continue
+    }
+
     line = read_line(raw) catch problem {
       bad_lines.push(BadLine { number: raw.number, message: problem.message })
       continue
