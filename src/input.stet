@@ -23,11 +23,18 @@ pub fn decode(bytes: [u8]) -> Str {
 
 pub data RawLine { number: Int, bytes: [u8] }
 
+// It has nothing that any system takes for the end of a line or of a record.
+spec fn is_one_line(bytes: [u8]) -> Bool {
+  bytes.utf8() is some(text) and every char in text.char_list() {
+    char == '\t' or (char >= ' ' and char is not '\u{85}' | '\u{2028}' | '\u{2029}')
+  }
+}
+
 // The space is required, or a document that's numbered #123 would vanish from the index. So would
 // one that follows a comment which ends in a bare CR.
 pub fn RawLine.is_comment(self) -> Bool {
   claim if result {
-    @bytes == "#" or (@bytes.starts_with("# ") and not @bytes.has('\r'))
+    (@bytes == "#" or @bytes.starts_with("# ")) and is_one_line(@bytes)
   }
 
   @bytes == "#" or (@bytes.starts_with("# ") and not @bytes.has('\r'))
