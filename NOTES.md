@@ -19,7 +19,7 @@
 - Names, parcels and document numbers are compared without regard to case, repeated spaces or how an accent is encoded. Punctuation and leading zeros count.
 - An alias has one approved name, and can't itself be an approved name.
 - A malformed, repeated or orphaned line, or a gap in a document's sequence, refuses the whole index. All malformed lines are reported together, and faults among continuation lines once those are mended.
-- Lines end in LF or CR LF. A comment with a CR inside it refuses its file, since it could hide a line.
+- Lines end in LF or CR LF. A comment that isn't UTF-8, or has a control character other than a tab, refuses its file, since it could hide a line.
 - A document can't be numbered `#` or `# 12`: a comment that's also a valid first line refuses the index. `#12` is read.
 - Lines may come in any order. Documents take effect by date, and within a day by number, with 999 before 1000.
 - A deed's grantors are all judged by what they held before it.

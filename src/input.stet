@@ -31,13 +31,15 @@ spec fn is_one_line(bytes: [u8]) -> Bool {
 }
 
 // The space is required, or a document that's numbered #123 would vanish from the index. So would
-// one that follows a comment which ends in a bare CR.
+// one that follows a comment which ends in some other line break, such as a bare CR.
 pub fn RawLine.is_comment(self) -> Bool {
   claim if result {
     (@bytes == "#" or @bytes.starts_with("# ")) and is_one_line(@bytes)
   }
 
-  @bytes == "#" or (@bytes.starts_with("# ") and not @bytes.has('\r'))
+  (@bytes == "#" or @bytes.starts_with("# "))
+    and @bytes.utf8() is some(text)
+    and text.char_list().all(char => char == '\t' or not char.is_unsafe_to_print())
 }
 
 spec fn content_of(parts: [[u8]]) -> [[u8]] {
