@@ -56,3 +56,8 @@ test "no field may run into the blank column after it" {
   expect refusal("{line[..column - 1]}X{line[column..]}")
     == "column {column} should be blank; is the line misaligned?"
 }
+
+test "a parcel with a zero-width space isn't taken for another parcel" {
+  expect refusal("M1             1 20010101 MTG  P1\u{200b}")
+    == "columns 32-49 (parcel): expected no invisible characters"
+}
