@@ -1,3 +1,4 @@
+import unicode
 import ./fixtures { fixed_line }
 
 fn refusal(text: Str) -> Text {
@@ -61,3 +62,18 @@ test "a parcel with a zero-width space isn't taken for another parcel" {
   expect refusal("M1             1 20010101 MTG  P1\u{200b}")
     == "columns 32-49 (parcel): expected no invisible characters"
 }
+
+test "no invisible character is accepted in what ties a document to a parcel" {
+  line = fixed_line("R1|1|20010101|REL|P1|M1")
+  field = each(Field.document, Field.parcel, Field.reference)
+  column = each(field.first, field.first + 2, field.last)
+  for code in 0..0x110000 {
+    char = Char.of(u32(code)) else continue
+    if not unicode.is_default_ignorable(char) { continue }
+    expect refusal("{line[..column - 1]}{char}{line[column..]}")
+      == "columns {field.first}-{field.last} ({field.name}): expected no invisible characters"
+  }
+}
+
+// Persian names need this joiner, and a stray one in an owner's name shows up as a break.
+expect refusal(fixed_line("D1|2|||||A\u{200c}B")) == "accepted"
