@@ -17,6 +17,7 @@
 
 ## Other rules
 - Names, parcels and document numbers are compared without regard to case, repeated spaces or how an accent is encoded. Punctuation and leading zeros count.
+- An invisible character, such as a zero-width space, in a document number, parcel or reference refuses the index.
 - An alias has one approved name, and can't itself be an approved name.
 - A malformed, repeated or orphaned line, or a gap in a document's sequence, refuses the whole index. All malformed lines are reported together, and faults among continuation lines once those are mended.
 - Lines end in LF or CR LF. A comment that isn't UTF-8, or has a control character other than a tab, refuses its file, since it could hide a line.

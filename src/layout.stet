@@ -1,5 +1,6 @@
 // The columns of one line of the index.
 import time { Date }
+import unicode
 import ./fraction { Fraction, parse_share }
 import ./input { Problem }
 import ./names { normalize }
@@ -45,6 +46,16 @@ fn read_field(chars: [Char], field: Field) -> Text? {
 
 fn invalid(field: Field, expected: Str) -> Problem {
   Problem { message: "columns {field.first}-{field.last} ({field.name}): expected {expected}" }
+}
+
+// An invisible character would make it look like one that it doesn't match.
+fn read_identifier(chars: [Char], field: Field) -> Text? {
+  value = try read_field(chars, field)
+  if not value.is_ascii() and value.char_list().any(unicode.is_default_ignorable) {
+    fail invalid(field, "no invisible characters")
+  }
+
+  value
 }
 
 fn check_alignment(chars: [Char]) {
@@ -104,14 +115,14 @@ fn read_sequence(chars: [Char]) -> Int? {
 pub fn parse_line(text: Str) -> Line {
   chars = text.char_list()
   check_alignment(chars)
-  document = read_field(chars, :document) else fail invalid(:document, "a document number")
+  document = read_identifier(chars, :document) else fail invalid(:document, "a document number")
   sequence = read_sequence(chars) else fail invalid(:sequence, "a number from 1 to 999")
   Line {
     document,
     sequence,
     heading: read_heading(chars, sequence),
-    parcel: read_field(chars, :parcel),
-    reference: read_field(chars, :reference),
+    parcel: read_identifier(chars, :parcel),
+    reference: read_identifier(chars, :reference),
     grantor: read_party(chars, :grantor, :share),
     grantee: read_party(chars, :grantee, :portion),
   }
