@@ -52,3 +52,12 @@ test "only case, spacing and the encoding of accents are ignored" (pieces: List<
   expect normalize(pieces.map(piece => piece.written).join(""))
     == compared.split(' ').filter(word => not word.is_empty()).join(" ")
 }
+
+test "every capital matches its small letter, and accents match in either order" {
+  expect normalize("WEIẞ") == normalize("Weiß")
+  expect normalize("α\u{345}\u{301}") == normalize("α\u{301}\u{345}")
+  for code in 0..0x20000 {
+    char = Char.of(u32(code)) else continue
+    expect normalize("{char}") == normalize(unicode.lower("{char}"))
+  }
+}
