@@ -11,7 +11,7 @@ pub fn normalize(text: Str) -> Text {
   }
 
   if text.is_ascii() { return text.words().list().join(" ").upper_ascii() }
-  unicode.nfc(unicode.upper(unicode.words(text).join(" ")))
+  unicode.nfc(unicode.upper(unicode.name_key(unicode.words(text).join(" "))))
 }
 
 pub type Aliases { approved_names: Map<Text, Text> }
