@@ -1,5 +1,6 @@
 // Compares the printed report for a generated history with a plain model's answer.
 import big { Nat }
+import sim
 import ./fixtures { fixed_index, fixed_line }
 import ./index { read_index }
 import ./names { read_aliases }
@@ -206,4 +207,19 @@ test "a mortgage is printed with all of its parties, even on a parcel with no de
   expect section_of(report, "CHAIN OF OWNERS (0 breaks)")
     == ["  No deed shows who the first owners were"]
   expect section_of(report, "APPARENT OWNERS") == ["  1  (unknown owner)"]
+}
+
+// The memory that's allocated to read these rows and report on them.
+fn bytes_used_for(rows: [Text]) -> Int {
+  sim.bytes_allocated(() => { _ = report_on(rows.map(row => row[..])) })
+}
+
+test "a lender's release of many mortgages takes little memory" {
+  var rows: List<Text> = ["R|1|20020101|REL|||BANK"]
+  for n in 2..=500 {
+    rows.push("M{n}|1|20010101|MTG|P1||OWNER {n}||BANK")
+    rows.push("R|{n}||||M{n}|||OWNER {n}")
+  }
+
+  expect bytes_used_for(rows) < 20_000_000
 }
