@@ -25,6 +25,13 @@ pub data Document {
   grantees: List<Party> = [],
 }
 
+// Just enough to name a document, which may itself be 999 lines long.
+pub data Citation { number: Text, recorded: Date, code: Text }
+
+pub fn Document.citation(self) -> Citation {
+  Citation { number: @number, recorded: @recorded, code: @code }
+}
+
 pub fn Document.is_only_for_other_parcels(self, parcel: Str) -> Bool {
   not @parcels.is_empty() and not @parcels.has(parcel)
 }

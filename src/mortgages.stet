@@ -1,8 +1,8 @@
 // Pairs mortgages with their releases. Names play no part in it.
-import ./index { Document }
+import ./index { Citation, Document }
 
 // A mortgage with no release is apparently open.
-pub data Pairing { mortgage: Document, release: Document? }
+pub data Pairing { mortgage: Document, release: Citation? }
 
 pub fn Pairing.is_open(self) -> Bool { @release is none }
 
@@ -29,7 +29,9 @@ spec fn is_release_of(document: Document, mortgage: Document, parcel: Str) -> Bo
 }
 
 fn pair_one(mortgage: Document, documents: [Document], parcel: Str) -> Pairing {
-  Pairing { mortgage, release: documents.first_where(each => closes(each, mortgage, parcel)) }
+  release = documents.first_where(each => closes(each, mortgage, parcel))
+    else return Pairing { mortgage, release: none }
+  Pairing { mortgage, release: release.citation() }
 }
 
 // No mortgage on the parcel is left out, and nothing else is taken for one.
@@ -50,7 +52,11 @@ pub spec fn has_every_mortgage(pairings: [Pairing], documents: [Document], parce
 pub spec fn has_every_release(pairings: [Pairing], documents: [Document], parcel: Str) -> Bool {
   every pairing in pairings {
     if pairing.release is some(release) {
-      documents.has(release) and is_release_of(release, pairing.mortgage, parcel)
+      any document in documents {
+        (document.number, document.recorded, document.code)
+            == (release.number, release.recorded, release.code)
+          and is_release_of(document, pairing.mortgage, parcel)
+      }
     } else {
       every document in documents { not is_release_of(document, pairing.mortgage, parcel) }
     }

@@ -3,14 +3,14 @@ import unicode
 import ./chain { Chain, Grant, Link, Receipt }
 import ./deeds { Person }
 import ./fraction { Fraction }
-import ./index { Document, sortable_number }
+import ./index { Citation, sortable_number }
 import ./layout { Party }
 import ./mortgages { Pairing }
 import ./ownership { Holding }
 import ./pulls { Pull, Reason }
 import ./search { Findings }
 
-fn heading(document: Document) -> Text { "{document.number}  {document.recorded}  {document.code}" }
+fn heading(document: Citation) -> Text { "{document.number}  {document.recorded}  {document.code}" }
 
 fn indented(lines: [Text]) -> List<Text> { lines.map(line => "  {line}") }
 
@@ -58,7 +58,7 @@ fn link_lines(link: Link) -> List<Text> {
     :defective(defect) => ["BREAK: {defect.message}"]
   }
 
-  titled(heading(link.deed), details)
+  titled(heading(link.deed.citation()), details)
 }
 
 fn titled(title: Str, details: [Text]) -> List<Text> {
@@ -89,7 +89,7 @@ fn mortgage_lines(pairing: Pairing) -> List<Text> {
     "lender:   {party_names(mortgage.grantees)}",
   ]
   if pairing.release is some(release) { details.push("release:  {heading(release)}") }
-  titled(heading(mortgage), details)
+  titled(heading(mortgage.citation()), details)
 }
 
 fn explain(reason: Reason) -> Text {
