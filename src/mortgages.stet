@@ -28,10 +28,47 @@ spec fn is_release_of(document: Document, mortgage: Document, parcel: Str) -> Bo
     and (document.parcels.size == 0 or any listed in document.parcels { listed == parcel })
 }
 
-fn pair_one(mortgage: Document, documents: [Document], parcel: Str) -> Pairing {
-  release = documents.first_where(each => closes(each, mortgage, parcel))
-    else return Pairing { mortgage, release: none }
-  Pairing { mortgage, release: release.citation() }
+// For each document number, the positions of the documents that reference it, in order.
+type Mentions = Map<Str, List<Size>>
+
+spec fn mentions_at(mentions: Mentions, number: Str, at: Int) -> Bool {
+  mentions.get(number) is some(positions) and any position in positions { position == at }
+}
+
+fn mentions_in(documents: [Document]) -> Mentions {
+  claim every at, document in documents {
+    every number in document.references { mentions_at(result, number, at) }
+  }
+
+  var mentions = Map<Str, List<Size>>()
+  for at, document in documents {
+    invariant every done in 0..at {
+      every number in documents[done].references { mentions_at(mentions, number, done) }
+    }
+
+    for next, reference in document.references {
+      invariant every done in 0..at {
+        every number in documents[done].references { mentions_at(mentions, number, done) }
+      }
+
+      invariant every number in document.references[..next] { mentions_at(mentions, number, at) }
+
+      mentions.get_or_insert(reference, []).push(at)
+    }
+  }
+
+  mentions
+}
+
+fn first_release(
+  mortgage: Document,
+  documents: [Document],
+  mentions: Mentions,
+  parcel: Str,
+) -> Citation? {
+  positions = try mentions.get(mortgage.number)
+  position = try positions.first_where(at => closes(documents[at], mortgage, parcel))
+  documents[position].citation()
 }
 
 // No mortgage on the parcel is left out, and nothing else is taken for one.
@@ -74,7 +111,11 @@ pub fn pair(documents: [Document], parcel: Str) -> List<Pairing> {
       or any document in documents { document.references.has(pairing.mortgage.number) }
   }
 
+  mentions = mentions_in(documents)
   documents
     .filter(each => each.kind == :mortgage and each.parcels.has(parcel))
-    .map(mortgage => pair_one(mortgage, documents, parcel))
+    .map(mortgage => Pairing {
+      mortgage,
+      release: first_release(mortgage, documents, mentions, parcel),
+    })
 }

@@ -85,7 +85,7 @@ fn is_by_every_lender(release: Document, mortgage: Document, aliases: Aliases) -
 
 fn release_doubts(
   release: Document,
-  pairings: [Pairing],
+  parcel_mortgages: Index,
   parcel: Str,
   aliases: Aliases,
 ) -> List<Reason> {
@@ -93,14 +93,14 @@ fn release_doubts(
 
   var reasons = List<Reason>()
   for reference in release.references {
-    pairing = pairings.first_where(each => each.mortgage.number == reference) else {
+    mortgage = parcel_mortgages.get(reference) else {
       reasons.push(:release_of_something_else(reference))
       continue
     }
 
-    if mortgages.obstacle(release, pairing.mortgage, parcel) is some(obstacle) {
+    if mortgages.obstacle(release, mortgage, parcel) is some(obstacle) {
       reasons.push(:release_not_applied(reference, obstacle))
-    } else if not is_by_every_lender(release, pairing.mortgage, aliases) {
+    } else if not is_by_every_lender(release, mortgage, aliases) {
       reasons.push(:release_not_by_lender(reference))
     }
   }
@@ -115,10 +115,11 @@ pub fn for_others(
   parcel: Str,
   aliases: Aliases,
 ) -> List<Pull> {
+  parcel_mortgages = Map.of(pairings, pairing => (pairing.mortgage.number, pairing.mortgage))
   related.flat_map(document => {
     reasons: List<Reason> = match document.kind {
       :deed | :mortgage => if document.parcels.has(parcel) { [] } else { [:parcel_not_listed] }
-      :release => release_doubts(document, pairings, parcel, aliases)
+      :release => release_doubts(document, parcel_mortgages, parcel, aliases)
       :other => [:type_not_followed]
     }
 
