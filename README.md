@@ -53,7 +53,7 @@ The proofs hold for every input, and run from the index's bytes to the findings.
 | 3. Releases | Every mortgage that the index lists for the parcel is found. It's closed exactly when a release, anywhere in the index, references it, isn't dated before it, and lists this parcel or none. | Which type codes mean a deed, a mortgage or a release |
 | 4. Names | An ASCII name changes only in case and spacing. One name stands for another only if a line of the alias file says so. | Names that aren't ASCII, splitting an alias's line, and that every approved alias is kept |
 | 5. Lines | If an index is accepted, every line that isn't blank or a comment was read, and no comment is a valid first line of a document. Each document has just the parcels, references and parties of the lines that carry its number, and the date and code of a first line among them. | Reading a line's columns, refusing a repeated line or a gap, and accepting a sound index |
-| 6. Pulls | Every break and every open mortgage is on the list to pull. | The reason that's given, and listing the other documents. Two parts of that are proved: matching a release with every lender, and recognizing an owner on either side of a document, under any approved alias |
+| 6. Pulls | Every break and every open mortgage is on the list to pull. | The reason that's given, and listing the other documents. Three parts of that are proved: matching a release with every lender, collecting every past and present owner, and recognizing an owner on either side of a document, under any approved alias |
 
 Rule 5's proof assumes that reading one line comes to an end without a crash.
 

@@ -99,6 +99,17 @@ pub type Chain {
   }
 
 pub fn Chain.past_and_present_owners(self) -> Set<Text> {
+  // No owner is left out of the search by name.
+  claim every holding in @first_owners {
+    if holding.owner is :named(name) { result.has(name) }
+  }
+
+  claim every link in @links {
+    if link.effect is :followed(_, receipts) {
+      every receipt in receipts { receipt.share.top() == 0 or result.has(receipt.grantee.name) }
+    }
+  }
+
   var names = Set<Text>()
   for holding in @first_owners {
     if holding.owner is :named(name) { names.add(name) }

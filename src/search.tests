@@ -108,3 +108,14 @@ test "a document is searched by name unless it, or one that it references, lists
   expect reasons("X", ["J|1|20010101|JUDG", "X|1|20020101|LIEN||J|BOB"]) == [:names_an_owner("BOB")]
   expect reasons("X", ["X|1|20020101|LIEN|P7||BOB"]).is_empty()
 }
+
+test "a deed is pulled however many equal portions were assumed" {
+  expect reasons("X", ["X|1|20020101|DEED|P1||BOB||CY", "X|2|||||||DEE", "X|3|||||||EVE"])
+    == [:portions_assumed]
+}
+
+test "all the references of a document with no parcel count" {
+  expect reasons("M404", ["X|1|20020101|ASGN||M1", "X|2||||M404"]) == [:not_in_index("X")]
+  expect reasons("X", ["M7|1|20010101|MTG|P7", "X|1|20020101|REL||M404|||BOB", "X|2||||M7"])
+    .is_empty()
+}
