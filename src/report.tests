@@ -131,6 +131,7 @@ test "the report agrees with a plain model" (events: List<Event>, is_reversed: B
   report = render(try search.examine(index, "P1", read_aliases("ANNIE = ANN")))
 
   expect report.count("BREAK: ") == model.breaks
+  expect report.contains("CHAIN OF OWNERS ({broken.size.with_commas()} break")
   printed_open =
     section_of(report, "APPARENTLY OPEN MORTGAGES").filter(line => line.ends_with("MTG"))
   expect printed_open.join("\n") == open.map(number => "  {number}  2000-01-01  MTG").join("\n")
@@ -152,9 +153,9 @@ test "the report agrees with a plain model" (events: List<Event>, is_reversed: B
   }
 }
 
-fn report_on(rows: [Str]) -> Text {
+fn report_on(rows: [Str], aliases: Str = "") -> Text {
   index = read_index(fixed_index(rows))
-  render(search.examine(index, "P1", read_aliases("")) else panic("a row lists P1"))
+  render(search.examine(index, "P1", read_aliases(aliases)) else panic("a row lists P1"))
 }
 
 test "every reason to pull a document is printed under it" {
@@ -207,6 +208,31 @@ test "a mortgage is printed with all of its parties, even on a parcel with no de
   expect section_of(report, "CHAIN OF OWNERS (0 breaks)")
     == ["  No deed shows who the first owners were"]
   expect section_of(report, "APPARENT OWNERS") == ["  1  (unknown owner)"]
+}
+
+test "the first deed's grantors are all presumed owners, under their approved names" {
+  report = report_on(
+    [
+      "1|1|20000101|DEED|P1||ANNIE||DEE",
+      "1|2|||||NAN",
+      "1|3|||||BOB|1/2",
+      "1|4|||||CY",
+    ],
+    "ANNIE = ANN\nNAN = ANN",
+  )
+  expect section_of(report, "CHAIN OF OWNERS (0 breaks)")[..6] == [
+    "  Presumed owners before 1",
+    "    1/2  BOB",
+    "    1/4  ANN",
+    "    1/4  CY",
+    "  1  2000-01-01  DEED",
+    "    from ANN (indexed as ANNIE; NAN): 1/4",
+  ]
+}
+
+test "a mortgage that's released twice is printed with the earlier release" {
+  report = report_on(["M|1|20000101|MTG|P1", "A|1|20020101|REL||M", "B|1|20010101|SAT||M"])
+  expect section_of(report, "RELEASED MORTGAGES").last() == "    release:  B  2001-01-01  SAT"
 }
 
 // The memory that's allocated to read these rows and report on them.
