@@ -61,3 +61,10 @@ test "every capital matches its small letter, and accents match in either order"
     expect normalize("{char}") == normalize(unicode.lower("{char}"))
   }
 }
+
+test "every approved alias is followed" (people: List<u8>) {
+  var file = ""
+  for at, person in people { file.add("# Note {at}\nalias {at} = person {person}\n") }
+  aliases = read_aliases(file)
+  for at, person in people { expect aliases.resolve("ALIAS {at}") == "PERSON {person}" }
+}
