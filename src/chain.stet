@@ -37,11 +37,13 @@ spec fn gains(receipts: [Receipt], owner: Owner) -> [Rational] {
 }
 
 // It shows the deed's own parties, and beside each grantee their portion of all that's conveyed.
+// Only a deed that can't be followed is set aside as defective.
 pub spec fn Effect.describes(self, deed: Document, aliases: Aliases) -> Bool {
-  :followed(grants, receipts) = self else return true
+  :followed(grants, receipts) = self else return not deeds.can_follow(deed, aliases)
   grantees = receipts.map(receipt => receipt.grantee)
   conveyed = sum(grants.map(grant => grant.verdict.conveyed()))
-  stand_for(grants.map(grant => grant.grantor), deed.grantors, aliases)
+  deeds.can_follow(deed, aliases)
+    and stand_for(grants.map(grant => grant.grantor), deed.grantors, aliases)
     and stand_for(grantees, deed.grantees, aliases)
     and every receipt in receipts {
       receipt.share.value() == conveyed.times(receipt.grantee.portion(grantees))

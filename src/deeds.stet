@@ -49,11 +49,24 @@ spec fn is_party(person: Person, party: Party, aliases: Aliases) -> Bool {
   person.name == aliases.approved(party.name) and person.fraction == party.fraction
 }
 
+// Someone is listed twice, and at least once with a fraction.
+pub spec fn is_ambiguous(parties: [Party], aliases: Aliases) -> Bool {
+  any j in 0..parties.size {
+    any i in 0..j {
+      aliases.approved(parties[i].name) == aliases.approved(parties[j].name)
+        and (parties[i].fraction is not none or parties[j].fraction is not none)
+    }
+  }
+}
+
 // Indexes often list a person once for each name that they use. That counts once, but if a fraction
 // is stated, there's no telling whether it's repeated or meant to be added.
 pub fn identify(parties: [Party], aliases: Aliases) -> List<Person> {
   claim if succeeds { stand_for(result, parties, aliases) }
-  claim if every party in parties { party.fraction is none } { succeeds }
+  claim fails == is_ambiguous(parties, aliases)
+  claim if succeeds {
+    sum(stated_fractions(result)) == sum(indexed_fractions(parties))
+  }
 
   var people = Map<Text, Person>()
   for at, party in parties {
@@ -66,6 +79,10 @@ pub fn identify(parties: [Party], aliases: Aliases) -> List<Person> {
       any done in parties[..at] { is_party(each, done, aliases) }
     }
 
+    invariant not is_ambiguous(parties[..at], aliases)
+    invariant sum(stated_fractions(people.values())) == sum(indexed_fractions(parties)[..at])
+
+    spec before = stated_fractions(people.values())
     name = aliases.resolve(party.name)
     if people.get(name) is some(earlier) and (earlier.fraction else party.fraction) is not none {
       fail Defect.repeated_party
@@ -74,9 +91,19 @@ pub fn identify(parties: [Party], aliases: Aliases) -> List<Person> {
     edit person =
       people.get_or_insert(name, Person { name, indexed_as: [], fraction: party.fraction })
     if party.name != name { person.indexed_as.push_unique(party.name) }
+    proof {
+      (after, added) = (stated_fractions(people.values()), indexed_fractions(parties)[at])
+      prove after == before + [added] or (after == before and added == zero())
+      rational.one_more(indexed_fractions(parties), at)
+      rational.identities(sum(before))
+    }
   }
 
   people.values()
+}
+
+spec fn indexed_fractions(parties: [Party]) -> [Rational] {
+  parties.map(party => if party.fraction is some(stated) { stated.value() } else { zero() })
 }
 
 spec fn stated_fractions(people: [Person]) -> [Rational] {
@@ -91,6 +118,11 @@ pub spec fn Person.portion(self, people: [Person]) -> Rational {
   one().minus(sum(stated_fractions(people))).times(ratio(1, unstated))
 }
 
+// Whether stated fractions with this total fit in one, and leave something for anyone who has none.
+spec fn leaves_room(stated: Rational, has_unstated: Bool) -> Bool {
+  stated.is_at_most(one()) and not (has_unstated and stated == one())
+}
+
 // Those with no stated fraction divide the rest of one equally. Returns none if the stated
 // fractions exceed one, or leave nothing for the others.
 pub fn apportion(people: [Person]) -> List<Allotment>? {
@@ -100,6 +132,8 @@ pub fn apportion(people: [Person]) -> List<Allotment>? {
   }
 
   spec parts = stated_fractions(people)
+  claim (result is not none) == leaves_room(sum(parts), people.any(each => each.fraction is none))
+
   var rest = Fraction.one()
   proof rational.identities(one())
   for at, person in people {
@@ -109,9 +143,26 @@ pub fn apportion(people: [Person]) -> List<Allotment>? {
       rational.one_more(parts, at)
       rational.identities(sum(parts[..at]))
       rational.associates(one(), sum(parts[..at]), parts[at])
+      rational.rest_of_one(sum(parts[..at + 1]))
+      only_grow(people, at + 1)
+      if person.fraction is some(share) {
+        rational.difference_of_ratios(rest.top(), rest.bottom(), share.top(), share.bottom())
+        rational.order_of_ratios(
+          0,
+          1,
+          rest.top() * share.bottom() - share.top() * rest.bottom(),
+          rest.bottom() * share.bottom(),
+        )
+      }
     }
 
     if person.fraction is some(stated) { rest = try rest.minus(stated) }
+  }
+
+  proof {
+    rational.rest_of_one(sum(parts))
+    rational.order_of_ratios(0, 1, rest.top(), rest.bottom())
+    rational.equal_ratios(0, 1, rest.top(), rest.bottom())
   }
 
   unstated = people.count(person => person.fraction is none)
@@ -128,7 +179,23 @@ pub type Terms { pub readonly grantors: List<Person>, pub readonly grantees: Lis
     grantee.fraction.value() == grantee.person.portion(@grantees.map(each => each.person))
   }
 
+// It's clear who these parties are, and their fractions can all be true.
+pub spec fn can_share(parties: [Party], aliases: Aliases) -> Bool {
+  parties.size > 0
+    and not is_ambiguous(parties, aliases)
+    and leaves_room(sum(indexed_fractions(parties)), parties.any(each => each.fraction is none))
+}
+
+pub spec fn can_follow(deed: Document, aliases: Aliases) -> Bool {
+  deed.grantors.size > 0
+    and not is_ambiguous(deed.grantors, aliases)
+    and can_share(deed.grantees, aliases)
+    and (deed.grantees.any(each => each.fraction is none)
+      or sum(indexed_fractions(deed.grantees)) == one())
+}
+
 pub fn terms_of(deed: Document, aliases: Aliases) -> Terms {
+  claim succeeds == can_follow(deed, aliases)
   claim if succeeds {
     result.grantors.size > 0 and stand_for(result.grantors, deed.grantors, aliases)
   }
@@ -149,7 +216,8 @@ pub fn terms_of(deed: Document, aliases: Aliases) -> Terms {
     total = total.plus(grantee.fraction)
   }
 
-  if total != Fraction.one() { fail Defect.bad_portions }
+  proof portions_total(grantees.map(each => each.person), fractions(grantees))
+  if not total.is_one() { fail Defect.bad_portions }
 
   Terms { grantors, grantees }
 }

@@ -55,6 +55,13 @@ pub fn Fraction.is_zero(self) -> Bool {
   @numerator.is_zero()
 }
 
+pub fn Fraction.is_one(self) -> Bool {
+  claim result == (@value() == rational.one())
+
+  proof rational.equal_ratios(@top(), @bottom(), 1, 1)
+  @numerator.compare(@denominator) == 0
+}
+
 pub fn Fraction.exceeds(self, other: Fraction) -> Bool {
   claim result == (@top() * other.bottom() > other.top() * @bottom())
 

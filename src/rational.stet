@@ -147,6 +147,15 @@ pub proof fn identities(x: Rational) {
   equal_ratios(0, b, 0, 1)
 }
 
+pub proof fn commutes(x: Rational, y: Rational) {
+  claim x.plus(y) == y.plus(x)
+
+  is_a_ratio(x)
+  is_a_ratio(y)
+  sum_of_ratios(x.top, x.bottom, y.top, y.bottom)
+  sum_of_ratios(y.top, y.bottom, x.top, x.bottom)
+}
+
 pub proof fn associates(x: Rational, y: Rational, z: Rational) {
   claim x.plus(y).plus(z) == x.plus(y.plus(z))
   claim x.minus(y).minus(z) == x.minus(y.plus(z))
@@ -200,4 +209,30 @@ pub proof fn common_factor(products: [Rational], values: [Rational], factor: Rat
     common_factor(products[..rest.size], rest, factor)
     distributes(factor, sum(rest), last)
   }
+}
+
+pub proof fn rest_of_one(x: Rational) {
+  claim zero().is_at_most(one().minus(x)) == x.is_at_most(one())
+  claim (one().minus(x) == zero()) == (x == one())
+  claim x.plus(one().minus(x)) == one()
+
+  (a, b) = (x.top, x.bottom)
+  is_a_ratio(x)
+  difference_of_ratios(1, 1, a, b)
+  order_of_ratios(0, 1, b - a, b)
+  order_of_ratios(a, b, 1, 1)
+  equal_ratios(b - a, b, 0, 1)
+  equal_ratios(a, b, 1, 1)
+  sum_of_ratios(a, b, b - a, b)
+  equal_ratios(a * b + (b - a) * b, b * b, 1, 1)
+}
+
+pub proof fn stays_above_one(x: Rational, top: Int, bottom: Int) {
+  require top >= 0, bottom > 0
+  claim x.is_at_most(one()) or not x.plus(ratio(top, bottom)).is_at_most(one())
+
+  is_a_ratio(x)
+  sum_of_ratios(x.top, x.bottom, top, bottom)
+  order_of_ratios(x.top, x.bottom, 1, 1)
+  order_of_ratios(x.top * bottom + top * x.bottom, x.bottom * bottom, 1, 1)
 }

@@ -64,3 +64,81 @@ spec fn after_grantors(
   held.minus(share.value().only_if(terms.grantors[at].is_owner(owner)))
     .plus(share.value().times(portion))
 }
+
+// If the first `count` stated fractions exceed one, so do all of them.
+proof fn only_grow(people: [Person], count: Int) {
+  parts = stated_fractions(people)
+
+  require 0 <= count <= people.size
+  decreases people.size - count
+
+  claim sum(parts[..count]).is_at_most(one()) or not sum(parts).is_at_most(one())
+
+  if count < people.size {
+    only_grow(people, count + 1)
+    rational.one_more(parts, count)
+    rational.identities(sum(parts[..count]))
+    if people[count].fraction is some(share) {
+      rational.stays_above_one(sum(parts[..count]), share.top(), share.bottom())
+    }
+  }
+}
+
+// The first `count` portions are their stated fractions, and so many equal parts of the rest.
+proof fn first_portions(people: [Person], portions: [Rational], count: Int) {
+  parts = stated_fractions(people)
+  rest = one().minus(sum(parts))
+  all = max(people.count(each => each.fraction is none), 1)
+  done = people[..count].count(each => each.fraction is none)
+
+  require 0 <= count <= people.size
+  require portions == people.map(each => each.portion(people))
+  decreases count
+
+  claim sum(portions[..count]) == sum(parts[..count]).plus(rest.times(ratio(done, all)))
+
+  if count == 0 {
+    rational.equal_ratios(0, all, 0, 1)
+    rational.identities(rest)
+    rational.identities(zero())
+  } else {
+    at = count - 1
+    earlier = people[..at].count(each => each.fraction is none)
+    first_portions(people, portions, at)
+    rational.one_more(parts, at)
+    rational.one_more(portions, at)
+    (stated, shared) = (sum(parts[..at]), rest.times(ratio(earlier, all)))
+    rational.associates(stated, shared, portions[at])
+    if people[at].fraction is none {
+      prove done == earlier + 1
+      prove all == people.count(each => each.fraction is none)
+      prove portions[at] == rest.times(ratio(1, all))
+      rational.identities(stated)
+      rational.sum_of_ratios(earlier, all, 1, all)
+      rational.equal_ratios(earlier * all + all, all * all, done, all)
+      rational.distributes(rest, ratio(earlier, all), ratio(1, all))
+      prove ratio(earlier, all).plus(ratio(1, all)) == ratio(done, all)
+    } else {
+      prove done == earlier and portions[at] == parts[at]
+      prove sum(portions[..count]) == stated.plus(shared).plus(portions[at])
+      prove sum(parts[..count]) == stated.plus(portions[at])
+      rational.associates(stated, portions[at], shared)
+      rational.commutes(shared, portions[at])
+    }
+  }
+}
+
+proof fn portions_total(people: [Person], portions: [Rational]) {
+  stated = sum(stated_fractions(people))
+  unstated = people.count(each => each.fraction is none)
+
+  require portions == people.map(each => each.portion(people))
+
+  claim sum(portions) == if unstated > 0 { one() } else { stated }
+
+  first_portions(people, portions, people.size)
+  rational.equal_ratios(unstated, max(unstated, 1), 1, 1)
+  rational.identities(stated)
+  rational.identities(one().minus(stated))
+  rational.rest_of_one(stated)
+}
