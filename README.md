@@ -48,7 +48,7 @@ The proofs hold for every input, and run from the index's bytes to the findings.
 
 | Rule | Proved | Only tested |
 |-|-|-|
-| 1. Shares | The first owners' shares total exactly one, and so do the present owners'. A sound grantor loses exactly what they convey. Each grantee gains exactly their portion of that, which is the share given beside them. Those losses and gains lead from the first owners to the present ones. | Choosing the first owners, and that fractions are in lowest terms |
+| 1. Shares | The first owners are those given, or else the grantors of the first deed whose grantors are clear and whose shares fit in the parcel. Their shares, with any unknown owner's, total exactly one, and so do the present owners'. A sound grantor loses exactly what they convey. Each grantee gains exactly their portion of that, which is the share given beside them. Those losses and gains lead from the first owners to the present ones. | Reading `--owner`, and that fractions are in lowest terms |
 | 2. Breaks | Every deed that the index lists for the parcel has one link, in order of date. A deed that comes before the first owners, or can't be followed, is a break. It can't be followed exactly when it has no grantor, no grantee, someone twice on a side with a fraction, or portions that don't total one. Any other has the deed's own parties, and is a break exactly when the earlier links left one of its grantors with nothing, or less than they convey. That grantor loses nothing. | Which of those defects is named, and the order within a day |
 | 3. Releases | Every mortgage that the index lists for the parcel is found. It's closed exactly when a release, anywhere in the index, references it, isn't dated before it, and lists this parcel or none. | Which type codes mean a deed, a mortgage or a release |
 | 4. Names | An ASCII name changes only in case and spacing. One name stands for another only if a line of the alias file says so. | Names that aren't ASCII, splitting an alias's line, and that every approved alias is kept |

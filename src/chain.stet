@@ -88,7 +88,8 @@ pub type Chain {
   pub readonly first_owners: List<Holding>,
   pub readonly links: List<Link>,
   pub readonly owners: List<Holding>,
-  start: ProofOnly<Size>,  // The first owners are those just before this link.
+  start: ProofOnly<Size>,                  // The first owners are those just before this link.
+  allotments: ProofOnly<List<Allotment>>,  // What they were given or presumed to hold.
 }
   // The shares that are reported total one, at both ends of the chain.
   claim totals_one(@first_owners) and totals_one(@owners)
@@ -127,9 +128,50 @@ pub fn Chain.past_and_present_owners(self) -> Set<Text> {
   names
 }
 
+// The first owners are the examiner's, or else the grantors of the first deed that can show them.
+pub spec fn Chain.starts_from(self, given_owners: [Allotment], aliases: Aliases) -> Bool {
+  match @root {
+    :given => given_owners.size > 0 and @start == 0 and are_allotted(@first_owners, given_owners)
+    :presumed(number) => given_owners.size == 0
+      and show_no_owners(@links[..@start], aliases)
+      and @links.get(@start) is some(link)
+      and link.deed.number == number
+      and are_grantors(@allotments, link.deed, aliases)
+      and are_allotted(@first_owners, @allotments)
+    :not_found => given_owners.size == 0
+      and show_no_owners(@links, aliases)
+      and are_allotted(@first_owners, given_owners)
+  }
+}
+
+spec fn show_no_owners(links: [Link], aliases: Aliases) -> Bool {
+  every link in links { not deeds.can_share(link.deed.grantors, aliases) }
+}
+
+spec fn are_grantors(owners: [Allotment], deed: Document, aliases: Aliases) -> Bool {
+  people = owners.map(each => each.person)
+  stand_for(people, deed.grantors, aliases)
+    and every each in owners { each.fraction.value() == each.person.portion(people) }
+}
+
+// These people hold just their fractions, and nobody else who has a name holds anything.
+spec fn are_allotted(holdings: [Holding], owners: [Allotment]) -> Bool {
+  every name: Text {
+    share_in(holdings, :named(name)) == sum(deeds.fractions_for(owners, :named(name)))
+  }
+}
+
 fn starting_with(owners: [Allotment]) -> Ownership {
+  claim every name: Text {
+    result.share(:named(name)) == sum(deeds.fractions_for(owners, :named(name)))
+  }
+
   var ownership = Ownership()
-  for owner in owners {
+  for at, owner in owners {
+    invariant every name: Text {
+      ownership.share(:named(name)) == allotted(owners, :named(name), at)
+    }
+
     moved = ownership.transfer(:unknown, :named(owner.person.name), owner.fraction)
     if not moved { panic("apportioned shares total at most one") }
   }
@@ -140,6 +182,9 @@ fn starting_with(owners: [Allotment]) -> Ownership {
 // Nothing comes before the first deed, so its grantors are taken at their word. Returns none if it
 // doesn't say who they are, or if their shares can't all be true.
 fn presumed_owners(deed: Document, aliases: Aliases) -> List<Allotment>? {
+  claim (result is not none) == deeds.can_share(deed.grantors, aliases)
+  claim if result is some(owners) { are_grantors(owners, deed, aliases) }
+
   if deed.grantors.is_empty() { return none }
   grantors = deeds.identify(deed.grantors, aliases) catch _ { return none }
   deeds.apportion(grantors)
@@ -243,12 +288,13 @@ pub fn build(parcel_deeds: [Document], aliases: Aliases, given_owners: [Allotmen
   // Every deed gets a link, in the same order.
   claim result.links.map(link => link.deed) == parcel_deeds
   claim every link in result.links { link.effect.describes(link.deed, aliases) }
-  claim given_owners.is_empty() or (result.root is :given and result.start == 0)
+  claim result.starts_from(given_owners, aliases)
 
   var ownership = starting_with(given_owners), links = List<Link>()
   var root: Root = if given_owners.is_empty() { :not_found } else { :given }
   var first_owners = ownership.holdings()
   spec var start = 0
+  spec var allotments: List<Allotment> = given_owners
   for at, deed in parcel_deeds {
     invariant links.size == at and every i in 0..at { links[i].deed == parcel_deeds[i] }
     invariant 0 <= start <= links.size and every link in links[..start] { link.effect.is_break() }
@@ -257,12 +303,23 @@ pub fn build(parcel_deeds: [Document], aliases: Aliases, given_owners: [Allotmen
     }
 
     invariant totals_one(first_owners) and lead_to(first_owners, links[start..], ownership)
+    invariant are_allotted(first_owners, allotments) and (root is :given) == (given_owners.size > 0)
+    invariant if root is :not_found { show_no_owners(links, aliases) }
+    invariant if root is :presumed(number) {
+      start < links.size
+        and show_no_owners(links[..start], aliases)
+        and links[start].deed.number == number
+        and are_grantors(allotments, links[start].deed, aliases)
+    } else {
+      start == 0 and identical(allotments, given_owners)
+    }
 
     if root is :not_found and presumed_owners(deed, aliases) is some(owners) {
       ownership = starting_with(owners)
       root = :presumed(deed.number)
       first_owners = ownership.holdings()
       spec start = links.size
+      spec allotments = owners
     }
 
     spec (earlier, before) = (links[start..], ownership)
@@ -271,5 +328,12 @@ pub fn build(parcel_deeds: [Document], aliases: Aliases, given_owners: [Allotmen
     links.push(link)
   }
 
-  Chain { root, first_owners, links, owners: ownership.holdings(), start: proof_only(start) }
+  Chain {
+    root,
+    first_owners,
+    links,
+    owners: ownership.holdings(),
+    start: proof_only(start),
+    allotments: proof_only(allotments),
+  }
 }

@@ -131,6 +131,7 @@ pub fn examine(
   claim (result is none) == every _, document in index { not document.parcels.has(parcel) }
 
   claim if result is some(found) { has_every_deed(found.chain, index, parcel, aliases) }
+  claim if result is some(found) { found.chain.starts_from(given_owners, aliases) }
   claim if result is some(found) { has_every_mortgage(found.mortgages, index.values(), parcel) }
   claim if result is some(found) { has_every_release(found.mortgages, index.values(), parcel) }
 

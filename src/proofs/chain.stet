@@ -44,3 +44,18 @@ proof fn one_more_link(
 
   prove link.effect.is_judged(first_owners, links)
 }
+
+// An owner's share once the first `count` allotments have been transferred.
+spec fn allotted(allotments: [Allotment], owner: Owner, count: Int) -> Rational {
+  require 0 <= count <= allotments.size
+  claim result == sum(deeds.fractions_for(allotments, owner)[..count])
+
+  if count == 0 { return zero() }
+
+  at = count - 1
+  held = allotted(allotments, owner, at)
+  rational.identities(held)
+  rational.one_more(deeds.fractions_for(allotments, owner), at)
+  held.minus(zero())
+    .plus(allotments[at].fraction.value().only_if(allotments[at].person.is_owner(owner)))
+}
