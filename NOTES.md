@@ -6,6 +6,12 @@
 - **What moves at a break?** Nothing moves from that grantor, even if they hold a smaller share. The deed's other grantors still convey theirs.
 - **Does a release by someone other than the lender count?** It closes the mortgage that it references, since the loan may have been assigned, and it's listed to be pulled.
 - **Does anything but a deed move a share?** No. Inheritance, survivorship and title that's acquired after it was conveyed all show up as breaks.
+- **Can a release be partial by share or by borrower?** One that states a share such as 1/2, or names only one of the borrowers, closes the whole mortgage and isn't listed to be pulled. It could instead be listed, or leave the mortgage open.
+- **Should buyers after a break be searched by name?** They received nothing, so a judgment against them that lists no parcel isn't listed to be pulled, even if they're the present sellers. Nor is one against a borrower who never held a share. Searching for them would lengthen the list.
+- **Must a file end in a newline?** It needn't. So a file that's cut off inside its last line can be read with `M11` as `M1`, and a file that's appended to an unfinished comment loses its first line. Requiring one would catch the first, but refuse some hand-edited files.
+- **Is a parcel with no deed clean?** Its owner is shown as unknown, with no break and exit code 0. It could count as a break.
+- **Are Weiß and Weiss one name, or Kıran and Kiran?** They are, since they're the same in capitals. Telling them apart would make `Weiß` and `WEISS` need an alias.
+- **Should an unlikely date be doubted?** Any real date is taken as written, so a release dated 99991231 closes its mortgage and isn't listed to be pulled.
 
 ## Rules that must always hold
 1. The owners' shares are exact fractions, and always total one.

@@ -21,7 +21,7 @@ A misspelled name breaks that chain. Part of the report:
 - `--aliases FILE` has one approved alias on each line. Adding `BRANT FELIX = BRANDT FELIX` mends the break above.
 - `--owner NAME` or `--owner NAME=1/2`, which can be repeated, says who owned the parcel before the index begins. Without it, the first deed's grantors are presumed to hold what they convey. Any rest belongs to an unknown owner.
 
-The exit code is 0 if the chain has no break, 1 if it has, 2 for bad input or a parcel that isn't in the index, and 3 if the report couldn't be written. Open mortgages don't affect it.
+The exit code is 0 if the chain has no break, 1 if it has, 2 for bad input or a parcel that isn't in the index, and 3 if the report couldn't be written. A closed pipe, as after `| head`, gives 141. Open mortgages don't affect the code.
 
 ## The index
 
@@ -44,7 +44,7 @@ Each line may add a parcel, a reference, a grantor and a grantee, and each of th
 
 ## What's proved, and what's tested
 
-The proofs hold for every input, and run from the index's bytes to the findings. They're about runs that finish. **Printing the findings, and the exit code, are only tested.** The numbers are those of the rules in NOTES.md.
+The proofs hold for every input, and run from the index's bytes to the findings. They're about runs that finish. **Reading the command line, printing the findings, and the exit code are only tested.** The numbers are those of the rules in NOTES.md.
 
 | Rule | Proved | Only tested |
 |-|-|-|
