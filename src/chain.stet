@@ -303,6 +303,8 @@ pub fn build(parcel_deeds: [Document], aliases: Aliases, given_owners: [Allotmen
     }
 
     invariant totals_one(first_owners) and lead_to(first_owners, links[start..], ownership)
+
+    // The first owners are chosen once, at the first chance.
     invariant are_allotted(first_owners, allotments) and (root is :given) == (given_owners.size > 0)
     invariant if root is :not_found { show_no_owners(links, aliases) }
     invariant if root is :presumed(number) {

@@ -94,7 +94,6 @@ pub fn identify(parties: [Party], aliases: Aliases) -> List<Person> {
     proof {
       (after, added) = (stated_fractions(people.values()), indexed_fractions(parties)[at])
       prove after == before + [added] or (after == before and added == zero())
-      rational.one_more(indexed_fractions(parties), at)
       rational.identities(sum(before))
     }
   }

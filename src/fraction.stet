@@ -58,7 +58,6 @@ pub fn Fraction.is_zero(self) -> Bool {
 pub fn Fraction.is_one(self) -> Bool {
   claim result == (@value() == rational.one())
 
-  proof rational.equal_ratios(@top(), @bottom(), 1, 1)
   @numerator.compare(@denominator) == 0
 }
 

@@ -143,18 +143,10 @@ pub proof fn identities(x: Rational) {
   is_a_ratio(x)
   sum_of_ratios(a, b, 0, 1)
   difference_of_ratios(a, b, 0, 1)
-  product_of_ratios(a, b, 0, 1)
   equal_ratios(0, b, 0, 1)
 }
 
-pub proof fn commutes(x: Rational, y: Rational) {
-  claim x.plus(y) == y.plus(x)
-
-  is_a_ratio(x)
-  is_a_ratio(y)
-  sum_of_ratios(x.top, x.bottom, y.top, y.bottom)
-  sum_of_ratios(y.top, y.bottom, x.top, x.bottom)
-}
+pub proof fn commutes(x: Rational, y: Rational) { claim x.plus(y) == y.plus(x) }
 
 pub proof fn associates(x: Rational, y: Rational, z: Rational) {
   claim x.plus(y).plus(z) == x.plus(y.plus(z))
@@ -162,7 +154,6 @@ pub proof fn associates(x: Rational, y: Rational, z: Rational) {
   claim x.plus(y).minus(z) == x.minus(z).plus(y)
 
   (a, b, c, d, e, f) = (x.top, x.bottom, y.top, y.bottom, z.top, z.bottom)
-  is_a_ratio(x)
   is_a_ratio(z)
   sum_of_ratios(a * d + c * b, b * d, e, f)
   sum_of_ratios(a, b, c * f + e * d, d * f)
@@ -222,7 +213,6 @@ pub proof fn rest_of_one(x: Rational) {
   order_of_ratios(0, 1, b - a, b)
   order_of_ratios(a, b, 1, 1)
   equal_ratios(b - a, b, 0, 1)
-  equal_ratios(a, b, 1, 1)
   sum_of_ratios(a, b, b - a, b)
   equal_ratios(a * b + (b - a) * b, b * b, 1, 1)
 }
@@ -231,8 +221,6 @@ pub proof fn stays_above_one(x: Rational, top: Int, bottom: Int) {
   require top >= 0, bottom > 0
   claim x.is_at_most(one()) or not x.plus(ratio(top, bottom)).is_at_most(one())
 
-  is_a_ratio(x)
   sum_of_ratios(x.top, x.bottom, top, bottom)
-  order_of_ratios(x.top, x.bottom, 1, 1)
   order_of_ratios(x.top * bottom + top * x.bottom, x.bottom * bottom, 1, 1)
 }

@@ -76,7 +76,6 @@ proof fn only_grow(people: [Person], count: Int) {
 
   if count < people.size {
     only_grow(people, count + 1)
-    rational.one_more(parts, count)
     rational.identities(sum(parts[..count]))
     if people[count].fraction is some(share) {
       rational.stays_above_one(sum(parts[..count]), share.top(), share.bottom())
