@@ -1,4 +1,4 @@
-// Builds indexes for tests.
+// Builds indexes and reads reports, for tests.
 import unicode
 
 // These are README.md's widths, written out again so that tests don't rely on the reader's table.
@@ -13,3 +13,10 @@ pub fn fixed_line(row: Str) -> Text {
 }
 
 pub fn fixed_index(rows: [Str]) -> Text { rows.map(row => fixed_line(row) + "\n").join("") }
+
+pub fn section_of(report: Str, title: Str) -> List<Str> {
+  from report
+
+  rest = report.cut_text("\n{title}\n").1 else panic("the report has every section")
+  rest.cut_text("\n\n").0.lines()
+}

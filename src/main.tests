@@ -1,6 +1,6 @@
 // These tests run the real main on a simulated machine.
 import server/scenarios { CommandResult, run_command, start_command, write_file }
-import ./fixtures { fixed_index }
+import ./fixtures { fixed_index, section_of }
 
 fn sample() -> Text {
   fixed_index([
@@ -153,5 +153,62 @@ test "a reader that goes away ends the tool with 141" with scenarios {
     process = start_command("index P1")
     process.close_output()
     expect process.wait_for_exit(1m) == 141
+  })
+}
+
+// ANN and BOB buy P1, and `rows` follow.
+fn after_joint_purchase(rows: [Str]) -> Text {
+  fixed_index(["D1|1|20000101|WD|P1||OLD||ANN|1/2", "D1|2|||||||BOB|1/2"]) + fixed_index(rows)
+}
+
+// A mortgage of P1 by both of them.
+fn joint_mortgage(number: Str, lender: Str = "BANK") -> Text {
+  fixed_index(["{number}|1|20010101|MTG|P1||ANN||{lender}", "{number}|2|||||BOB"])
+}
+
+// The list to pull, after the first deed.
+fn later_pulls(report: Str) -> List<Str> {
+  from report
+
+  lines = section_of(report, "DOCUMENTS TO PULL AND READ")
+  expect lines[..2]
+    == ["  D1", "    the chain starts here, and its grantors' title is only presumed"]
+  copy lines[2..]
+}
+
+// The numbers of the mortgages in one section, each followed by its release's.
+fn mortgages_under(report: Str, title: Str) -> Text {
+  lines = section_of(report, title).filter(line => line.ends_with("MTG") or line.ends_with("REL"))
+  lines.map(line => line.trim().trim_prefix("release:  ").cut(' ').0).join(" ")
+}
+
+test "releases of a share close nothing, even together, and are pulled" with scenarios {
+  input = joint_mortgage("M1")
+    + joint_mortgage("M2")
+    + joint_mortgage("M3")
+    + after_joint_purchase([
+      "R1|1|20020101|REL||M1|BANK|1/2|ANN",
+      "R2|1|20020101|REL||M1|BANK|1/2|BOB",
+      "R3|1|20020101|REL||M2|BANK||ANN|1/2",
+      "R4|1|20020101|REL||M2|BANK||ANN",
+      "R4|2|||||||BOB",
+      "R5|1|20020101|REL||M3|BANK|1|ANN",
+      "R5|2|||||||BOB",
+    ])
+  with_tool(() => {
+    run = run_command("- P1", input: input)
+    expect run.exit_code == 0
+    expect mortgages_under(run.stdout, "APPARENTLY OPEN MORTGAGES") == "M1"
+    expect mortgages_under(run.stdout, "RELEASED MORTGAGES") == "M2 R4 M3 R5"
+    expect later_pulls(run.stdout) == [
+      "  M1",
+      "    apparently open mortgage",
+      "  R1",
+      "    release of M1, but it may be only of a share",
+      "  R2",
+      "    release of M1, but it may be only of a share",
+      "  R3",
+      "    release of M2, but it may be only of a share",
+    ]
   })
 }

@@ -1,7 +1,7 @@
 // Compares the printed report for a generated history with a plain model's answer.
 import big { Nat }
 import sim
-import ./fixtures { fixed_index, fixed_line }
+import ./fixtures { fixed_index, fixed_line, section_of }
 import ./index { read_index }
 import ./names { read_aliases }
 
@@ -62,13 +62,6 @@ fn Model.record_deed(edit self, grantors: [(Name, Sixths?)], grantee: Name, part
   } else {
     for name in [grantee, partner] { @receipts.push((name.person, half)) }
   }
-}
-
-fn section_of(report: Str, title: Str) -> List<Str> {
-  from report
-
-  rest = report.cut_text("\n{title}\n").1 else panic("the report has every section")
-  rest.cut_text("\n\n").0.lines()
 }
 
 // The numbers of the documents that the report says to pull for this reason.
