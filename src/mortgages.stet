@@ -21,11 +21,18 @@ fn closes(document: Document, mortgage: Document, parcel: Str) -> Bool {
     and obstacle(document, mortgage, parcel) is none
 }
 
+pub spec fn states_less_than_whole(document: Document) -> Bool {
+  any party in document.grantors + document.grantees {
+    party.fraction is some(stated) and stated.top() < stated.bottom()
+  }
+}
+
 spec fn is_release_of(document: Document, mortgage: Document, parcel: Str) -> Bool {
   document.kind == :release
     and (any reference in document.references { reference == mortgage.number })
     and mortgage.recorded <= document.recorded
     and (document.parcels.size == 0 or any listed in document.parcels { listed == parcel })
+    and not states_less_than_whole(document)
 }
 
 // For each document number, the positions of the documents that reference it, in order.

@@ -2,7 +2,7 @@
 // them.
 import ./chain { Chain, Link }
 import ./index { Document, Index }
-import ./mortgages { Obstacle, Pairing }
+import ./mortgages { Obstacle, Pairing, states_less_than_whole }
 import ./names { Aliases }
 
 pub type Reason =
@@ -34,6 +34,22 @@ pub spec fn covers_open_mortgages(pulls: [Pull], pairings: [Pairing]) -> Bool {
   every pairing in pairings {
     if pairing.release is none {
       any pull in pulls { pull.number == pairing.mortgage.number }
+    }
+  }
+}
+
+pub spec fn covers_doubtful_releases(
+  pulls: [Pull],
+  documents: [Document],
+  pairings: [Pairing],
+) -> Bool {
+  every release in documents {
+    every pairing in pairings {
+      if release.kind == :release
+          and release.references.has(pairing.mortgage.number)
+          and states_less_than_whole(release) {
+        any pull in pulls { pull.number == release.number }
+      }
     }
   }
 }

@@ -26,7 +26,11 @@ type Sixths = u64 where 1 <= it <= 6
 type Event =
   | deed(Parcel, grantor: Name, share: Sixths?, cosigner: Name?, grantee: Name, partner: Name?)
   | mortgage(Parcel)
-  | release(Parcel, target: u8, second_target: u8?)
+  | release(Parcel, target: u8, second_target: u8?, share: Sixths?, portion: Sixths?)
+
+fn fraction_cell(stated: Sixths?) -> Text { stated.map(sixths => "{sixths}/6") else "" }
+
+fn is_whole(stated: Sixths?) -> Bool { stated is none or stated == 6 }
 
 fn sixth(number: Nat) -> Nat {
   division = number.div_rem(Nat.from_u64(6)) else panic("six isn't zero")
@@ -90,7 +94,7 @@ test "the report agrees with a plain model" (events: List<Event>, is_reversed: B
   for at, event in events {
     match event {
       :deed(parcel, grantor, share, cosigner, grantee, partner) => {
-        stated = share.map(sixths => "{sixths}/6") else ""
+        stated = fraction_cell(share)
         rows.push("{at}|1|20000101|DEED|{parcel.cell}||{grantor.name}|{stated}|{grantee.name}")
         rows.push("{at}|2|||||||{partner?.name else ""}")
         var grantors: List<(Name, Sixths?)> = [(grantor, share)]
@@ -106,15 +110,19 @@ test "the report agrees with a plain model" (events: List<Event>, is_reversed: B
       :mortgage(parcel) => {
         rows.push("{at}|1|20000101|MTG|{parcel.cell}||ANN||BANK")
         is_released = events.any(other => {
-          other is :release(:this | :blank, target, second)
+          other is :release(:this | :blank, target, second, share, portion)
+            and is_whole(share)
+            and is_whole(portion)
             and [target, second else target].any(each => Int(each) % events.size == at)
         })
 
         if parcel == :this and not is_released { open.push("{at}") }
       }
-      :release(parcel, target, second_target) => {
-        rows.push("{at}|1|20000101|REL|{parcel.cell}|{Int(target) % events.size}|BANK||ANN")
-        if second_target is some(second) { rows.push("{at}|2||||{Int(second) % events.size}") }
+      :release(parcel, target, second_target, share, portion) => {
+        first = Int(target) % events.size
+        second = second_target.map(each => "{Int(each) % events.size}") else ""
+        rows.push("{at}|1|20000101|REL|{parcel.cell}|{first}|BANK|{fraction_cell(share)}")
+        rows.push("{at}|2||||{second}|||ANN|{fraction_cell(portion)}")
       }
     }
   }

@@ -4,7 +4,7 @@ part proofs/search
 import ./chain { Chain }
 import ./deeds { Allotment }
 import ./index { Document, Index, in_recording_order, is_by_date, is_by_number }
-import ./mortgages { Pairing, has_every_mortgage, has_every_release }
+import ./mortgages { Pairing, has_every_mortgage, has_every_release, states_less_than_whole }
 import ./names { Aliases }
 import ./pulls { Pull }
 
@@ -135,10 +135,24 @@ pub fn examine(
   claim if result is some(found) { has_every_mortgage(found.mortgages, index.values(), parcel) }
   claim if result is some(found) { has_every_release(found.mortgages, index.values(), parcel) }
 
+  // A buyer is never told that a debt is gone when only a part of it may be.
+  claim if result is some(found) {
+    every pairing in found.mortgages {
+      if pairing.release is some(cited) {
+        index.get(cited.number) is some(release) and not states_less_than_whole(release)
+      }
+    }
+  }
+
   // Every break and every open mortgage is on the list to pull.
   claim if result is some(found) {
     pulls.covers_breaks(found.pulls, found.chain)
       and pulls.covers_open_mortgages(found.pulls, found.mortgages)
+  }
+
+  // So is every release that may have left some of a mortgage in place.
+  claim if result is some(found) {
+    pulls.covers_doubtful_releases(found.pulls, index.values(), found.mortgages)
   }
 
   unordered = related_documents(index, parcel)
