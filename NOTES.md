@@ -6,7 +6,6 @@
 - **What moves at a break?** Nothing moves from that grantor, even if they hold a smaller share. The deed's other grantors still convey theirs.
 - **Does a release by someone other than the lender count?** It closes the mortgage that it references, since the loan may have been assigned, and it's listed to be pulled.
 - **Does anything but a deed move a share?** No. Inheritance, survivorship and title that's acquired after it was conveyed all show up as breaks.
-- **Can a release be partial by share or by borrower?** One that states a share such as 1/2, or names only one of the borrowers, closes the whole mortgage and isn't listed to be pulled. It could instead be listed, or leave the mortgage open.
 - **Should buyers after a break be searched by name?** They received nothing, so a judgment against them that lists no parcel isn't listed to be pulled, even if they're the present sellers. Nor is one against a borrower who never held a share. Searching for them would lengthen the list.
 - **Must a file end in a newline?** It needn't. So a file that's cut off inside its last line can be read with `M11` as `M1`, and a file that's appended to an unfinished comment loses its first line. Requiring one would catch the first, but refuse some hand-edited files.
 - **Is a parcel with no deed clean?** Its owner is shown as unknown, with no break and exit code 0. It could count as a break.
@@ -20,6 +19,8 @@
 4. Two different names are one person only if I approved the alias.
 5. No line of the index is silently dropped, or attached to the wrong document.
 6. Every break and every open mortgage is on my list of documents to pull.
+7. A mortgage is never shown as released by a release that states less than the whole.
+8. Every release that references one of the parcel's mortgages, and states less than the whole, is on my list to pull.
 
 ## Other rules
 - Names, parcels and document numbers are compared without regard to case, repeated spaces or how an accent is encoded. Punctuation and leading zeros count.
@@ -34,4 +35,5 @@
 - If the first deed has no grantor, or their shares are impossible or ambiguous, it's a break, and the first owners are presumed from the next.
 - First owners with no stated share divide the rest equally.
 - A release that lists parcels frees only those. One that's dated before its mortgage closes nothing.
+- A release that states any share or portion below one closes nothing, and such releases never add up. It's listed to be pulled for each of the parcel's mortgages that it references. The reasons "recorded before it" and "only for other parcels" take precedence.
 - Also listed to be pulled are: a deed whose equal portions were assumed; a release with a reference that closes nothing here, or with none; a deed or mortgage that references this parcel's documents without listing the parcel; a referenced document that's missing or not indexed to the parcel; and a document tied to no parcel that names a past or present owner.

@@ -61,6 +61,12 @@ pub fn Fraction.is_one(self) -> Bool {
   @numerator.compare(@denominator) == 0
 }
 
+pub fn Fraction.is_below_one(self) -> Bool {
+  claim result == (@top() < @bottom())
+
+  @numerator.compare(@denominator) < 0
+}
+
 pub fn Fraction.exceeds(self, other: Fraction) -> Bool {
   claim result == (@top() * other.bottom() > other.top() * @bottom())
 

@@ -7,24 +7,33 @@ pub data Pairing { mortgage: Document, release: Citation? }
 pub fn Pairing.is_open(self) -> Bool { @release is none }
 
 // Why a release that references a mortgage leaves it open.
-pub type Obstacle = recorded_too_early | other_parcels_only
+pub type Obstacle = recorded_too_early | other_parcels_only | share_only
+
+pub spec fn states_less_than_whole(document: Document) -> Bool {
+  any party in document.grantors + document.grantees {
+    party.fraction is some(stated) and stated.top() < stated.bottom()
+  }
+}
+
+fn is_only_of_a_share(release: Document) -> Bool {
+  claim result == states_less_than_whole(release)
+
+  release.grantors.any(party => party.fraction is some(share) and share.is_below_one())
+    or release.grantees.any(party => party.fraction is some(portion) and portion.is_below_one())
+}
 
 // A release that lists no parcel covers all of its mortgage's. One that lists some is partial.
+// Releases of shares never add up, since the index can't show that they're of different shares.
 pub fn obstacle(release: Document, mortgage: Document, parcel: Str) -> Obstacle? {
   if release.recorded < mortgage.recorded { return :recorded_too_early }
-  if release.is_only_for_other_parcels(parcel) { :other_parcels_only } else { none }
+  if release.is_only_for_other_parcels(parcel) { return :other_parcels_only }
+  if is_only_of_a_share(release) { :share_only } else { none }
 }
 
 fn closes(document: Document, mortgage: Document, parcel: Str) -> Bool {
   document.kind == :release
     and document.references.has(mortgage.number)
     and obstacle(document, mortgage, parcel) is none
-}
-
-pub spec fn states_less_than_whole(document: Document) -> Bool {
-  any party in document.grantors + document.grantees {
-    party.fraction is some(stated) and stated.top() < stated.bottom()
-  }
 }
 
 spec fn is_release_of(document: Document, mortgage: Document, parcel: Str) -> Bool {

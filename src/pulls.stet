@@ -105,6 +105,8 @@ fn release_doubts(
   parcel: Str,
   aliases: Aliases,
 ) -> List<Reason> {
+  claim if states_less_than_whole(release) { result.size > 0 }
+
   if release.references.is_empty() { return [:release_without_reference] }
 
   var reasons = List<Reason>()
@@ -131,6 +133,8 @@ pub fn for_others(
   parcel: Str,
   aliases: Aliases,
 ) -> List<Pull> {
+  claim covers_doubtful_releases(result, related, pairings)
+
   parcel_mortgages = Map.of(pairings, pairing => (pairing.mortgage.number, pairing.mortgage))
   related.flat_map(document => {
     reasons: List<Reason> = match document.kind {

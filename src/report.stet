@@ -105,6 +105,8 @@ fn explain(reason: Reason) -> Text {
       "release of {number}, but recorded before it"
     :release_not_applied(number, :other_parcels_only) =>
       "release of {number}, but only for other parcels"
+    :release_not_applied(number, :share_only) =>
+      "release of {number}, but it may be only of a share"
     :release_not_by_lender(number) =>
       "release of {number}, but its grantors don't match the lenders"
     :type_not_followed => "not a deed, mortgage or release, so its effect is unknown"

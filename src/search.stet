@@ -168,5 +168,7 @@ pub fn examine(
   doubts = pulls.for_others(related, pairings, parcel, aliases)
     + pulls.for_references(related, index, parcel)
     + pulls.for_names(related, index, title.past_and_present_owners(), aliases)
-  Findings { parcel, pulls: pulls.list(title, pairings, doubts), chain: title, mortgages: pairings }
+  to_pull = pulls.list(title, pairings, doubts)
+  proof no_release_is_missed(to_pull, pairings, related, index, parcel)
+  Findings { parcel, pulls: to_pull, chain: title, mortgages: pairings }
 }

@@ -1,5 +1,6 @@
 import ./fixtures { fixed_index }
 import ./index { read_index }
+import ./mortgages { Obstacle }
 import ./names { read_aliases }
 import ./pulls { Reason }
 
@@ -58,6 +59,19 @@ test "a doubtful release is pulled" {
     == [:release_not_applied("M1", :recorded_too_early)]
   expect reasons("X", ["X|1|20020101|REL|P2|M1"])
     == [:release_not_applied("M1", :other_parcels_only)]
+}
+
+test "a release of a share is pulled for each mortgage, unless it's too early or for other parcels" {
+  (heading, obstacle) = each(
+    ("20020101|REL|P1", Obstacle.share_only),
+    ("20000101|REL|P1", Obstacle.recorded_too_early),
+    ("20020101|REL|P2", Obstacle.other_parcels_only),
+  )
+  expect reasons("X", [
+    "M2|1|20010101|MTG|P1||BOB||FIRST BANK",
+    "X|1|{heading}|M1|ZED|1|YAN",
+    "X|2||||M2|{each("ZED|999/1000", "||YAN|1/2")}",
+  ]) == [:release_not_applied("M1", obstacle), :release_not_applied("M2", obstacle)]
 }
 
 test "other types are pulled, even if only references tie them to the parcel" {

@@ -38,3 +38,15 @@ proof fn no_mortgage_is_missed(
   claim has_every_mortgage(pairings, index.values(), parcel)
   claim has_every_release(pairings, index.values(), parcel)
 }
+
+proof fn no_release_is_missed(
+  to_pull: [Pull],
+  pairings: [Pairing],
+  related: [Document],
+  index: Index,
+  parcel: Str,
+) {
+  require is_complete(related, index, parcel), has_every_mortgage(pairings, related, parcel)
+  require pulls.covers_doubtful_releases(to_pull, related, pairings)
+  claim pulls.covers_doubtful_releases(to_pull, index.values(), pairings)
+}
