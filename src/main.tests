@@ -212,3 +212,28 @@ test "releases of a share close nothing, even together, and are pulled" with sce
     ]
   })
 }
+
+test "a release that leaves out a borrower closes its mortgage, but is pulled" with scenarios {
+  input = ["M1", "M2", "M3", "M4"].map(number => joint_mortgage(number)).join("")
+    + after_joint_purchase([
+      "R1|1|20020101|REL||M1|BANK||ANN",
+      "R2|1|20020101|REL||M2|BANK||BOB",
+      "R2|2|||||||ANNIE",
+      "R2|3|||||||CY",
+      "R3|1|20020101|REL||M3|BANK",
+      "R4|1|20020101|REL||M4|TRUST||CY",
+    ])
+  with_tool(() => {
+    write_file("aliases", "ANNIE = ANN")
+    run = run_command("- P1 --aliases aliases", input: input)
+    expect run.exit_code == 0
+    expect mortgages_under(run.stdout, "RELEASED MORTGAGES") == "M1 R1 M2 R2 M3 R3 M4 R4"
+    expect later_pulls(run.stdout) == [
+      "  R1",
+      "    release of M1, but it doesn't name every borrower",
+      "  R4",
+      "    release of M4, but its grantors don't match the lenders",
+      "    release of M4, but it doesn't name every borrower",
+    ]
+  })
+}
