@@ -38,16 +38,27 @@ pub spec fn covers_open_mortgages(pulls: [Pull], pairings: [Pairing]) -> Bool {
   }
 }
 
+// The release names someone as a grantee, and some borrower isn't among them.
+spec fn omits_a_borrower(release: Document, mortgage: Document, aliases: Aliases) -> Bool {
+  release.grantees.size > 0 and any borrower in mortgage.grantors {
+    every named in release.grantees {
+      aliases.approved(named.name) != aliases.approved(borrower.name)
+    }
+  }
+}
+
 pub spec fn covers_doubtful_releases(
   pulls: [Pull],
   documents: [Document],
   pairings: [Pairing],
+  aliases: Aliases,
 ) -> Bool {
   every release in documents {
     every pairing in pairings {
       if release.kind == :release
           and release.references.has(pairing.mortgage.number)
-          and states_less_than_whole(release) {
+          and (states_less_than_whole(release)
+            or omits_a_borrower(release, pairing.mortgage, aliases)) {
         any pull in pulls { pull.number == release.number }
       }
     }
@@ -133,7 +144,7 @@ pub fn for_others(
   parcel: Str,
   aliases: Aliases,
 ) -> List<Pull> {
-  claim covers_doubtful_releases(result, related, pairings)
+  claim covers_doubtful_releases(result, related, pairings, aliases)
 
   parcel_mortgages = Map.of(pairings, pairing => (pairing.mortgage.number, pairing.mortgage))
   related.flat_map(document => {

@@ -25,12 +25,30 @@ type Sixths = u64 where 1 <= it <= 6
 
 type Event =
   | deed(Parcel, grantor: Name, share: Sixths?, cosigner: Name?, grantee: Name, partner: Name?)
-  | mortgage(Parcel)
-  | release(Parcel, target: u8, second_target: u8?, share: Sixths?, portion: Sixths?)
+  | mortgage(Parcel, borrower: Name, coborrower: Name?)
+  | release(Release)
+
+data Release {
+  parcel: Parcel,
+  target: u8,
+  second_target: u8?,
+  share: Sixths?,
+  grantees: List<(Name, Sixths?)>,
+} where grantees.size <= 3
+
+fn Release.targets(self, event_count: Int) -> List<Int> {
+  [@target, @second_target else @target].map(each => Int(each) % event_count)
+}
+
+fn Release.is_whole(self) -> Bool {
+  (@share else 6) == 6 and @grantees.all(((_, portion)) => (portion else 6) == 6)
+}
+
+fn Release.leaves_out(self, borrower: Name) -> Bool {
+  not @grantees.is_empty() and @grantees.all(((name, _)) => name.person != borrower.person)
+}
 
 fn fraction_cell(stated: Sixths?) -> Text { stated.map(sixths => "{sixths}/6") else "" }
-
-fn is_whole(stated: Sixths?) -> Bool { stated is none or stated == 6 }
 
 fn sixth(number: Nat) -> Nat {
   division = number.div_rem(Nat.from_u64(6)) else panic("six isn't zero")
@@ -68,15 +86,19 @@ fn Model.record_deed(edit self, grantors: [(Name, Sixths?)], grantee: Name, part
   }
 }
 
-// The numbers of the documents that the report says to pull for this reason.
-fn pulled_for(report: Str, reason: Str) -> List<Text> {
-  var numbers = List<Text>(), number = ""
+// Each reason that the report gives to pull a document, after that document's number.
+fn printed_pulls(report: Str) -> List<(Text, Text)> {
+  var pulls = List<(Text, Text)>(), number = ""
   for line in section_of(report, "DOCUMENTS TO PULL AND READ") {
-    if not line.starts_with("    ") { number = line.trim() }
-    if line.trim() == reason { numbers.push(number) }
+    if line.starts_with("    ") { pulls.push((number, line.trim())) } else { number = line.trim() }
   }
 
-  numbers
+  pulls
+}
+
+// The numbers of the documents that the report says to pull for this reason.
+fn pulled_for(report: Str, reason: Str) -> List<Text> {
+  printed_pulls(report).filter(each => each.1 == reason).map(each => each.0)
 }
 
 fn Model.is_share(self, printed: Str, units: Nat) -> Bool {
@@ -90,7 +112,7 @@ test "the report agrees with a plain model" (events: List<Event>, is_reversed: B
   whole = Nat.from_u64(6).pow(events.size + 2)
   var model = Model { whole, held: [whole, Nat.zero(), Nat.zero()], receipts: [(0, whole)] }
   var rows: List<Text> = ["ROOT|1|19000101|DEED|P1||BOB||ANN"]
-  var open = List<Text>(), broken = List<Text>()
+  var open = List<Text>(), broken = List<Text>(), doubts = List<(Text, Text)>()
   for at, event in events {
     match event {
       :deed(parcel, grantor, share, cosigner, grantee, partner) => {
@@ -107,22 +129,34 @@ test "the report agrees with a plain model" (events: List<Event>, is_reversed: B
         if parcel == :this { model.record_deed(grantors, grantee, partner else grantee) }
         if model.breaks > earlier_breaks { broken.push("{at}") }
       }
-      :mortgage(parcel) => {
-        rows.push("{at}|1|20000101|MTG|{parcel.cell}||ANN||BANK")
-        is_released = events.any(other => {
-          other is :release(:this | :blank, target, second, share, portion)
-            and is_whole(share)
-            and is_whole(portion)
-            and [target, second else target].any(each => Int(each) % events.size == at)
-        })
+      :mortgage(parcel, borrower, coborrower) => {
+        rows.push("{at}|1|20000101|MTG|{parcel.cell}||{borrower.name}||BANK")
+        rows.push("{at}|2|||||{coborrower?.name else ""}")
+        if parcel != :this { continue }
 
-        if parcel == :this and not is_released { open.push("{at}") }
+        var is_released = false
+        for position, other in events {
+          :release(release) = other else continue
+          if release.parcel == :other or not release.targets(events.size).has(at) { continue }
+          if not release.is_whole() {
+            doubts.push(("{position}", "release of {at}, but it may be only of a share"))
+            continue
+          }
+
+          is_released = true
+          if release.leaves_out(borrower) or release.leaves_out(coborrower else borrower) {
+            doubts.push(("{position}", "release of {at}, but it doesn't name every borrower"))
+          }
+        }
+
+        if not is_released { open.push("{at}") }
       }
-      :release(parcel, target, second_target, share, portion) => {
-        first = Int(target) % events.size
-        second = second_target.map(each => "{Int(each) % events.size}") else ""
-        rows.push("{at}|1|20000101|REL|{parcel.cell}|{first}|BANK|{fraction_cell(share)}")
-        rows.push("{at}|2||||{second}|||ANN|{fraction_cell(portion)}")
+      :release(release) => {
+        rows.push("{at}|1|20000101|REL|{release.parcel.cell}||BANK|{fraction_cell(release.share)}")
+        references = release.targets(events.size).map(target => "|||{target}")
+        grantees =
+          release.grantees.map(((name, portion)) => "||||||{name.name}|{fraction_cell(portion)}")
+        for line, cells in references + grantees { rows.push("{at}|{line + 2}|{cells}") }
       }
     }
   }
@@ -138,6 +172,8 @@ test "the report agrees with a plain model" (events: List<Event>, is_reversed: B
   expect printed_open.join("\n") == open.map(number => "  {number}  2000-01-01  MTG").join("\n")
   expect pulled_for(report, "break in the chain") == broken
   expect pulled_for(report, "apparently open mortgage") == open
+  expect printed_pulls(report).filter(each => each.1.contains(", but it ")).sorted()
+    == doubts.sorted()
 
   receipts = report.lines().filter_map(line => line.strip_prefix("    to   "))
   expect receipts.size == model.receipts.size

@@ -152,7 +152,7 @@ pub fn examine(
 
   // So is every release that may have left some of a mortgage in place.
   claim if result is some(found) {
-    pulls.covers_doubtful_releases(found.pulls, index.values(), found.mortgages)
+    pulls.covers_doubtful_releases(found.pulls, index.values(), found.mortgages, aliases)
   }
 
   unordered = related_documents(index, parcel)
@@ -169,6 +169,6 @@ pub fn examine(
     + pulls.for_references(related, index, parcel)
     + pulls.for_names(related, index, title.past_and_present_owners(), aliases)
   to_pull = pulls.list(title, pairings, doubts)
-  proof no_release_is_missed(to_pull, pairings, related, index, parcel)
+  proof no_release_is_missed(to_pull, pairings, related, index, parcel, aliases)
   Findings { parcel, pulls: to_pull, chain: title, mortgages: pairings }
 }

@@ -45,8 +45,9 @@ proof fn no_release_is_missed(
   related: [Document],
   index: Index,
   parcel: Str,
+  aliases: Aliases,
 ) {
   require is_complete(related, index, parcel), has_every_mortgage(pairings, related, parcel)
-  require pulls.covers_doubtful_releases(to_pull, related, pairings)
-  claim pulls.covers_doubtful_releases(to_pull, index.values(), pairings)
+  require pulls.covers_doubtful_releases(to_pull, related, pairings, aliases)
+  claim pulls.covers_doubtful_releases(to_pull, index.values(), pairings, aliases)
 }
