@@ -20,7 +20,7 @@
 5. No line of the index is silently dropped, or attached to the wrong document.
 6. Every break and every open mortgage is on my list of documents to pull.
 7. A mortgage is never shown as released by a release that states less than the whole.
-8. Every release that references one of the parcel's mortgages, and states less than the whole, is on my list to pull.
+8. Every release that references one of the parcel's mortgages, and states less than the whole or names some of its borrowers but not all, is on my list to pull.
 
 ## Other rules
 - Names, parcels and document numbers are compared without regard to case, repeated spaces or how an accent is encoded. Punctuation and leading zeros count.
@@ -36,4 +36,5 @@
 - First owners with no stated share divide the rest equally.
 - A release that lists parcels frees only those. One that's dated before its mortgage closes nothing.
 - A release that states any share or portion below one closes nothing, and such releases never add up. It's listed to be pulled for each of the parcel's mortgages that it references. The reasons "recorded before it" and "only for other parcels" take precedence.
+- A release that could close a mortgage does so whoever it names. If it names any grantee, and some borrower isn't among its grantees under the approved aliases, it's listed to be pulled. That reason follows the same mortgage's reason about lenders.
 - Also listed to be pulled are: a deed whose equal portions were assumed; a release with a reference that closes nothing here, or with none; a deed or mortgage that references this parcel's documents without listing the parcel; a referenced document that's missing or not indexed to the parcel; and a document tied to no parcel that names a past or present owner.

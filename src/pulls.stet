@@ -2,6 +2,7 @@
 // them.
 import ./chain { Chain, Link }
 import ./index { Document, Index }
+import ./layout { Party }
 import ./mortgages { Obstacle, Pairing, states_less_than_whole }
 import ./names { Aliases }
 
@@ -14,6 +15,7 @@ pub type Reason =
   | release_of_something_else(reference: Text)
   | release_not_applied(mortgage: Text, obstacle: Obstacle)
   | release_not_by_lender(mortgage: Text)
+  | release_omits_borrower(mortgage: Text)
   | type_not_followed
   | parcel_not_listed
   | not_in_index(referrer: Text)
@@ -97,6 +99,18 @@ pub fn list(chain: Chain, pairings: [Pairing], doubts: [Pull]) -> List<Pull> {
   for_chain(chain) + for_mortgages(pairings) + doubts
 }
 
+fn approved_names(parties: [Party], aliases: Aliases) -> Set<Text> {
+  claim every name: Text {
+    result.has(name) == any party in parties { aliases.approved(party.name) == name }
+  }
+
+  Set.of(parties.map(party => aliases.resolve(party.name)))
+}
+
+fn has_every_name(names: Set<Text>, parties: [Party], aliases: Aliases) -> Bool {
+  parties.all(party => names.has(aliases.resolve(party.name)))
+}
+
 fn is_by_every_lender(release: Document, mortgage: Document, aliases: Aliases) -> Bool {
   claim result
     == (mortgage.grantees.size > 0 and every lender in mortgage.grantees {
@@ -105,9 +119,8 @@ fn is_by_every_lender(release: Document, mortgage: Document, aliases: Aliases) -
       }
     })
 
-  signers = Set.of(release.grantors.map(party => aliases.resolve(party.name)))
-  not mortgage.grantees.is_empty()
-    and mortgage.grantees.all(lender => signers.has(aliases.resolve(lender.name)))
+  signers = approved_names(release.grantors, aliases)
+  not mortgage.grantees.is_empty() and has_every_name(signers, mortgage.grantees, aliases)
 }
 
 fn release_doubts(
@@ -117,9 +130,16 @@ fn release_doubts(
   aliases: Aliases,
 ) -> List<Reason> {
   claim if states_less_than_whole(release) { result.size > 0 }
+  claim every number in release.references {
+    if parcel_mortgages.get(number) is some(mortgage)
+        and omits_a_borrower(release, mortgage, aliases) {
+      result.size > 0
+    }
+  }
 
   if release.references.is_empty() { return [:release_without_reference] }
 
+  released = approved_names(release.grantees, aliases)
   var reasons = List<Reason>()
   for reference in release.references {
     mortgage = parcel_mortgages.get(reference) else {
@@ -129,12 +149,27 @@ fn release_doubts(
 
     if mortgages.obstacle(release, mortgage, parcel) is some(obstacle) {
       reasons.push(:release_not_applied(reference, obstacle))
-    } else if not is_by_every_lender(release, mortgage, aliases) {
+      continue
+    }
+
+    if not is_by_every_lender(release, mortgage, aliases) {
       reasons.push(:release_not_by_lender(reference))
+    }
+
+    if not released.is_empty() and not has_every_name(released, mortgage.grantors, aliases) {
+      reasons.push(:release_omits_borrower(reference))
     }
   }
 
   reasons
+}
+
+spec fn have_distinct_numbers(pairings: [Pairing]) -> Bool {
+  every one in pairings {
+    every other in pairings {
+      one.mortgage == other.mortgage or one.mortgage.number != other.mortgage.number
+    }
+  }
 }
 
 // Covers the related documents that are neither in the chain nor among the parcel's mortgages.
@@ -144,6 +179,7 @@ pub fn for_others(
   parcel: Str,
   aliases: Aliases,
 ) -> List<Pull> {
+  proved require have_distinct_numbers(pairings)
   claim covers_doubtful_releases(result, related, pairings, aliases)
 
   parcel_mortgages = Map.of(pairings, pairing => (pairing.mortgage.number, pairing.mortgage))

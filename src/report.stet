@@ -109,6 +109,7 @@ fn explain(reason: Reason) -> Text {
       "release of {number}, but it may be only of a share"
     :release_not_by_lender(number) =>
       "release of {number}, but its grantors don't match the lenders"
+    :release_omits_borrower(number) => "release of {number}, but it doesn't name every borrower"
     :type_not_followed => "not a deed, mortgage or release, so its effect is unknown"
     :parcel_not_listed => "refers to this parcel's documents, but doesn't list the parcel"
     :not_in_index(referrer) => "referenced by {referrer}, but not in the index"

@@ -74,6 +74,25 @@ test "a release of a share is pulled for each mortgage, unless it's too early or
   ]) == [:release_not_applied("M1", obstacle), :release_not_applied("M2", obstacle)]
 }
 
+test "a mortgage's reasons stay together, with lenders before borrowers" {
+  expect reasons("X", [
+    "M2|1|20010101|MTG|P1||ROBERT||FIRST BANK",
+    "X|1|20020101|REL||M1|ZED||YAN",
+    "X|2||||M2",
+  ])
+    == [
+      :release_not_by_lender("M1"),
+      :release_omits_borrower("M1"),
+      :release_not_by_lender("M2"),
+      :release_omits_borrower("M2"),
+    ]
+}
+
+test "a mortgage with no borrower has none to leave out" {
+  rows: List<Str> = ["M2|1|20010101|MTG|P1||||BANK", "X|1|20020101|REL||M2|BANK||YAN"]
+  expect reasons("X", rows).is_empty()
+}
+
 test "other types are pulled, even if only references tie them to the parcel" {
   expect reasons("X", ["X|1|20020101|LIEN|P1"]) == [:type_not_followed]
   expect reasons("X", ["X|1|20020101|ASGN||M1"]) == [:type_not_followed]
