@@ -237,3 +237,35 @@ test "a release that leaves out a borrower closes its mortgage, but is pulled" w
     ]
   })
 }
+
+test "whoever sold, bought or mortgaged the parcel is searched for by name" with scenarios {
+  input = after_joint_purchase([
+    "D2|1|20030101|WD|P1||ANNE||CY",
+    "M1|1|20030201|MTG|P1||DEE||BANK",
+    "D3|1|20030301|WD|P2|D1|BOB||EVE",
+    "J1|1|20040101|JUDG|||CYRUS||CREDITOR",
+    "J2|1|20040101|JUDG|||ANNE||CREDITOR",
+    "J3|1|20040101|JUDG|||DEE||CREDITOR",
+    "J4|1|20040101|JUDG|||BANK||CREDITOR",
+    "J5|1|20040101|JUDG|||EVE||CREDITOR",
+  ])
+  with_tool(() => {
+    write_file("aliases", "CYRUS = CY")
+    run = run_command("- P1 --aliases aliases", input: input)
+    expect run.exit_code == 1
+    expect later_pulls(run.stdout) == [
+      "  D2",
+      "    break in the chain",
+      "  D3",
+      "    refers to this parcel's documents, but doesn't list the parcel",
+      "  J1",
+      "    lists no parcel, but names CY",
+      "  J2",
+      "    lists no parcel, but names ANNE",
+      "  J3",
+      "    lists no parcel, but names DEE",
+      "  M1",
+      "    apparently open mortgage",
+    ]
+  })
+}
