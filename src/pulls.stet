@@ -67,6 +67,40 @@ pub spec fn covers_doubtful_releases(
   }
 }
 
+// Neither it nor any document that it references lists a parcel.
+spec fn is_tied_to_no_parcel(document: Document, index: Index) -> Bool {
+  document.parcels.size == 0 and every number in document.references {
+    if index.get(number) is some(earlier) { earlier.parcels.size == 0 }
+  }
+}
+
+spec fn is_among(name: Str, parties: [Party], aliases: Aliases) -> Bool {
+  any party in parties { aliases.approved(party.name) == name }
+}
+
+// By this document, they sold, bought or mortgaged the parcel.
+spec fn dealt_in(name: Str, parcel: Str, document: Document, aliases: Aliases) -> Bool {
+  document.parcels.has(parcel) and match document.kind {
+    :deed =>
+      is_among(name, document.grantors, aliases) or is_among(name, document.grantees, aliases)
+    :mortgage => is_among(name, document.grantors, aliases)
+    :release | :other => false
+  }
+}
+
+pub spec fn covers_names(pulls: [Pull], index: Index, parcel: Str, aliases: Aliases) -> Bool {
+  every number, document in index {
+    every party in document.grantors + document.grantees {
+      if is_tied_to_no_parcel(document, index)
+          and (any _, dealing in index {
+            dealt_in(aliases.approved(party.name), parcel, dealing, aliases)
+          }) {
+        any pull in pulls { pull.number == number }
+      }
+    }
+  }
+}
+
 fn assumes_portions(link: Link) -> Bool {
   link.effect is :followed(_, receipts)
     and receipts.count(each => each.grantee.fraction is none) > 1

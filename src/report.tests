@@ -27,6 +27,7 @@ type Event =
   | deed(Parcel, grantor: Name, share: Sixths?, cosigner: Name?, grantee: Name, partner: Name?)
   | mortgage(Parcel, borrower: Name, coborrower: Name?)
   | release(Release)
+  | judgment(debtor: Name)
 
 data Release {
   parcel: Parcel,
@@ -46,6 +47,20 @@ fn Release.is_whole(self) -> Bool {
 
 fn Release.leaves_out(self, borrower: Name) -> Bool {
   not @grantees.is_empty() and @grantees.all(((name, _)) => name.person != borrower.person)
+}
+
+// Who sold, bought or mortgaged P1 in this event.
+fn Event.dealers(self) -> List<Name> {
+  match self {
+    :deed(:this, grantor, _, cosigner, grantee, partner) => [
+      grantor,
+      cosigner else grantor,
+      grantee,
+      partner else grantee,
+    ]
+    :mortgage(:this, borrower, coborrower) => [borrower, coborrower else borrower]
+    else => []
+  }
 }
 
 fn fraction_cell(stated: Sixths?) -> Text { stated.map(sixths => "{sixths}/6") else "" }
@@ -112,7 +127,9 @@ test "the report agrees with a plain model" (events: List<Event>, is_reversed: B
   whole = Nat.from_u64(6).pow(events.size + 2)
   var model = Model { whole, held: [whole, Nat.zero(), Nat.zero()], receipts: [(0, whole)] }
   var rows: List<Text> = ["ROOT|1|19000101|DEED|P1||BOB||ANN"]
-  var open = List<Text>(), broken = List<Text>(), doubts = List<(Text, Text)>()
+  var open = List<Text>(), broken = List<Text>()
+  var doubts = List<(Text, Text)>(), judgments = List<(Text, Text)>()
+  dealers = events.flat_map(event => event.dealers()) + [Name.ann, :bob]
   for at, event in events {
     match event {
       :deed(parcel, grantor, share, cosigner, grantee, partner) => {
@@ -158,6 +175,12 @@ test "the report agrees with a plain model" (events: List<Event>, is_reversed: B
           release.grantees.map(((name, portion)) => "||||||{name.name}|{fraction_cell(portion)}")
         for line, cells in references + grantees { rows.push("{at}|{line + 2}|{cells}") }
       }
+      :judgment(debtor) => {
+        rows.push("J{at}|1|20000101|JUDG|||{debtor.name}||BANK")
+        if dealers.any(name => name.person == debtor.person) {
+          judgments.push(("J{at}", "lists no parcel, but names {people[debtor.person]}"))
+        }
+      }
     }
   }
 
@@ -174,6 +197,7 @@ test "the report agrees with a plain model" (events: List<Event>, is_reversed: B
   expect pulled_for(report, "apparently open mortgage") == open
   expect printed_pulls(report).filter(each => each.1.contains(", but it ")).sorted()
     == doubts.sorted()
+  expect printed_pulls(report).filter(each => each.0.starts_with("J")) == judgments
 
   receipts = report.lines().filter_map(line => line.strip_prefix("    to   "))
   expect receipts.size == model.receipts.size

@@ -155,6 +155,9 @@ pub fn examine(
     pulls.covers_doubtful_releases(found.pulls, index.values(), found.mortgages, aliases)
   }
 
+  // So is every document that's tied to no parcel, and names someone who dealt in this one.
+  claim if result is some(found) { pulls.covers_names(found.pulls, index, parcel, aliases) }
+
   unordered = related_documents(index, parcel)
   if unordered.is_empty() { return none }
 

@@ -12,7 +12,7 @@ const history: List<Str> = [
 // Why a document is to be pulled for P1, when `rows` follow its history.
 fn reasons(number: Str, rows: [Str]) -> List<Reason> {
   index = read_index(fixed_index(history) + fixed_index(rows))
-  aliases = read_aliases("1ST BANK = FIRST BANK\nROBERT = BOB")
+  aliases = read_aliases("1ST BANK = FIRST BANK\nROBERT = BOB\nCYRUS = CY")
   found = examine(index, "P1", aliases) else panic("D1 lists P1")
   found.pulls.filter(pull => pull.number == number).map(pull => pull.reason)
 }
@@ -127,8 +127,22 @@ test "an owner is recognized on either side of any document, on any line and und
   expect reasons("X", [heading, "X|2|||||{each("", "||")}{name}"]) == [:names_an_owner("BOB")]
 }
 
-test "a grantee who got nothing isn't searched for by name" {
-  expect reasons("X", ["D2|1|20020101|DEED|P1||ZED||CY", "X|1|20030101|MTG|||CY"]).is_empty()
+test "a grantee who got nothing is searched for by name" {
+  expect reasons("X", ["D2|1|20020101|DEED|P1||ZED||CY", "X|1|20030101|MTG|||CY"])
+    == [:names_an_owner("CY")]
+}
+
+test "of the other parties, just those to the parcel's deeds and its borrowers are searched for" {
+  code = each("DEED", "MTG", "REL", "LIEN")
+  parcel = each("P1", "P7", "")
+  is_grantor = each(true, false)
+  found = reasons("X", [
+    "Y|1|20020101|{code}|{parcel}|D1|{each("ZED||YAN", "")}",
+    "Y|2|||||{if is_grantor { "" } else { "||" }}CYRUS",
+    "X|1|20030101|JUDG|||CY",
+  ])
+  is_searched = parcel == "P1" and (code == "DEED" or (code == "MTG" and is_grantor))
+  expect found == if is_searched { [:names_an_owner("CY")] } else { [] }
 }
 
 test "a later reference is doubted like the first" {
