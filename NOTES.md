@@ -6,7 +6,6 @@
 - **What moves at a break?** Nothing moves from that grantor, even if they hold a smaller share. The deed's other grantors still convey theirs.
 - **Does a release by someone other than the lender count?** It closes the mortgage that it references, since the loan may have been assigned, and it's listed to be pulled.
 - **Does anything but a deed move a share?** No. Inheritance, survivorship and title that's acquired after it was conveyed all show up as breaks.
-- **Should buyers after a break be searched by name?** They received nothing, so a judgment against them that lists no parcel isn't listed to be pulled, even if they're the present sellers. Nor is one against a borrower who never held a share. Searching for them would lengthen the list.
 - **Must a file end in a newline?** It needn't. So a file that's cut off inside its last line can be read with `M11` as `M1`, and a file that's appended to an unfinished comment loses its first line. Requiring one would catch the first, but refuse some hand-edited files.
 - **Is a parcel with no deed clean?** Its owner is shown as unknown, with no break and exit code 0. It could count as a break.
 - **Are Weiß and Weiss one name, or Kıran and Kiran?** They are, since they're the same in capitals. Telling them apart would make `Weiß` and `WEISS` need an alias.
@@ -21,6 +20,7 @@
 6. Every break and every open mortgage is on my list of documents to pull.
 7. A mortgage is never shown as released by a release that states less than the whole.
 8. Every release that references one of the parcel's mortgages, and states less than the whole or names some of its borrowers but not all, is on my list to pull.
+9. A document that's tied to no parcel, and names anyone who sold, bought or mortgaged this one, is on my list to pull.
 
 ## Other rules
 - Names, parcels and document numbers are compared without regard to case, repeated spaces or how an accent is encoded. Punctuation and leading zeros count.
@@ -37,4 +37,5 @@
 - A release that lists parcels frees only those. One that's dated before its mortgage closes nothing.
 - A release that states any share or portion below one closes nothing, and such releases never add up. It's listed to be pulled for each of the parcel's mortgages that it references. The reasons "recorded before it" and "only for other parcels" take precedence.
 - A release that could close a mortgage does so whoever it names. If it names any grantee, and some borrower isn't among its grantees under the approved aliases, it's listed to be pulled. That reason follows the same mortgage's reason about lenders.
-- Also listed to be pulled are: a deed whose equal portions were assumed; a release with a reference that closes nothing here, or with none; a deed or mortgage that references this parcel's documents without listing the parcel; a referenced document that's missing or not indexed to the parcel; and a document tied to no parcel that names a past or present owner.
+- Also listed to be pulled are: a deed whose equal portions were assumed; a release with a reference that closes nothing here, or with none; a deed or mortgage that references this parcel's documents without listing the parcel; and a referenced document that's missing or not indexed to the parcel.
+- A document is tied to no parcel if neither it nor any that it references lists one. It's listed to be pulled if it names a past or present owner, a grantor or grantee of a deed that lists the parcel, or a borrower on a mortgage that lists it. Being a lender isn't enough.

@@ -20,7 +20,7 @@ pub type Reason =
   | parcel_not_listed
   | not_in_index(referrer: Text)
   | indexed_elsewhere(referrer: Text)
-  | names_an_owner(name: Text)
+  | names_a_party(name: Text)
 
 pub data Pull { number: Text, reason: Reason }
 
@@ -79,7 +79,7 @@ spec fn is_among(name: Str, parties: [Party], aliases: Aliases) -> Bool {
 }
 
 // By this document, they sold, bought or mortgaged the parcel.
-spec fn dealt_in(name: Str, parcel: Str, document: Document, aliases: Aliases) -> Bool {
+pub spec fn dealt_in(name: Str, parcel: Str, document: Document, aliases: Aliases) -> Bool {
   document.parcels.has(parcel) and match document.kind {
     :deed =>
       is_among(name, document.grantors, aliases) or is_among(name, document.grantees, aliases)
@@ -164,6 +164,10 @@ fn release_doubts(
   aliases: Aliases,
 ) -> List<Reason> {
   claim if states_less_than_whole(release) { result.size > 0 }
+  claim if (every number in release.references { not parcel_mortgages.has(number) }) {
+    result.size > 0
+  }
+
   claim every number in release.references {
     if parcel_mortgages.get(number) is some(mortgage)
         and omits_a_borrower(release, mortgage, aliases) {
@@ -206,6 +210,16 @@ spec fn have_distinct_numbers(pairings: [Pairing]) -> Bool {
   }
 }
 
+// The search by name skips related documents, so those that list no parcel have to be pulled here.
+pub spec fn covers_unlisted(pulls: [Pull], related: [Document], pairings: [Pairing]) -> Bool {
+  every document in related {
+    if document.parcels.size == 0
+        and (every pairing in pairings { not document.references.has(pairing.mortgage.number) }) {
+      any pull in pulls { pull.number == document.number }
+    }
+  }
+}
+
 // Covers the related documents that are neither in the chain nor among the parcel's mortgages.
 pub fn for_others(
   related: [Document],
@@ -215,6 +229,7 @@ pub fn for_others(
 ) -> List<Pull> {
   proved require have_distinct_numbers(pairings)
   claim covers_doubtful_releases(result, related, pairings, aliases)
+  claim covers_unlisted(result, related, pairings)
 
   parcel_mortgages = Map.of(pairings, pairing => (pairing.mortgage.number, pairing.mortgage))
   related.flat_map(document => {
@@ -244,7 +259,36 @@ pub fn for_references(related: [Document], index: Index, parcel: Str) -> List<Pu
   })
 }
 
+// The parcel's owners, and anyone else who sold, bought or mortgaged it. After a break, the present
+// seller may be someone to whom the chain gives nothing.
+pub fn names_to_search(
+  chain: Chain,
+  related: [Document],
+  parcel: Str,
+  aliases: Aliases,
+) -> Set<Text> {
+  claim every name: Text {
+    result.has(name)
+      == (chain.past_and_present_owners().has(name)
+        or any document in related { dealt_in(name, parcel, document, aliases) })
+  }
+
+  var names = chain.past_and_present_owners()
+  for document in related {
+    if not document.parcels.has(parcel) { continue }
+    if document.kind is :deed | :mortgage {
+      names.add_all(approved_names(document.grantors, aliases))
+    }
+
+    if document.kind is :deed { names.add_all(approved_names(document.grantees, aliases)) }
+  }
+
+  names
+}
+
 fn has_no_known_parcel(document: Document, index: Index) -> Bool {
+  claim result == is_tied_to_no_parcel(document, index)
+
   document.parcels.is_empty()
     and not document.references.any(
       number => index.get(number) is some(earlier) and not earlier.parcels.is_empty()
@@ -255,32 +299,39 @@ spec fn names_any(document: Document, names: Set<Text>, aliases: Aliases) -> Boo
   any party in document.grantors + document.grantees { names.has(aliases.approved(party.name)) }
 }
 
-fn first_named(document: Document, owners: Set<Text>, aliases: Aliases) -> Text? {
-  claim (result is not none) == names_any(document, owners, aliases)
+fn first_named(document: Document, sought: Set<Text>, aliases: Aliases) -> Text? {
+  claim (result is not none) == names_any(document, sought, aliases)
 
   names = (document.grantors + document.grantees).map(party => aliases.resolve(party.name))
-  names.first_where(name => owners.has(name))
+  names.first_where(name => sought.has(name))
+}
+
+pub spec fn covers_sought(
+  pulls: [Pull],
+  related: [Document],
+  index: Index,
+  sought: Set<Text>,
+  aliases: Aliases,
+) -> Bool {
+  every number, document in index {
+    if is_tied_to_no_parcel(document, index) and names_any(document, sought, aliases) {
+      (any each in related { each.number == number }) or any pull in pulls { pull.number == number }
+    }
+  }
 }
 
 // A judgment, or a deed whose parcel was left blank, can only be found by name.
 pub fn for_names(
   related: [Document],
   index: Index,
-  owners: Set<Text>,
+  sought: Set<Text>,
   aliases: Aliases,
 ) -> List<Pull> {
-  claim every number, document in index {
-    if document.parcels.size == 0
-        and document.references.size == 0
-        and names_any(document, owners, aliases) {
-      (any each in related { each.number == number })
-        or any pull in result { pull.number == number }
-    }
-  }
+  claim covers_sought(result, related, index, sought, aliases)
 
   known = Set.of(related.map(document => document.number))
   index.filter_map((number, document) => {
     if not has_no_known_parcel(document, index) or known.has(number) { return none }
-    some(Pull { number, reason: :names_an_owner(try first_named(document, owners, aliases)) })
+    some(Pull { number, reason: :names_a_party(try first_named(document, sought, aliases)) })
   })
 }

@@ -114,7 +114,7 @@ fn explain(reason: Reason) -> Text {
     :parcel_not_listed => "refers to this parcel's documents, but doesn't list the parcel"
     :not_in_index(referrer) => "referenced by {referrer}, but not in the index"
     :indexed_elsewhere(referrer) => "referenced by {referrer}, but not indexed to this parcel"
-    :names_an_owner(name) => "lists no parcel, but names {name}"
+    :names_a_party(name) => "lists no parcel, but names {name}"
   }
 }
 

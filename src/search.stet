@@ -168,10 +168,12 @@ pub fn examine(
   proof no_deed_is_missed(title, related, index, parcel, aliases)
   pairings = mortgages.pair(related, parcel)
   proof no_mortgage_is_missed(pairings, related, index, parcel)
+  sought = pulls.names_to_search(title, related, parcel, aliases)
   doubts = pulls.for_others(related, pairings, parcel, aliases)
     + pulls.for_references(related, index, parcel)
-    + pulls.for_names(related, index, title.past_and_present_owners(), aliases)
+    + pulls.for_names(related, index, sought, aliases)
   to_pull = pulls.list(title, pairings, doubts)
   proof no_release_is_missed(to_pull, pairings, related, index, parcel, aliases)
+  proof no_name_is_missed(to_pull, sought, pairings, related, index, parcel, aliases)
   Findings { parcel, pulls: to_pull, chain: title, mortgages: pairings }
 }

@@ -115,8 +115,8 @@ test "an earlier document is pulled if it's referenced but not indexed to the pa
 
 test "a document with no parcel is pulled if it names an owner" {
   owner = each("ANN", "BOB")
-  expect reasons("X", ["X|1|20020101|JUDG|||ZED||{owner}"]) == [:names_an_owner(owner)]
-  expect reasons("X", ["X|1|20020101|REL||M404|FIRST BANK||BOB"]) == [:names_an_owner("BOB")]
+  expect reasons("X", ["X|1|20020101|JUDG|||ZED||{owner}"]) == [:names_a_party(owner)]
+  expect reasons("X", ["X|1|20020101|REL||M404|FIRST BANK||BOB"]) == [:names_a_party("BOB")]
   expect reasons("X", ["X|1|20020101|JUDG|||ZED||CY"]).is_empty()
   expect reasons("X", ["M7|1|20010101|MTG|P7||BOB", "X|1|20020101|REL||M7|||BOB"]).is_empty()
 }
@@ -124,12 +124,12 @@ test "a document with no parcel is pulled if it names an owner" {
 test "an owner is recognized on either side of any document, on any line and under an alias" {
   name = each("BOB", "ROBERT")
   heading = "X|1|20020101|{each("DEED", "MTG", "JUDG")}|||ZED||YAN"
-  expect reasons("X", [heading, "X|2|||||{each("", "||")}{name}"]) == [:names_an_owner("BOB")]
+  expect reasons("X", [heading, "X|2|||||{each("", "||")}{name}"]) == [:names_a_party("BOB")]
 }
 
 test "a grantee who got nothing is searched for by name" {
   expect reasons("X", ["D2|1|20020101|DEED|P1||ZED||CY", "X|1|20030101|MTG|||CY"])
-    == [:names_an_owner("CY")]
+    == [:names_a_party("CY")]
 }
 
 test "of the other parties, just those to the parcel's deeds and its borrowers are searched for" {
@@ -142,7 +142,7 @@ test "of the other parties, just those to the parcel's deeds and its borrowers a
     "X|1|20030101|JUDG|||CY",
   ])
   is_searched = parcel == "P1" and (code == "DEED" or (code == "MTG" and is_grantor))
-  expect found == if is_searched { [:names_an_owner("CY")] } else { [] }
+  expect found == if is_searched { [:names_a_party("CY")] } else { [] }
 }
 
 test "a later reference is doubted like the first" {
@@ -152,7 +152,7 @@ test "a later reference is doubted like the first" {
 }
 
 test "a document is searched by name unless it, or one that it references, lists a parcel" {
-  expect reasons("X", ["J|1|20010101|JUDG", "X|1|20020101|LIEN||J|BOB"]) == [:names_an_owner("BOB")]
+  expect reasons("X", ["J|1|20010101|JUDG", "X|1|20020101|LIEN||J|BOB"]) == [:names_a_party("BOB")]
   expect reasons("X", ["X|1|20020101|LIEN|P7||BOB"]).is_empty()
 }
 

@@ -51,3 +51,25 @@ proof fn no_release_is_missed(
   require pulls.covers_doubtful_releases(to_pull, related, pairings, aliases)
   claim pulls.covers_doubtful_releases(to_pull, index.values(), pairings, aliases)
 }
+
+proof fn no_name_is_missed(
+  to_pull: [Pull],
+  sought: Set<Text>,
+  pairings: [Pairing],
+  related: [Document],
+  index: Index,
+  parcel: Str,
+  aliases: Aliases,
+) {
+  require is_complete(related, index, parcel), is_drawn_from(related, index)
+  require has_every_mortgage(pairings, related, parcel)
+  require every name: Text {
+    every document in related {
+      if pulls.dealt_in(name, parcel, document, aliases) { sought.has(name) }
+    }
+  }
+
+  require pulls.covers_sought(to_pull, related, index, sought, aliases)
+  require pulls.covers_unlisted(to_pull, related, pairings)
+  claim pulls.covers_names(to_pull, index, parcel, aliases)
+}
