@@ -269,3 +269,17 @@ test "whoever sold, bought or mortgaged the parcel is searched for by name" with
     ]
   })
 }
+
+test "an index that's cut inside its last line is refused" with scenarios {
+  whole = joint_mortgage("M1")
+    + joint_mortgage("M2")
+    + joint_mortgage("M11")
+    + after_joint_purchase(["R1|1|20020101|REL||M2|BANK", "R1|2||||M11"])
+  cut = whole.trim_end().trim_suffix("1")
+  message = "10: the last line doesn't end in a newline; was the file cut short?"
+  with_tool(() => {
+    write_file("cut", cut)
+    expect run_command("cut P1") == refused(["cut:{message}"])
+    expect run_command("- P1", input: cut) == refused(["standard input:{message}"])
+  })
+}
