@@ -196,6 +196,9 @@ pub fn read_index(file: [u8]) -> Index {
 
   claim if succeeds { is_by_number(result) }
 
+  // No line is read unless its end is there.
+  claim if succeeds { file.is_empty() or file.last() == '\n' }
+
   var index = Map<Text, Document>()
   var continuations = List<(Int, Line)>()
   var bad_lines = List<BadLine>()

@@ -8,6 +8,11 @@ fn refusal(rows: [Str]) -> Text {
   "accepted"
 }
 
+fn last_fault(file: [u8]) -> BadLine? {
+  _ = read_index(file) catch damaged { return damaged.lines.last() }
+  none
+}
+
 test "continuation lines join their own document, wherever they are" {
   index = read_index(fixed_index([
     "D1|3|||P1|M2|||DEE",
@@ -48,6 +53,22 @@ test "ordinary comments are skipped, and so are lines that were commented out" {
       "# " + fixed_index(["M1|2|||P2"]),
     )
   ).is_empty()
+}
+
+test "wherever an index is cut, it's refused unless just whole lines are left" {
+  rows = fixed_index(["M1|1|20010101|MTG|P1||PEÑA|1/12|BANK|1/12", "M1|2||||D11"])
+  text = "{each("", "\u{feff}")}# note\n\n{rows}  \n# end\n".replace("\n", each("\n", "\r\n"))
+  var line_number = 1
+  for at, byte in text.bytes {
+    left = text.bytes[..at + 1]
+    if byte == '\n' {
+      expect read_index(left) succeeds
+      line_number += 1
+    } else {
+      fault = try last_fault(left)
+      expect fault.number == line_number and fault.message.contains("newline")
+    }
+  }
 }
 
 test "documents are ordered by date, and then by the value of their numbers" {
