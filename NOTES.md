@@ -6,7 +6,6 @@
 - **What moves at a break?** Nothing moves from that grantor, even if they hold a smaller share. The deed's other grantors still convey theirs.
 - **Does a release by someone other than the lender count?** It closes the mortgage that it references, since the loan may have been assigned, and it's listed to be pulled.
 - **Does anything but a deed move a share?** No. Inheritance, survivorship and title that's acquired after it was conveyed all show up as breaks.
-- **Must a file end in a newline?** It needn't. So a file that's cut off inside its last line can be read with `M11` as `M1`, and a file that's appended to an unfinished comment loses its first line. Requiring one would catch the first, but refuse some hand-edited files.
 - **Is a parcel with no deed clean?** Its owner is shown as unknown, with no break and exit code 0. It could count as a break.
 - **Are Weiß and Weiss one name, or Kıran and Kiran?** They are, since they're the same in capitals. Telling them apart would make `Weiß` and `WEISS` need an alias.
 - **Should an unlikely date be doubted?** Any real date is taken as written, so a release dated 99991231 closes its mortgage and isn't listed to be pulled.
@@ -27,7 +26,8 @@
 - An invisible character, such as a zero-width space, in a document number, parcel or reference refuses the index.
 - An alias has one approved name, and can't itself be an approved name.
 - A malformed, repeated or orphaned line, or a gap in a document's sequence, refuses the whole index. All malformed lines are reported together, and faults among continuation lines once those are mended.
-- Lines end in LF or CR LF. A comment that isn't UTF-8, or has a control character other than a tab, refuses its file, since it could hide a line.
+- Lines end in LF or CR LF. An index that isn't empty and doesn't end in LF is refused, with its last line's number, even if that line is blank or a comment. The alias file needs no final newline.
+- A comment that isn't UTF-8, or has a control character other than a tab, refuses its file, since it could hide a line.
 - A document can't be numbered `#` or `# 12`: a comment that's also a valid first line refuses the index. `#12` is read.
 - Lines may come in any order. Documents take effect by date, and within a day by number, with 999 before 1000.
 - A deed's grantors are all judged by what they held before it.

@@ -1,12 +1,12 @@
-import ./fixtures { fixed_line }
+import ./fixtures { fixed_index }
 import ./index { read_index }
 import ./names { read_aliases }
 
 // Applies a deed, whose rows are "grantor|share|grantee|portion", to a parcel that ANN and BOB hold
 // in halves. Returns the owners afterward, and any breaks.
 fn after(rows: [Str]) -> Text {
-  var file = fixed_line("D1|1|20010101|DEED|P1")
-  for at, row in rows { file += "\n" + fixed_line("D1|{at + 2}|||||{row}") }
+  var file = fixed_index(["D1|1|20010101|DEED|P1"])
+  for at, row in rows { file += fixed_index(["D1|{at + 2}|||||{row}"]) }
   deed = read_index(file)["D1"]
   aliases = read_aliases("ANNIE = ANN")
   terms = terms_of(deed, aliases) catch defect { return defect.name }

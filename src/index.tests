@@ -45,10 +45,10 @@ test "a document isn't mistaken for a comment" {
 test "ordinary comments are skipped, and so are lines that were commented out" {
   expect read_index(
     each(
-      "#",
-      "# Updated on 100 parcels",
-      "# Exported as of 20190930",
-      "# Page number  1",
+      "#\n",
+      "# Updated on 100 parcels\n",
+      "# Exported as of 20190930\n",
+      "# Page number  1\n",
       "# " + fixed_index(["M1|{each("1", "001", "  1")}|20010101|MTG|P1"]),
       "# " + fixed_index(["M1|2|||P2"]),
     )

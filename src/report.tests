@@ -1,7 +1,7 @@
 // Compares the printed report for a generated history with a plain model's answer.
 import big { Nat }
 import sim
-import ./fixtures { fixed_index, fixed_line, section_of }
+import ./fixtures { fixed_index, section_of }
 import ./index { read_index }
 import ./names { read_aliases }
 
@@ -185,7 +185,7 @@ test "the report agrees with a plain model" (events: List<Event>, is_reversed: B
   }
 
   if is_reversed { rows.reverse() }
-  index = read_index(rows.map(row => fixed_line(row)).join("\n"))
+  index = read_index(fixed_index(rows.map(row => row[..])))
   report = render(try search.examine(index, "P1", read_aliases("ANNIE = ANN")))
 
   expect report.count("BREAK: ") == model.breaks
