@@ -283,3 +283,15 @@ test "an index that's cut inside its last line is refused" with scenarios {
     expect run_command("- P1", input: cut) == refused(["standard input:{message}"])
   })
 }
+
+test "an unknown owner gives exit code 1, but isn't counted as a break" with scenarios {
+  (input, owners) = each(
+    (joint_mortgage("M1"), "  1  (unknown owner)"),
+    (fixed_index(["D1|1|20000101|WD|P1||OLD|1/4|ANN"]), "  3/4  (unknown owner)\n  1/4  ANN"),
+  )
+  with_tool(() => {
+    run = run_command("- P1", input: input)
+    expect run.exit_code == 1 and run.stdout.contains("(0 breaks)")
+    expect section_of(run.stdout, "APPARENT OWNERS") == owners.lines()
+  })
+}
