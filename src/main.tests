@@ -110,7 +110,8 @@ test "bad input gives no report, and exit code 2" with scenarios {
 test "with given owners, the first deed is judged like any other" with scenarios {
   with_tool(() => {
     half = run_command("index P1 --aliases aliases --owner ann=1/2 --owner 'Jones Mary = 1/4'")
-    expect half.exit_code == 0 and not half.stdout.contains("presumed")
+    expect half.exit_code == 1 and half.stdout.contains("(0 breaks)")
+    expect not half.stdout.contains("presumed")
     expect half.stdout.contains(
       "OWNERS\n  5/12  BOB\n   1/3  SMITH MARY\n   1/4  (unknown owner)\n"
     )
@@ -293,5 +294,19 @@ test "an unknown owner gives exit code 1, but isn't counted as a break" with sce
     run = run_command("- P1", input: input)
     expect run.exit_code == 1 and run.stdout.contains("(0 breaks)")
     expect section_of(run.stdout, "APPARENT OWNERS") == owners.lines()
+  })
+}
+
+test "exit code 0 means that the report has no break, and names all the owners" with scenarios {
+  first = each("MTG|P1||ANN||BANK", "WD|P1||ANN||BOB", "WD|P1||ANN|999/1000|BOB", "WD|P1||||BOB")
+  second = each("LIEN|P1", "WD|P1||BOB||CY", "WD|P1||ZED|1/3|CY")
+  owners = each("", " --owner ANN", " --owner ANN=1/2", " --owner ANN=1/2 --owner BOB")
+  with_tool(() => {
+    input = fixed_index(["1|1|20000101|{first}", "2|1|20010101|{second}"])
+    run = run_command("- P1{owners}", input: input)
+    is_clean = not run.stdout.contains("BREAK: ")
+      and section_of(run.stdout, "APPARENT OWNERS")
+        .all(line => not line.contains("(unknown owner)"))
+    expect run.exit_code == if is_clean { 0 } else { 1 }
   })
 }
