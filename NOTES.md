@@ -6,7 +6,6 @@
 - **What moves at a break?** Nothing moves from that grantor, even if they hold a smaller share. The deed's other grantors still convey theirs.
 - **Does a release by someone other than the lender count?** It closes the mortgage that it references, since the loan may have been assigned, and it's listed to be pulled.
 - **Does anything but a deed move a share?** No. Inheritance, survivorship and title that's acquired after it was conveyed all show up as breaks.
-- **Is a parcel with no deed clean?** Its owner is shown as unknown, with no break and exit code 0. It could count as a break.
 - **Are Weiß and Weiss one name, or Kıran and Kiran?** They are, since they're the same in capitals. Telling them apart would make `Weiß` and `WEISS` need an alias.
 - **Should an unlikely date be doubted?** Any real date is taken as written, so a release dated 99991231 closes its mortgage and isn't listed to be pulled.
 

@@ -21,7 +21,7 @@ A misspelled name breaks that chain. Part of the report:
 - `--aliases FILE` has one approved alias on each line. Adding `BRANT FELIX = BRANDT FELIX` mends the break above.
 - `--owner NAME` or `--owner NAME=1/2`, which can be repeated, says who owned the parcel before the index begins. Without it, the first deed's grantors are presumed to hold what they convey. Any rest belongs to an unknown owner.
 
-The exit code is 0 if the chain has no break, 1 if it has, 2 for bad input or a parcel that isn't in the index, and 3 if the report couldn't be written. A closed pipe, as after `| head`, gives 141. Open mortgages don't affect the code.
+The exit code is 1 if the chain has a break, or if the unknown owner is among the apparent owners, even for a share that `--owner` left. It's 0 for any other report, 2 for bad input or a parcel that isn't in the index, and 3 if the report couldn't be written. A closed pipe, as after `| head`, gives 141. Open mortgages don't affect the code.
 
 ## The index
 

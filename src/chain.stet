@@ -101,6 +101,11 @@ pub type Chain {
     share_in(@owners, owner) == share_after(@first_owners, @links[@start..], owner)
   }
 
+// It has a break, or some share has no known owner.
+pub fn Chain.is_in_doubt(self) -> Bool {
+  @links.any(link => link.is_break()) or @owners.any(holding => holding.owner is :unknown)
+}
+
 pub fn Chain.past_and_present_owners(self) -> Set<Text> {
   // No owner is left out of the search by name.
   claim every holding in @first_owners {

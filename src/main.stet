@@ -23,7 +23,7 @@ Options is cli.Cli {
   index as "INDEX", parcel as "PARCEL", owners as "--owner NAME"
 }
 
-const exit_breaks: u8 = 1
+const exit_title_in_doubt: u8 = 1
 const exit_bad_input: u8 = 2
 const exit_output_lost: u8 = 3
 
@@ -85,5 +85,5 @@ fn main() -> u8 {
     return exit_output_lost
   }
 
-  if findings.chain.links.any(link => link.is_break()) { exit_breaks } else { 0 }
+  if findings.chain.is_in_doubt() { exit_title_in_doubt } else { 0 }
 }

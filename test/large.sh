@@ -28,10 +28,13 @@ awk "$row"'BEGIN {
 [ "$(grep -c '^  1/999  BUYER ' out)" = 999 ]
 
 # One parcel has 200,000 mortgages, and all but the last are released. This takes a few seconds.
+# It has no deed, so its owner is unknown.
+code=0
 awk "$row"'BEGIN {
   for (n = 0; n < 200000; n++) {
     row("M" n, 1, "MTG", "P1", "", "OWNER " n, "BANK")
     if (n > 0) row("R" n, 1, "REL", "", "M" n - 1, "BANK", "")
   }
-}' | timeout 90 "$PROGRAM" - P1 > out
+}' | timeout 90 "$PROGRAM" - P1 > out || code=$?
+[ "$code" = 1 ]
 [ "$(grep -B1 'apparently open mortgage' out | tr -d '\n')" = '  M199999    apparently open mortgage' ]
