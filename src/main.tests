@@ -310,3 +310,14 @@ test "exit code 0 means that the report has no break, and names all the owners" 
     expect run.exit_code == if is_clean { 0 } else { 1 }
   })
 }
+
+test "a mortgage that references the parcel's deed without listing the parcel is pulled"
+    with scenarios {
+  input = after_joint_purchase(["M1|1|20010101|MTG|{each("", "P2")}|D1|ANN||BANK", "M1|2|||||BOB"])
+  with_tool(() => {
+    run = run_command("- P1", input: input)
+    expect run.exit_code == 0 and section_of(run.stdout, "APPARENTLY OPEN MORTGAGES") == ["  none"]
+    expect later_pulls(run.stdout)
+      == ["  M1", "    refers to this parcel's documents, but doesn't list the parcel"]
+  })
+}

@@ -101,6 +101,20 @@ pub spec fn covers_names(pulls: [Pull], index: Index, parcel: Str, aliases: Alia
   }
 }
 
+// Short of a release, whatever references a document of the parcel's without listing it is pulled.
+pub spec fn covers_referrers(pulls: [Pull], index: Index, parcel: Str) -> Bool {
+  every number, document in index {
+    every _, earlier in index {
+      if document.kind != :release
+          and not document.parcels.has(parcel)
+          and document.references.has(earlier.number)
+          and earlier.parcels.has(parcel) {
+        any pull in pulls { pull.number == number }
+      }
+    }
+  }
+}
+
 fn assumes_portions(link: Link) -> Bool {
   link.effect is :followed(_, receipts)
     and receipts.count(each => each.grantee.fraction is none) > 1
@@ -210,13 +224,19 @@ spec fn have_distinct_numbers(pairings: [Pairing]) -> Bool {
   }
 }
 
-// The search by name skips related documents, so those that list no parcel have to be pulled here.
-pub spec fn covers_unlisted(pulls: [Pull], related: [Document], pairings: [Pairing]) -> Bool {
+// Each that doesn't list the parcel is pulled, unless it's a release of one of its mortgages. The
+// search by name relies on this, since it skips related documents.
+pub spec fn covers_unlisted(
+  pulls: [Pull],
+  related: [Document],
+  pairings: [Pairing],
+  parcel: Str,
+) -> Bool {
   every document in related {
-    if document.parcels.size == 0
-        and (every pairing in pairings { not document.references.has(pairing.mortgage.number) }) {
-      any pull in pulls { pull.number == document.number }
-    }
+    document.parcels.has(parcel)
+      or (document.kind == :release
+        and any pairing in pairings { document.references.has(pairing.mortgage.number) })
+      or any pull in pulls { pull.number == document.number }
   }
 }
 
@@ -229,7 +249,7 @@ pub fn for_others(
 ) -> List<Pull> {
   proved require have_distinct_numbers(pairings)
   claim covers_doubtful_releases(result, related, pairings, aliases)
-  claim covers_unlisted(result, related, pairings)
+  claim covers_unlisted(result, related, pairings, parcel)
 
   parcel_mortgages = Map.of(pairings, pairing => (pairing.mortgage.number, pairing.mortgage))
   related.flat_map(document => {

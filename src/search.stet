@@ -158,6 +158,9 @@ pub fn examine(
   // So is every document that's tied to no parcel, and names someone who dealt in this one.
   claim if result is some(found) { pulls.covers_names(found.pulls, index, parcel, aliases) }
 
+  // So is a deed or a mortgage that only a reference ties to the parcel.
+  claim if result is some(found) { pulls.covers_referrers(found.pulls, index, parcel) }
+
   unordered = related_documents(index, parcel)
   if unordered.is_empty() { return none }
 
@@ -175,5 +178,6 @@ pub fn examine(
   to_pull = pulls.list(title, pairings, doubts)
   proof no_release_is_missed(to_pull, pairings, related, index, parcel, aliases)
   proof no_name_is_missed(to_pull, sought, pairings, related, index, parcel, aliases)
+  proof no_referrer_is_missed(to_pull, pairings, related, index, parcel)
   Findings { parcel, pulls: to_pull, chain: title, mortgages: pairings }
 }

@@ -70,6 +70,18 @@ proof fn no_name_is_missed(
   }
 
   require pulls.covers_sought(to_pull, related, index, sought, aliases)
-  require pulls.covers_unlisted(to_pull, related, pairings)
+  require pulls.covers_unlisted(to_pull, related, pairings, parcel)
   claim pulls.covers_names(to_pull, index, parcel, aliases)
+}
+
+proof fn no_referrer_is_missed(
+  to_pull: [Pull],
+  pairings: [Pairing],
+  related: [Document],
+  index: Index,
+  parcel: Str,
+) {
+  require is_by_number(index), is_complete(related, index, parcel)
+  require pulls.covers_unlisted(to_pull, related, pairings, parcel)
+  claim pulls.covers_referrers(to_pull, index, parcel)
 }
