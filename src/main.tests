@@ -321,3 +321,17 @@ test "a mortgage that references the parcel's deed without listing the parcel is
       == ["  M1", "    refers to this parcel's documents, but doesn't list the parcel"]
   })
 }
+
+test "a release's third reference is examined like the others" with scenarios {
+  input = joint_mortgage("M1")
+    + joint_mortgage("M2")
+    + joint_mortgage("M3", lender: "TRUST")
+    + after_joint_purchase(["R1|1|20020101|REL||M1|BANK||ANN", "R1|2||||M2|||BOB", "R1|3||||M3"])
+  with_tool(() => {
+    run = run_command("- P1", input: input)
+    expect run.exit_code == 0
+    expect mortgages_under(run.stdout, "RELEASED MORTGAGES") == "M1 R1 M2 R1 M3 R1"
+    expect later_pulls(run.stdout)
+      == ["  R1", "    release of M3, but its grantors don't match the lenders"]
+  })
+}

@@ -40,6 +40,14 @@ pub spec fn covers_open_mortgages(pulls: [Pull], pairings: [Pairing]) -> Bool {
   }
 }
 
+spec fn names_every_lender(release: Document, mortgage: Document, aliases: Aliases) -> Bool {
+  mortgage.grantees.size > 0 and every lender in mortgage.grantees {
+    any signer in release.grantors {
+      aliases.approved(signer.name) == aliases.approved(lender.name)
+    }
+  }
+}
+
 // The release names someone as a grantee, and some borrower isn't among them.
 spec fn omits_a_borrower(release: Document, mortgage: Document, aliases: Aliases) -> Bool {
   release.grantees.size > 0 and any borrower in mortgage.grantors {
@@ -60,6 +68,7 @@ pub spec fn covers_doubtful_releases(
       if release.kind == :release
           and release.references.has(pairing.mortgage.number)
           and (states_less_than_whole(release)
+            or not names_every_lender(release, pairing.mortgage, aliases)
             or omits_a_borrower(release, pairing.mortgage, aliases)) {
         any pull in pulls { pull.number == release.number }
       }
@@ -160,12 +169,7 @@ fn has_every_name(names: Set<Text>, parties: [Party], aliases: Aliases) -> Bool 
 }
 
 fn is_by_every_lender(release: Document, mortgage: Document, aliases: Aliases) -> Bool {
-  claim result
-    == (mortgage.grantees.size > 0 and every lender in mortgage.grantees {
-      any signer in release.grantors {
-        aliases.approved(signer.name) == aliases.approved(lender.name)
-      }
-    })
+  claim result == names_every_lender(release, mortgage, aliases)
 
   signers = approved_names(release.grantors, aliases)
   not mortgage.grantees.is_empty() and has_every_name(signers, mortgage.grantees, aliases)
@@ -177,15 +181,21 @@ fn release_doubts(
   parcel: Str,
   aliases: Aliases,
 ) -> List<Reason> {
-  claim if states_less_than_whole(release) { result.size > 0 }
-  claim if (every number in release.references { not parcel_mortgages.has(number) }) {
-    result.size > 0
-  }
+  claim release.references.size > 0 or result.has(:release_without_reference)
 
+  // Every reference is examined.
   claim every number in release.references {
-    if parcel_mortgages.get(number) is some(mortgage)
-        and omits_a_borrower(release, mortgage, aliases) {
-      result.size > 0
+    if parcel_mortgages.get(number) is some(mortgage) {
+      if mortgages.obstacle(release, mortgage, parcel) is some(obstacle) {
+        result.has(:release_not_applied(number, obstacle))
+      } else {
+        (names_every_lender(release, mortgage, aliases)
+            or result.has(:release_not_by_lender(number)))
+          and (not omits_a_borrower(release, mortgage, aliases)
+            or result.has(:release_omits_borrower(number)))
+      }
+    } else {
+      result.has(:release_of_something_else(number))
     }
   }
 
