@@ -122,6 +122,13 @@ test "with given owners, the first deed is judged like any other" with scenarios
   })
 }
 
+test "an owner who is only given is searched for by name" with scenarios {
+  with_tool(() => {
+    run = run_command("- P1 --owner CY", input: sample() + fixed_index(["J|1|20000101|JUDG|||CY"]))
+    expect run.stdout.contains("  J\n    lists no parcel, but names CY\n")
+  })
+}
+
 test "impossible owners are refused" with scenarios {
   (owners, message) = each(
     ("A=0", "--owner A=0: expected NAME or NAME=1/2"),
