@@ -1,13 +1,7 @@
 # Notes
 
 ## Open questions
-- **Which county's layout?** SPEC.md gives no columns or type codes, so the program defines its own (README.md). A real county's would replace the tables `Field` in src/layout.stet and `kind_of` in src/index.stet. This layout has no line counts, so a lost document, or a lost last line of one, can't be noticed.
-- **Who owns the parcel before its first deed?** The index can't say. Unless `--owner` is given, that deed's grantors are presumed to hold what they convey, and the deed is listed to be pulled.
-- **What moves at a break?** Nothing moves from that grantor, even if they hold a smaller share. The deed's other grantors still convey theirs.
-- **Does a release by someone other than the lender count?** It closes the mortgage that it references, since the loan may have been assigned, and it's listed to be pulled.
-- **Does anything but a deed move a share?** No. Inheritance, survivorship and title that's acquired after it was conveyed all show up as breaks.
-- **Are Weiß and Weiss one name, or Kıran and Kiran?** They are, since they're the same in capitals. Telling them apart would make `Weiß` and `WEISS` need an alias.
-- **Should an unlikely date be doubted?** Any real date is taken as written, so a release dated 99991231 closes its mortgage and isn't listed to be pulled.
+None.
 
 ## Rules that must always hold
 1. The owners' shares are exact fractions, and always total one.
@@ -21,7 +15,8 @@
 9. A document that's tied to no parcel, and names anyone who sold, bought or mortgaged this one, is on my list to pull.
 
 ## Other rules
-- Names, parcels and document numbers are compared without regard to case, repeated spaces or how an accent is encoded. Punctuation and leading zeros count.
+- The layout and the type codes are the program's own (README.md), and no county's.
+- Names, parcels and document numbers are compared without regard to case, repeated spaces or how an accent is encoded. Punctuation and leading zeros count. Weiß and Weiss are one name, as are Kıran and Kiran, since they're the same in capitals.
 - An invisible character, such as a zero-width space, in a document number, parcel or reference refuses the index.
 - An alias has one approved name, and can't itself be an approved name.
 - A malformed, repeated or orphaned line, or a gap in a document's sequence, refuses the whole index. All malformed lines are reported together, and faults among continuation lines once those are mended.
@@ -29,12 +24,16 @@
 - A comment that isn't UTF-8, or has a control character other than a tab, refuses its file, since it could hide a line.
 - A document can't be numbered `#` or `# 12`: a comment that's also a valid first line refuses the index. `#12` is read.
 - Lines may come in any order. Documents take effect by date, and within a day by number, with 999 before 1000.
-- A deed's grantors are all judged by what they held before it.
+- Any real date is taken as written, so a release dated 99991231 closes its mortgage, and isn't listed to be pulled for that.
+- Only a deed moves a share. Inheritance, survivorship and title that's acquired after it was conveyed all show up as breaks.
+- A deed's grantors are all judged by what they held before it. At a break nothing moves from that grantor, even if they hold a smaller share. The deed's other grantors still convey theirs.
 - Someone who is listed twice on one side of a deed counts once, unless a fraction is stated for them. Then the deed is a break and moves nothing, as it is with no grantor, no grantee, or portions that don't total one.
+- Unless `--owner` is given, the first deed's grantors are presumed to hold what they convey, and that deed is listed to be pulled.
 - If the first deed has no grantor, or their shares are impossible or ambiguous, it's a break, and the first owners are presumed from the next.
 - First owners with no stated share divide the rest equally.
 - A release that lists parcels frees only those. One that's dated before its mortgage closes nothing.
 - A release that states any share or portion below one closes nothing, and such releases never add up. It's listed to be pulled for each of the parcel's mortgages that it references. The reasons "recorded before it" and "only for other parcels" take precedence.
-- A release that could close a mortgage does so whoever it names. If it names any grantee, and some borrower isn't among its grantees under the approved aliases, it's listed to be pulled. That reason follows the same mortgage's reason about lenders.
+- A release by someone other than the lender closes the mortgage that it references, since the loan may have been assigned, and it's listed to be pulled.
+- A release that leaves out a borrower still closes the mortgage. If it could close that mortgage and names any grantee, and some borrower isn't among its grantees under the approved aliases, it's listed to be pulled. That reason follows the same mortgage's reason about lenders.
 - Also listed to be pulled are: a deed whose equal portions were assumed; a release with a reference that closes nothing here, or with none; a deed or mortgage that references this parcel's documents without listing the parcel; and a referenced document that's missing or not indexed to the parcel.
 - A document is tied to no parcel if neither it nor any that it references lists one. It's listed to be pulled if it names a past or present owner, a grantor or grantee of a deed that lists the parcel, or a borrower on a mortgage that lists it. Being a lender isn't enough.
