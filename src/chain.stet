@@ -311,7 +311,11 @@ pub fn build(parcel_deeds: [Document], aliases: Aliases, given_owners: [Allotmen
 
     // The first owners are chosen once, at the first chance.
     invariant are_allotted(first_owners, allotments) and (root is :given) == (given_owners.size > 0)
+
+    // Until then, no deed could show who they were.
     invariant if root is :not_found { show_no_owners(links, aliases) }
+
+    // If they're presumed, they're the grantors of the deed at `start`.
     invariant if root is :presumed(number) {
       start < links.size
         and show_no_owners(links[..start], aliases)

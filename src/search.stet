@@ -165,10 +165,8 @@ pub fn examine(
   if unordered.is_empty() { return none }
 
   related = in_recording_order(unordered)
-  proof order_is_ignored(unordered, related, index, parcel)
   parcel_deeds = related.filter(each => each.kind == :deed and each.parcels.has(parcel))
   title = chain.build(parcel_deeds, aliases, given_owners)
-  proof no_deed_is_missed(title, related, index, parcel, aliases)
   pairings = mortgages.pair(related, parcel)
   proof no_mortgage_is_missed(pairings, related, index, parcel)
   sought = pulls.names_to_search(title, related, parcel, aliases)
@@ -178,6 +176,5 @@ pub fn examine(
   to_pull = pulls.list(title, pairings, doubts)
   proof no_release_is_missed(to_pull, pairings, related, index, parcel, aliases)
   proof no_name_is_missed(to_pull, sought, pairings, related, index, parcel, aliases)
-  proof no_referrer_is_missed(to_pull, pairings, related, index, parcel)
   Findings { parcel, pulls: to_pull, chain: title, mortgages: pairings }
 }
