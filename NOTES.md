@@ -4,20 +4,22 @@
 None.
 
 ## Rules that must always hold
-1. The owners' shares are exact fractions, and always total one.
+1. The owners' shares are exact fractions, and always total one, whatever I record.
 2. A transfer from someone who doesn't hold that share is reported as a break, and costs no owner anything.
-3. A release closes only the mortgage that it references, however similar the names on another. Every other mortgage is shown as open.
+3. A mortgage is closed only by a release that isn't void and references it, however similar the names on another. If the release has a `release` reading, only that reading's references count. Every other mortgage is shown as open.
 4. Two different names are one person only if I approved the alias.
 5. No line of the index is silently dropped, or attached to the wrong document.
-6. Every break and every open mortgage is on my list of documents to pull.
-7. A mortgage is never shown as released by a release that states less than the whole.
-8. Every release that references one of the parcel's mortgages, and states less than the whole or names some of its borrowers but not all, is on my list to pull.
-9. A document that's tied to no parcel, and names anyone who sold, bought or mortgaged this one, is on my list to pull.
+6. Every break and every open mortgage is on my list of documents to pull, whatever I record.
+7. A mortgage is never shown as released by a release that states less than the whole, unless I've recorded a `release` reading of it.
+8. Every release that references one of the parcel's mortgages, and states less than the whole or names some of its borrowers but not all, is on my list to pull, unless I've recorded a reading of it.
+9. A document that's tied to no parcel, and names anyone who sold, bought or mortgaged this one, as indexed or as read, is on my list to pull, unless I've recorded a reading of it.
+10. Every reading is applied and shown, or the run is refused.
+11. Any other document that the rules would pull is on my list to pull, unless I've recorded a reading of it.
 
 ## Other rules
 - The layout and the type codes are the program's own (README.md), and no county's.
 - Names, parcels and document numbers are compared without regard to case, repeated spaces or how an accent is encoded. Punctuation and leading zeros count. Weiß and Weiss are one name, as are Kıran and Kiran, since they're the same in capitals.
-- An invisible character, such as a zero-width space, in a document number, parcel or reference refuses the index.
+- An invisible character, such as a zero-width space, in a document number, parcel or reference refuses the index or the readings.
 - An alias has one approved name, and can't itself be an approved name.
 - A malformed, repeated or orphaned line, or a gap in a document's sequence, refuses the whole index. All malformed lines are reported together, and faults among continuation lines once those are mended.
 - Lines end in LF or CR LF. An index that isn't empty and doesn't end in LF is refused, with its last line's number, even if that line is blank or a comment. The alias file needs no final newline.
@@ -25,7 +27,7 @@ None.
 - A document can't be numbered `#` or `# 12`: a comment that's also a valid first line refuses the index. `#12` is read.
 - Lines may come in any order. Documents take effect by date, and within a day by number, with 999 before 1000.
 - Any real date is taken as written, so a release dated 99991231 closes its mortgage, and isn't listed to be pulled for that.
-- Only a deed moves a share. Inheritance, survivorship and title that's acquired after it was conveyed all show up as breaks.
+- Only a deed moves a share. Inheritance, survivorship and title that's acquired after it was conveyed all show up as breaks, until a `deed` reading accounts for them.
 - A deed's grantors are all judged by what they held before it. At a break nothing moves from that grantor, even if they hold a smaller share. The deed's other grantors still convey theirs.
 - Someone who is listed twice on one side of a deed counts once, unless a fraction is stated for them. Then the deed is a break and moves nothing, as it is with no grantor, no grantee, or portions that don't total one.
 - Unless `--owner` is given, the first deed's grantors are presumed to hold what they convey, and that deed is listed to be pulled.
@@ -37,3 +39,10 @@ None.
 - A release that leaves out a borrower still closes the mortgage. If it could close that mortgage and names any grantee, and some borrower isn't among its grantees under the approved aliases, it's listed to be pulled. That reason follows the same mortgage's reason about lenders.
 - Also listed to be pulled are: a deed whose equal portions were assumed; a release with a reference that closes nothing here, or with none; a deed or mortgage that references this parcel's documents without listing the parcel; and a referenced document that's missing or not indexed to the parcel.
 - A document is tied to no parcel if neither it nor any that it references lists one. It's listed to be pulled if it names a past or present owner, a grantor or grantee of a deed that lists the parcel, or a borrower on a mortgage that lists it. Being a lender isn't enough.
+- A document that's read as a deed, a mortgage or a release is only that, whatever its code. The rules above apply to it with its date and parties as read, and it counts as listing the parcel. A `release` reading is whole, whatever was indexed.
+- Readings never narrow the search. A void or reread document's indexed references are still followed, and its indexed parties are still searched for.
+- A document with a reading is listed to be pulled only as a break or an open mortgage.
+- A blank date in one of a foreclosure's two readings is the indexed date, so the other can't give a different one. Of two readings that clash, the later line is refused.
+- Faults in the readings are reported in three rounds, each once the last is mended: malformed lines, then readings that don't fit the index or each other, and then what the releases list. A file with no entry is refused at line 1.
+- A reading that's commented out is a comment. `ok` and `void` may be for any number that the index has or references, even another parcel's.
+- A reading's names and numbers may be longer than the index's columns. There's no way to write `|` in them, `;` in a list's item, or `=` in a name. A mortgage that a release lists twice counts once.
