@@ -244,12 +244,7 @@ pub fn read_index(file: [u8]) -> Index {
     spec lines = lines + [line]
   }
 
-  // Trailing blanks are optional, so a line that was cut may still read well, with M11 as M1.
-  if file.last() is some(last) and last != '\n' {
-    message = "the last line doesn't end in a newline; was the file cut short?"
-    bad_lines.push(BadLine { number: file.count(byte => byte == '\n') + 1, message })
-  }
-
+  if input.unfinished_line(file) is some(bad) { bad_lines.push(bad) }
   if not bad_lines.is_empty() { fail Damaged { lines: bad_lines } }
   spec attached = headings + continuations.map(each => each.1)
   attach_continuations(edit index, continuations, proof_only(headings))

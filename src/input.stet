@@ -64,6 +64,13 @@ pub fn lines(file: [u8]) -> List<RawLine> {
   found
 }
 
+// A line that was cut may still read well, with M11 as M1. Only a newline shows that it's whole.
+pub fn unfinished_line(file: [u8]) -> BadLine? {
+  if try file.last() == '\n' { return none }
+  message = "the last line doesn't end in a newline; was the file cut short?"
+  BadLine { number: file.count(byte => byte == '\n') + 1, message }
+}
+
 // Passes `handle` the number and text of each line that isn't blank or a comment. It goes on past a
 // bad line and fails at the end, so that the user can mend them all at once.
 pub fn each_line(file: [u8], handle: fn(Int, Str) fails Problem) {

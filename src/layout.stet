@@ -48,13 +48,14 @@ fn invalid(field: Field, expected: Str) -> Problem {
   Problem { message: "columns {field.first}-{field.last} ({field.name}): expected {expected}" }
 }
 
-// An invisible character would make it look like one that it doesn't match.
+// It would make a number or a parcel look like one that it doesn't match.
+pub fn has_invisible_character(text: Str) -> Bool {
+  not text.is_ascii() and text.char_list().any(unicode.is_default_ignorable)
+}
+
 fn read_identifier(chars: [Char], field: Field) -> Text? {
   value = try read_field(chars, field)
-  if not value.is_ascii() and value.char_list().any(unicode.is_default_ignorable) {
-    fail invalid(field, "no invisible characters")
-  }
-
+  if has_invisible_character(value) { fail invalid(field, "no invisible characters") }
   value
 }
 

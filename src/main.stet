@@ -8,6 +8,7 @@ import ./index { read_index }
 import ./input { Damaged }
 import ./layout { Party }
 import ./names { Aliases, normalize, read_aliases }
+import ./readings { read_readings }
 import ./report
 import ./search
 
@@ -16,6 +17,7 @@ data Options {
   index: cli.FileOrDash,  // the fixed-width index, or - for standard input
   parcel: Text,           // the parcel's number, as the index writes it
   aliases: cli.File?,     // approved aliases, with ALIAS = APPROVED NAME on each line
+  readings: cli.File?,    // what you found by reading the documents that were pulled
   owners: List<Text>,     // an owner before the first deed, as NAME or NAME=1/2
 }
 
@@ -32,13 +34,15 @@ type Refusal { messages: List<Text> }
 
 fn refusal(message: Str) -> Refusal { Refusal { messages: [message] } }
 
+fn refusal_of(file: cli.File?, damaged: Damaged) -> Refusal {
+  name = file?.text() else "standard input"
+  Refusal { messages: damaged.lines.map(line => "{name}:{line.number}: {line.message}") }
+}
+
 // Reads standard input if there's no file.
 fn load<T: Owned>(file: cli.File?, parse: fn([u8]) -> T fails Damaged) -> T {
   contents = io.reader_or_stdin(file?.path()).read_all() catch e { fail refusal("{e}") }
-  parse(contents) catch damaged {
-    name = file?.text() else "standard input"
-    fail Refusal { messages: damaged.lines.map(line => "{name}:{line.number}: {line.message}") }
-  }
+  parse(contents) catch damaged { fail refusal_of(file, damaged) }
 }
 
 fn parse_owner(argument: Str) -> Party? {
@@ -67,8 +71,16 @@ fn examine(options: Options) -> search.Findings {
   owners = given_owners(options.owners, aliases)
   index = load(options.index.file(), read_index)
   parcel = normalize(options.parcel)
-  search.examine(index, parcel, aliases, owners)
-    else fail refusal("no document in the index lists parcel {parcel}")
+  findings = if options.readings is some(file) {
+    recorded = load(file, contents => read_readings(contents, parcel))
+    search.examine_as_read(index, recorded, parcel, aliases, owners) catch damaged {
+      fail refusal_of(file, damaged)
+    }
+  } else {
+    search.examine(index, parcel, aliases, owners)
+  }
+
+  findings else fail refusal("no document in the index lists parcel {parcel}")
 }
 
 fn complain(message: Str) { Log.line("deedchain: {system.unquoted_line(message)}") }

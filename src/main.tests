@@ -342,3 +342,66 @@ test "a release's third reference is examined like the others" with scenarios {
       == ["  R1", "    release of M3, but its grantors don't match the lenders"]
   })
 }
+
+// Runs the tool for P1, with a file of readings that has these lines.
+fn run_with_readings(index: Str, lines: [Str], options: Str = "") -> CommandResult {
+  write_file("readings.txt", lines.map(line => "{line}\n").join(""))
+  run_command("- P1 --readings readings.txt{options}", input: index)
+}
+
+test "a document that's been read leaves the list, unless it's a break or an open mortgage"
+    with scenarios {
+  index = joint_mortgage("M1") + after_joint_purchase([
+    "10|1|20020101|WD|P1|404|ZED||CY",
+    "10|2|||||||DEE",
+    "9|1|20020101|LIEN|P1",
+    "J1|1|20020101|JUDG|||ANN",
+    "J2|1|20020101|JUDG|||BOB",
+    "X|1|20020101|WD|P2",
+  ])
+  with_tool(() => {
+    run = run_with_readings(index, [
+      "parcel | P1", "X | ok", "M1 | ok", "404 | ok", "10 | ok", "9 | ok", "J1 | ok", "D1 | ok",
+    ])
+    expect run.exit_code == 1
+    expect run.stdout.lines()[1] == "Made from the index and the examiner's readings."
+    expect section_of(run.stdout, "DOCUMENTS TO PULL AND READ") == [
+      "  10",
+      "    break in the chain",
+      "  J2",
+      "    lists no parcel, but names BOB",
+      "  M1",
+      "    apparently open mortgage",
+    ]
+    expect section_of(run.stdout, "DOCUMENTS ALREADY READ")
+      == ["  9  ok", "  10  ok", "  404  ok", "  D1  ok", "  J1  ok", "  M1  ok", "  X  ok"]
+  })
+}
+
+test "a file with no readings only changes the second line, and adds an empty section"
+    with scenarios {
+  with_tool(() => {
+    expected = run_command("index P1").stdout
+      .replace("alone, for an examiner to verify", "and the examiner's readings")
+    expect run_with_readings(sample(), ["parcel | P1"])
+      == CommandResult { exit_code: 1, stdout: expected + "\nDOCUMENTS ALREADY READ\n  none\n" }
+  })
+}
+
+test "readings that are missing or for another parcel give no report" with scenarios {
+  with_tool(() => {
+    expect run_command("index P1 --readings x") == refused(["\"x\": no such file or folder"])
+    expect run_with_readings(after_joint_purchase([]), ["parcel | P2", "D1 | ok"])
+      == refused(["readings.txt:1: these readings are for parcel P2, and not P1"])
+  })
+}
+
+test "every reading that doesn't fit the index is refused, with its line" with scenarios {
+  with_tool(() => {
+    expect run_with_readings(sample(), ["parcel | P1", "D1 | ok", "", "M7 | ok", "d1 | ok"])
+      == refused([
+        "readings.txt:4: the index neither has nor references M7",
+        "readings.txt:5: D1 already has a reading, on line 2",
+      ])
+  })
+}

@@ -5,6 +5,7 @@ import ./index { Document, Index }
 import ./layout { Party }
 import ./mortgages { Obstacle, Pairing, states_less_than_whole }
 import ./names { Aliases }
+import ./readings { Reading }
 
 pub type Reason =
   | root_of_title
@@ -154,6 +155,14 @@ pub fn list(chain: Chain, pairings: [Pairing], doubts: [Pull]) -> List<Pull> {
   claim every pull in doubts { result.has(pull) }
 
   for_chain(chain) + for_mortgages(pairings) + doubts
+}
+
+// A document that has been read only stays on the list as a break or an open mortgage.
+pub fn still_to_read(pulls: [Pull], readings: [Reading]) -> List<Pull> {
+  already_read = Set.of(readings.map(reading => reading.number))
+  pulls.filter(
+    pull => pull.reason is :break_in_chain | :open_mortgage or not already_read.has(pull.number)
+  )
 }
 
 fn approved_names(parties: [Party], aliases: Aliases) -> Set<Text> {

@@ -8,6 +8,7 @@ import ./layout { Party }
 import ./mortgages { Pairing }
 import ./ownership { Holding }
 import ./pulls { Pull, Reason }
+import ./readings { Reading }
 import ./search { Findings }
 
 fn heading(document: Citation) -> Text { "{document.number}  {document.recorded}  {document.code}" }
@@ -130,6 +131,15 @@ fn pull_lines(pulls: [Pull]) -> List<Text> {
   lines
 }
 
+// Each document is listed once, with all of its readings.
+fn reading_lines(readings: [Reading]) -> List<Text> {
+  ordered =
+    readings.sorted_by(each => (sortable_number(each.number), each.number[..], Int(each.finding)))
+  ordered
+    .chunks_by(each => each.number[..])
+    .map(run => "{run[0].number}  {run.map(each => each.finding.name).join(", ")}")
+}
+
 fn section(title: Str, lines: [Text]) -> Text {
   if lines.is_empty() { return "\n{title}\n  none\n" }
   "\n{titled(title, lines).join("\n")}\n"
@@ -140,11 +150,18 @@ pub fn render(findings: Findings) -> Text {
   breaks = chain.links.count(link => link.is_break())
   open = findings.mortgages.filter(pairing => pairing.is_open())
   released = findings.mortgages.filter(pairing => not pairing.is_open())
+  (sources, already_read) = if findings.readings is some(readings) {
+    ("and the examiner's readings", section("DOCUMENTS ALREADY READ", reading_lines(readings)))
+  } else {
+    ("alone, for an examiner to verify", "")
+  }
+
   "DRAFT TITLE REPORT FOR PARCEL {findings.parcel}\n"
-    + "Made from the index alone, for an examiner to verify.\n"
+    + "Made from the index {sources}.\n"
     + section("CHAIN OF OWNERS ({breaks.with_noun("break", "breaks")})", chain_lines(chain))
     + section("APPARENT OWNERS", holding_lines(chain.owners))
     + section("APPARENTLY OPEN MORTGAGES", open.flat_map(mortgage_lines))
     + section("RELEASED MORTGAGES", released.flat_map(mortgage_lines))
     + section("DOCUMENTS TO PULL AND READ", pull_lines(findings.pulls))
+    + already_read
 }

@@ -1,14 +1,22 @@
 // Searches the index for everything that bears on one parcel.
 part proofs/search
 
+import ./amendments
 import ./chain { Chain }
 import ./deeds { Allotment }
 import ./index { Document, Index, in_recording_order, is_by_date, is_by_number }
 import ./mortgages { Pairing, has_every_mortgage, has_every_release, states_less_than_whole }
 import ./names { Aliases }
 import ./pulls { Pull }
+import ./readings { Reading }
 
-pub data Findings { parcel: Text, chain: Chain, mortgages: List<Pairing>, pulls: List<Pull> }
+pub data Findings {
+  parcel: Text,
+  chain: Chain,
+  mortgages: List<Pairing>,
+  pulls: List<Pull>,
+  readings: List<Reading>? = none,  // None if they were made from the index alone.
+}
 
 type Referrers = Map<Str, List<Str>>
 
@@ -177,4 +185,21 @@ pub fn examine(
   proof no_release_is_missed(to_pull, pairings, related, index, parcel, aliases)
   proof no_name_is_missed(to_pull, sought, pairings, related, index, parcel, aliases)
   Findings { parcel, pulls: to_pull, chain: title, mortgages: pairings }
+}
+
+// The same, with what the examiner found by reading. It fails if a reading can't be applied.
+pub fn examine_as_read(
+  index: Index,
+  readings: [Reading],
+  parcel: Str,
+  aliases: Aliases,
+  given_owners: [Allotment] = [],
+) -> Findings? {
+  proved require is_by_number(index)
+
+  amendments.check(readings, index)
+  var found = try examine(index, parcel, aliases, given_owners)
+  found.pulls = pulls.still_to_read(found.pulls, readings)
+  found.readings = readings
+  found
 }

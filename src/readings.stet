@@ -1,0 +1,62 @@
+// The file in which the examiner records what the pulled documents say.
+import ./input { BadLine, Damaged, Problem, RawLine }
+import ./layout { has_invisible_character }
+import ./names { normalize }
+
+// What the examiner found a document to be.
+pub type Finding = ok
+
+pub data Reading { line: Int, number: Text, finding: Finding }
+
+fn parse_number(text: Str) -> Text {
+  number = normalize(text)
+  if number.is_empty() { fail Problem { message: "a document number is empty" } }
+  if has_invisible_character(number) {
+    fail Problem { message: "a document number has an invisible character" }
+  }
+
+  number
+}
+
+fn parse_reading(raw: RawLine) -> Reading {
+  fields = input.decode(raw.bytes).split('|').list()
+  finding = Finding.from_name(normalize(fields.get(1) else "").lower_ascii())
+    else fail Problem { message: "expected NUMBER | ok" }
+  if fields.size != 2 { fail Problem { message: "expected NUMBER | ok" } }
+  Reading { line: raw.number, number: parse_number(fields[0]), finding }
+}
+
+fn no_parcel_line(parcel: Str) -> Text { "the first entry has to be parcel | {parcel}" }
+
+fn check_parcel_line(raw: RawLine, parcel: Str) {
+  (word, rest) = input.decode(raw.bytes).cut('|')
+  named = normalize(rest else "")
+  if normalize(word) != "PARCEL" or named.is_empty() {
+    fail Problem { message: no_parcel_line(parcel) }
+  }
+
+  if named != parcel {
+    fail Problem { message: "these readings are for parcel {named}, and not {parcel}" }
+  }
+}
+
+// Returns the readings in the order of their lines. They haven't been compared with the index yet.
+pub fn read_readings(file: [u8], parcel: Str) -> List<Reading> {
+  entries = input.lines(file).filter(raw => not raw.is_comment())
+  var readings = List<Reading>(), bad_lines = List<BadLine>()
+  if entries.is_empty() {
+    bad_lines.push(BadLine { number: 1, message: no_parcel_line(parcel) })
+  }
+
+  for at, raw in entries {
+    {
+      if at == 0 { check_parcel_line(raw, parcel) } else { readings.push(parse_reading(raw)) }
+    } catch problem {
+      bad_lines.push(BadLine { number: raw.number, message: problem.message })
+    }
+  }
+
+  if input.unfinished_line(file) is some(bad) { bad_lines.push(bad) }
+  if not bad_lines.is_empty() { fail Damaged { lines: bad_lines } }
+  readings
+}
