@@ -1,4 +1,4 @@
-// Checks the examiner's readings against the index.
+// Checks the examiner's readings against the index, and amends its documents to match them.
 import ./index { Index }
 import ./input { BadLine, Damaged }
 import ./readings { Reading }
@@ -26,7 +26,7 @@ fn objection(reading: Reading, earlier: [Reading], index: Index, missing: Set<Te
   "the index neither has nor references {number}"
 }
 
-pub fn check(readings: [Reading], index: Index) {
+fn check(readings: [Reading], index: Index) {
   missing = missing_numbers(index)
   var taken = Map<Str, List<Reading>>(), bad_lines = List<BadLine>()
   for reading in readings {
@@ -39,4 +39,17 @@ pub fn check(readings: [Reading], index: Index) {
   }
 
   if not bad_lines.is_empty() { fail Damaged { lines: bad_lines } }
+}
+
+// A document keeps its references and parcels, so that the search is never narrowed.
+fn amend(edit index: Index, reading: Reading) {
+  match reading.finding {
+    :ok => {}
+    :void => if edit index.get(reading.number) is some(document) { document.kind = :other }
+  }
+}
+
+pub fn apply(edit index: Index, readings: [Reading]) {
+  check(readings, index)
+  for reading in readings { amend(edit index, reading) }
 }

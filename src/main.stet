@@ -69,11 +69,11 @@ fn given_owners(arguments: [Text], aliases: Aliases) -> List<Allotment> {
 fn examine(options: Options) -> search.Findings {
   aliases = if options.aliases is some(file) { load(file, read_aliases) } else { Aliases() }
   owners = given_owners(options.owners, aliases)
-  index = load(options.index.file(), read_index)
+  var index = load(options.index.file(), read_index)
   parcel = normalize(options.parcel)
   findings = if options.readings is some(file) {
     recorded = load(file, contents => read_readings(contents, parcel))
-    search.examine_as_read(index, recorded, parcel, aliases, owners) catch damaged {
+    search.examine_as_read(edit index, recorded, parcel, aliases, owners) catch damaged {
       fail refusal_of(file, damaged)
     }
   } else {

@@ -398,10 +398,80 @@ test "readings that are missing or for another parcel give no report" with scena
 
 test "every reading that doesn't fit the index is refused, with its line" with scenarios {
   with_tool(() => {
-    expect run_with_readings(sample(), ["parcel | P1", "D1 | ok", "", "M7 | ok", "d1 | ok"])
+    expect run_with_readings(sample(), [
+      "parcel | P1",
+      "D1 | ok",
+      "",
+      "M7 | {each("ok", "void")}",
+      "d1 | {each("ok", "void")}",
+    ])
       == refused([
         "readings.txt:4: the index neither has nor references M7",
         "readings.txt:5: D1 already has a reading, on line 2",
       ])
+  })
+}
+
+test "a void document has no effect, but its parties are still searched for" with scenarios {
+  index = joint_mortgage("M1") + joint_mortgage("M2") + after_joint_purchase([
+    "D0|1|19990101|QCD|P1||FORGER||EVE",
+    "R1|1|20020101|REL||M1|BANK",
+    "R2|1|20020101|REL||M2|BANK",
+    "J1|1|20040101|JUDG|||EVE||CREDITOR",
+  ])
+  expected = """
+    DRAFT TITLE REPORT FOR PARCEL P1
+    Made from the index and the examiner's readings.
+
+    CHAIN OF OWNERS (0 breaks)
+      Presumed owners before D1
+        1  OLD
+      D1  2000-01-01  WD
+        from OLD: 1
+        to   ANN: 1/2
+        to   BOB: 1/2
+
+    APPARENT OWNERS
+      1/2  ANN
+      1/2  BOB
+
+    APPARENTLY OPEN MORTGAGES
+      M1  2001-01-01  MTG
+        borrower: ANN; BOB
+        lender:   BANK
+
+    RELEASED MORTGAGES
+      none
+
+    DOCUMENTS TO PULL AND READ
+      D1
+        the chain starts here, and its grantors' title is only presumed
+      J1
+        lists no parcel, but names EVE
+      M1
+        apparently open mortgage
+      R2
+        release of M2, which isn't a mortgage indexed to this parcel
+
+    DOCUMENTS ALREADY READ
+      D0  void
+      M2  void
+      R1  void
+
+    """
+  with_tool(() => {
+    expect run_with_readings(index, ["parcel | P1", "D0 | void", "R1 | void", "M2 | void"])
+      == CommandResult { stdout: expected }
+  })
+}
+
+test "references to and from a void document are still followed" with scenarios {
+  index = after_joint_purchase(["V|1|20010101|WD|P1|404|ZED||CY", "X|1|20020101|ASGN||V"])
+  with_tool(() => {
+    run = run_with_readings(index, ["parcel | P1", "V | void"])
+    expect run.exit_code == 0
+    expect section_of(run.stdout, "DOCUMENTS TO PULL AND READ")
+        .filter(line => not line.starts_with("    "))
+      == ["  404", "  D1", "  X"]
   })
 }

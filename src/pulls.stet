@@ -298,6 +298,25 @@ pub fn for_references(related: [Document], index: Index, parcel: Str) -> List<Pu
   })
 }
 
+// Whoever sold, bought or mortgaged the parcel by these documents.
+pub fn dealers(documents: [Document], parcel: Str, aliases: Aliases) -> Set<Text> {
+  claim every name: Text {
+    result.has(name) == any document in documents { dealt_in(name, parcel, document, aliases) }
+  }
+
+  var names = Set<Text>()
+  for document in documents {
+    if not document.parcels.has(parcel) { continue }
+    if document.kind is :deed | :mortgage {
+      names.add_all(approved_names(document.grantors, aliases))
+    }
+
+    if document.kind is :deed { names.add_all(approved_names(document.grantees, aliases)) }
+  }
+
+  names
+}
+
 // The parcel's owners, and anyone else who sold, bought or mortgaged it. After a break, the present
 // seller may be someone to whom the chain gives nothing.
 pub fn names_to_search(
@@ -312,16 +331,8 @@ pub fn names_to_search(
         or any document in related { dealt_in(name, parcel, document, aliases) })
   }
 
-  var names = chain.past_and_present_owners()
-  for document in related {
-    if not document.parcels.has(parcel) { continue }
-    if document.kind is :deed | :mortgage {
-      names.add_all(approved_names(document.grantors, aliases))
-    }
-
-    if document.kind is :deed { names.add_all(approved_names(document.grantees, aliases)) }
-  }
-
+  var names = dealers(related, parcel, aliases)
+  names.add_all(chain.past_and_present_owners())
   names
 }
 

@@ -4,7 +4,10 @@ import ./layout { has_invisible_character }
 import ./names { normalize }
 
 // What the examiner found a document to be.
-pub type Finding = ok
+pub table Finding | form: Str {
+  ok              | "NUMBER | ok"
+  void            | "NUMBER | void"
+}
 
 pub data Reading { line: Int, number: Text, finding: Finding }
 
@@ -21,8 +24,11 @@ fn parse_number(text: Str) -> Text {
 fn parse_reading(raw: RawLine) -> Reading {
   fields = input.decode(raw.bytes).split('|').list()
   finding = Finding.from_name(normalize(fields.get(1) else "").lower_ascii())
-    else fail Problem { message: "expected NUMBER | ok" }
-  if fields.size != 2 { fail Problem { message: "expected NUMBER | ok" } }
+    else fail Problem { message: "expected NUMBER | ok or void" }
+  if fields.size != finding.form.count("|") + 1 {
+    fail Problem { message: "expected {finding.form}" }
+  }
+
   Reading { line: raw.number, number: parse_number(fields[0]), finding }
 }
 

@@ -24,8 +24,9 @@ test "the first entry has to name the parcel" {
 
 test "a malformed line is refused" {
   (line, message) = each(
-    ("D1", "expected NUMBER | ok"),
-    ("D1 | fine", "expected NUMBER | ok"),
+    ("D1", "expected NUMBER | ok or void"),
+    ("D1 | fine", "expected NUMBER | ok or void"),
+    ("D1 | void | forged", "expected NUMBER | void"),
     ("D1 | ok |", "expected NUMBER | ok"),
     (" | ok", "a document number is empty"),
     ("D\u{200b}1 | ok", "a document number has an invisible character"),

@@ -134,6 +134,7 @@ pub fn examine(
   parcel: Str,
   aliases: Aliases,
   given_owners: [Allotment] = [],
+  also_sought: Set<Text> = Set(),  // More people to search for, under their approved names.
 ) -> Findings? {
   proved require is_by_number(index)
   claim (result is none) == every _, document in index { not document.parcels.has(parcel) }
@@ -177,7 +178,8 @@ pub fn examine(
   title = chain.build(parcel_deeds, aliases, given_owners)
   pairings = mortgages.pair(related, parcel)
   proof no_mortgage_is_missed(pairings, related, index, parcel)
-  sought = pulls.names_to_search(title, related, parcel, aliases)
+  var sought = pulls.names_to_search(title, related, parcel, aliases)
+  sought.add_all(also_sought)
   doubts = pulls.for_others(related, pairings, parcel, aliases)
     + pulls.for_references(related, index, parcel)
     + pulls.for_names(related, index, sought, aliases)
@@ -187,9 +189,9 @@ pub fn examine(
   Findings { parcel, pulls: to_pull, chain: title, mortgages: pairings }
 }
 
-// The same, with what the examiner found by reading. It fails if a reading can't be applied.
+// The same, once the index has been amended by the readings. It fails if one can't be applied.
 pub fn examine_as_read(
-  index: Index,
+  edit index: Index,
   readings: [Reading],
   parcel: Str,
   aliases: Aliases,
@@ -197,8 +199,13 @@ pub fn examine_as_read(
 ) -> Findings? {
   proved require is_by_number(index)
 
-  amendments.check(readings, index)
-  var found = try examine(index, parcel, aliases, given_owners)
+  indexed = index.filter_map((_, each) => if each.parcels.has(parcel) { some(each) } else { none })
+  if indexed.is_empty() { return none }
+
+  // A reading may remove a party, who is still searched for.
+  indexed_names = pulls.dealers(indexed, parcel, aliases)
+  amendments.apply(edit index, readings)
+  var found = try examine(index, parcel, aliases, given_owners, indexed_names)
   found.pulls = pulls.still_to_read(found.pulls, readings)
   found.readings = readings
   found
