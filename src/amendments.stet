@@ -1,5 +1,5 @@
 // Checks the examiner's readings against the index, and amends its documents to match them.
-import ./index { Index }
+import ./index { Document, Index }
 import ./input { BadLine, Damaged }
 import ./readings { Reading }
 
@@ -22,8 +22,17 @@ fn objection(reading: Reading, earlier: [Reading], index: Index, missing: Set<Te
     return "{number} already has a reading, on line {other.line}"
   }
 
-  if index.has(number) or missing.has(number) { return none }
-  "the index neither has nor references {number}"
+  if index.has(number) { return none }
+  is_complete = match reading.finding {
+    :ok | :void => {
+      if missing.has(number) { return none }
+      return "the index neither has nor references {number}"
+    }
+    :deed | :mortgage =>
+      reading.recorded is not none and reading.grantors.size > 0 and reading.grantees.size > 0
+  }
+
+  if is_complete { none } else { "{number} isn't in the index, so no field can be blank" }
 }
 
 fn check(readings: [Reading], index: Index) {
@@ -41,15 +50,35 @@ fn check(readings: [Reading], index: Index) {
   if not bad_lines.is_empty() { fail Damaged { lines: bad_lines } }
 }
 
-// A document keeps its references and parcels, so that the search is never narrowed.
-fn amend(edit index: Index, reading: Reading) {
+// It keeps its references and parcels, so that the search is never narrowed.
+fn amend(edit document: Document, reading: Reading, parcel: Str) {
   match reading.finding {
-    :ok => {}
-    :void => if edit index.get(reading.number) is some(document) { document.kind = :other }
+    :ok => return
+    :void => {
+      document.kind = :other
+      return
+    }
+    :deed => document.kind = :deed
+    :mortgage => document.kind = :mortgage
   }
+
+  document.is_as_read = true
+  document.parcels.push_unique(parcel)
+  if reading.recorded is some(date) { document.recorded = date }
+  if not reading.grantors.is_empty() { document.grantors = reading.grantors }
+  if not reading.grantees.is_empty() { document.grantees = reading.grantees }
 }
 
-pub fn apply(edit index: Index, readings: [Reading]) {
+pub fn apply(edit index: Index, readings: [Reading], parcel: Str) {
   check(readings, index)
-  for reading in readings { amend(edit index, reading) }
+  for reading in readings {
+    number = reading.number
+    if not index.has(number) {
+      if reading.finding is :ok | :void { continue }
+      recorded = reading.recorded else panic("a blank date was refused")
+      index[number] = Document { number, recorded, code: "NONE", kind: :other }
+    }
+
+    amend(edit index[number], reading, parcel)
+  }
 }

@@ -23,13 +23,14 @@ pub data Document {
   references: List<Text> = [],
   grantors: List<Party> = [],
   grantees: List<Party> = [],
+  is_as_read: Bool = false,  // The examiner has said what kind it is, whatever its code.
 }
 
 // Just enough to name a document, which may itself be 999 lines long.
-pub data Citation { number: Text, recorded: Date, code: Text }
+pub data Citation { number: Text, recorded: Date, code: Text, is_as_read: Bool }
 
 pub fn Document.citation(self) -> Citation {
-  Citation { number: @number, recorded: @recorded, code: @code }
+  Citation { number: @number, recorded: @recorded, code: @code, is_as_read: @is_as_read }
 }
 
 pub fn Document.is_only_for_other_parcels(self, parcel: Str) -> Bool {

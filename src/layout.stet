@@ -23,6 +23,15 @@ pub table Field | first: Size | last: Size {
 // A grantor's fraction is a share of the whole parcel. A grantee's is a portion of what's conveyed.
 pub data Party { name: Text, fraction: Fraction? }
 
+// Reads a party as the examiner writes one, which is NAME or NAME=1/2.
+pub fn parse_party(text: Str) -> Party? {
+  (written_name, written_share) = text.cut('=')
+  name = normalize(written_name)
+  if name.is_empty() { return none }
+  share = written_share else return Party { name, fraction: none }
+  Party { name, fraction: try parse_share(share.trim()) }
+}
+
 // What only a document's first line has.
 pub data Heading { recorded: Date, code: Text }
 
@@ -72,7 +81,7 @@ fn check_alignment(chars: [Char]) {
   }
 }
 
-fn parse_date(text: Str) -> Date? {
+pub fn parse_date(text: Str) -> Date? {
   if text.size != 8 { return none }
   digits = Int(try text.parse_digits(10))
   Date.of(digits / 10_000, digits / 100 % 100, digits % 100)

@@ -3,10 +3,9 @@ import cli
 import io
 import system
 import ./deeds { Allotment }
-import ./fraction { parse_share }
 import ./index { read_index }
 import ./input { Damaged }
-import ./layout { Party }
+import ./layout { parse_party }
 import ./names { Aliases, normalize, read_aliases }
 import ./readings { read_readings }
 import ./report
@@ -45,17 +44,9 @@ fn load<T: Owned>(file: cli.File?, parse: fn([u8]) -> T fails Damaged) -> T {
   parse(contents) catch damaged { fail refusal_of(file, damaged) }
 }
 
-fn parse_owner(argument: Str) -> Party? {
-  (written_name, written_share) = argument.cut('=')
-  name = normalize(written_name)
-  if name.is_empty() { return none }
-  share = written_share else return Party { name, fraction: none }
-  Party { name, fraction: try parse_share(share.trim()) }
-}
-
 fn given_owners(arguments: [Text], aliases: Aliases) -> List<Allotment> {
   parties = arguments.map(argument => {
-    parse_owner(argument) else fail refusal("--owner {argument}: expected NAME or NAME=1/2")
+    parse_party(argument) else fail refusal("--owner {argument}: expected NAME or NAME=1/2")
   })
 
   people = deeds.identify(parties, aliases) catch _ {

@@ -475,3 +475,176 @@ test "references to and from a void document are still followed" with scenarios 
       == ["  404", "  D1", "  X"]
   })
 }
+
+test "a deed as read is judged like any other" with scenarios {
+  index = joint_mortgage("M1") + after_joint_purchase([
+    "D2|1|20030101|WD|P1||ANN||CY",
+    "D3|1|20030201|WD|P1||ZED||CY",
+    "R1|1|20020101|REL||M1|BANK|1/2",
+  ])
+  readings: List<Str> = [
+    "parcel | P1",
+    "D2 | deed | | ANNIE=1/4; BOB=2/3 | CY; DEE",
+    "D3 | ok",
+    "M1 | ok",
+    "R1 | ok",
+  ]
+  expected = """
+    DRAFT TITLE REPORT FOR PARCEL P1
+    Made from the index and the examiner's readings.
+
+    CHAIN OF OWNERS (2 breaks)
+      Presumed owners before D1
+        1  OLD
+      D1  2000-01-01  WD
+        from OLD: 1
+        to   ANN: 1/2
+        to   BOB: 1/2
+      D2  2003-01-01  WD (as read)
+        from ANN (indexed as ANNIE): 1/4, now holds 1/4
+        BREAK: BOB conveys 2/3 but holds only 1/2
+        to   CY: 1/8
+        to   DEE: 1/8
+      D3  2003-02-01  WD
+        BREAK: ZED holds no share
+        to   CY: nothing, now holds 1/8
+
+    APPARENT OWNERS
+      1/2  BOB
+      1/4  ANN
+      1/8  CY
+      1/8  DEE
+
+    APPARENTLY OPEN MORTGAGES
+      M1  2001-01-01  MTG
+        borrower: ANN; BOB
+        lender:   BANK
+
+    RELEASED MORTGAGES
+      none
+
+    DOCUMENTS TO PULL AND READ
+      D1
+        the chain starts here, and its grantors' title is only presumed
+      D2
+        break in the chain
+      D3
+        break in the chain
+      M1
+        apparently open mortgage
+
+    DOCUMENTS ALREADY READ
+      D2  deed
+      D3  ok
+      M1  ok
+      R1  ok
+
+    """
+  with_tool(() => {
+    write_file("aliases", "ANNIE = ANN\n")
+    expect run_with_readings(index, readings, " --aliases aliases")
+      == CommandResult { exit_code: 1, stdout: expected }
+  })
+}
+
+test "a deed may be missing from the index, and a judgment may be a mortgage" with scenarios {
+  index = after_joint_purchase([
+    "D3|1|20030101|WD|P1|D2|CY||DEE|1",
+    "J1|1|20040101|JUDG|||BOB||CREDITOR",
+    "J2|1|20040101|JUDG|||DEE||CREDITOR",
+    "J3|1|20040101|JUDG|||FAY||CREDITOR",
+    "R1|1|20050101|SAT||J1|CREDITOR||BOB",
+  ])
+  readings: List<Str> = [
+    "parcel | P1",
+    "D2 | deed | 20020601 | ANN | CY=2/3; FAY=1/3",
+    "J1 | mortgage | | |",
+    "J2 | mortgage | | |",
+  ]
+  expected = """
+    DRAFT TITLE REPORT FOR PARCEL P1
+    Made from the index and the examiner's readings.
+
+    CHAIN OF OWNERS (0 breaks)
+      Presumed owners before D1
+        1  OLD
+      D1  2000-01-01  WD
+        from OLD: 1
+        to   ANN: 1/2
+        to   BOB: 1/2
+      D2  2002-06-01  NONE (as read)
+        from ANN: 1/2
+        to   CY: 1/3
+        to   FAY: 1/6
+      D3  2003-01-01  WD
+        from CY: 1/3
+        to   DEE: 1/3
+
+    APPARENT OWNERS
+      1/2  BOB
+      1/3  DEE
+      1/6  FAY
+
+    APPARENTLY OPEN MORTGAGES
+      J2  2004-01-01  JUDG (as read)
+        borrower: DEE
+        lender:   CREDITOR
+
+    RELEASED MORTGAGES
+      J1  2004-01-01  JUDG (as read)
+        borrower: BOB
+        lender:   CREDITOR
+        release:  R1  2005-01-01  SAT
+
+    DOCUMENTS TO PULL AND READ
+      D1
+        the chain starts here, and its grantors' title is only presumed
+      J2
+        apparently open mortgage
+      J3
+        lists no parcel, but names FAY
+
+    DOCUMENTS ALREADY READ
+      D2  deed
+      J1  mortgage
+      J2  mortgage
+
+    """
+  with_tool(() => {
+    expect run_with_readings(index, readings) == CommandResult { stdout: expected }
+  })
+}
+
+test "a document that isn't in the index can have no blank field" with scenarios {
+  fields = each("| ANN | CY", "20020101 | | CY", "20020101 | ANN |")
+  with_tool(() => {
+    index = after_joint_purchase(["L|1|20020101|LIEN|P1|404"])
+    expect run_with_readings(index, ["parcel | P1", "404 | {each("deed", "mortgage")} | {fields}"])
+      == refused(["readings.txt:2: 404 isn't in the index, so no field can be blank"])
+  })
+}
+
+test "a parcel that only the readings list is still refused" with scenarios {
+  with_tool(() => {
+    index = fixed_index(["D1|1|20000101|WD|P2||ANN||BOB"])
+    expect run_with_readings(index, ["parcel | P1", "D1 | deed | | |"])
+      == refused(["no document in the index lists parcel P1"])
+  })
+}
+
+test "a deed that's read as earlier than the first gives the first owners, unless they're given"
+    with scenarios {
+  readings: List<Str> = ["parcel | P1", "D9 | deed | 19800101 | | OLD"]
+  index = after_joint_purchase(["D9|1|20090101|MTG|P2||FIRST||BANK"])
+  with_tool(() => {
+    run = run_with_readings(index, readings)
+    expect section_of(run.stdout, "CHAIN OF OWNERS (0 breaks)")[..3]
+      == ["  Presumed owners before D9", "    1  FIRST", "  D9  1980-01-01  MTG (as read)"]
+    expect section_of(run.stdout, "DOCUMENTS TO PULL AND READ") == ["  none"]
+
+    given = run_with_readings(index, readings, " --owner OLD")
+    expect given.exit_code == 1
+    expect section_of(given.stdout, "DOCUMENTS TO PULL AND READ")
+      == ["  D9", "    break in the chain"]
+  })
+}

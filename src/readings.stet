@@ -1,15 +1,26 @@
 // The file in which the examiner records what the pulled documents say.
+import time { Date }
 import ./input { BadLine, Damaged, Problem, RawLine }
-import ./layout { has_invisible_character }
+import ./layout { Party, has_invisible_character }
 import ./names { normalize }
 
 // What the examiner found a document to be.
 pub table Finding | form: Str {
   ok              | "NUMBER | ok"
   void            | "NUMBER | void"
+  deed            | "NUMBER | deed | DATE | GRANTORS | GRANTEES"
+  mortgage        | "NUMBER | mortgage | DATE | BORROWERS | LENDERS"
 }
 
-pub data Reading { line: Int, number: Text, finding: Finding }
+// A date or a list of parties that was left blank means as indexed.
+pub data Reading {
+  line: Int,
+  number: Text,
+  finding: Finding,
+  recorded: Date? = none,
+  grantors: List<Party> = [],
+  grantees: List<Party> = [],
+}
 
 fn parse_number(text: Str) -> Text {
   number = normalize(text)
@@ -21,15 +32,39 @@ fn parse_number(text: Str) -> Text {
   number
 }
 
+fn parse_date(field: Str) -> Date? {
+  text = normalize(field)
+  if text.is_empty() { return none }
+  layout.parse_date(text) else fail Problem { message: "expected a date as YYYYMMDD, not {text}" }
+}
+
+fn parse_parties(field: Str) -> List<Party> {
+  text = normalize(field)
+  if text.is_empty() { return [] }
+  text.split(';').list().map(written => {
+    layout.parse_party(written)
+      else fail Problem { message: "expected NAME or NAME=1/2, not \"{written.trim()}\"" }
+  })
+}
+
 fn parse_reading(raw: RawLine) -> Reading {
   fields = input.decode(raw.bytes).split('|').list()
   finding = Finding.from_name(normalize(fields.get(1) else "").lower_ascii())
-    else fail Problem { message: "expected NUMBER | ok or void" }
+    else fail Problem { message: "expected NUMBER | ok, void, deed or mortgage" }
   if fields.size != finding.form.count("|") + 1 {
     fail Problem { message: "expected {finding.form}" }
   }
 
-  Reading { line: raw.number, number: parse_number(fields[0]), finding }
+  reading = Reading { line: raw.number, number: parse_number(fields[0]), finding }
+  match finding {
+    :ok | :void => reading
+    :deed | :mortgage => Reading {
+      ..reading,
+      recorded: parse_date(fields[2]),
+      grantors: parse_parties(fields[3]),
+      grantees: parse_parties(fields[4]),
+    }
+  }
 }
 
 fn no_parcel_line(parcel: Str) -> Text { "the first entry has to be parcel | {parcel}" }

@@ -1,3 +1,5 @@
+import ./fraction { Fraction }
+
 fn refusal(file: [u8]) -> Text {
   _ = read_readings(file, "P1") catch damaged {
     return damaged.lines.map(line => "{line.number}: {line.message}").join("\n")
@@ -14,6 +16,32 @@ test "case, spacing, blank lines and comments are ignored" {
   ]
 }
 
+test "a deed or a mortgage has a date and parties, any of which may be blank" {
+  finding = each(Finding.deed, Finding.mortgage)
+  file = "parcel | P1\nA | {finding.name} | 20000229 | pen\u{303}a = 2/6 ;b  c | D=1\nB|{finding.name}||\u{a0}|\n"
+  expect read_readings(file, "P1") == [
+    Reading {
+      line: 2,
+      number: "A",
+      finding,
+      recorded: Date.of(2000, 2, 29),
+      grantors: [
+        Party { name: "PEÑA", fraction: Fraction(1, 3) },
+        Party { name: "B C", fraction: none },
+      ],
+      grantees: [Party { name: "D", fraction: Fraction.one() }],
+    },
+    Reading { line: 3, number: "B", finding },
+  ]
+}
+
+test "an empty name or a malformed fraction is refused, on either side" {
+  party = each("", "=1/2", "B=", "B=0", "B=3/2", "B=1/0", "B=0.5", "B=1/2=1/2")
+  list = each("A; {party}", "{party} ;A")
+  expect refusal("parcel | P1\nD1 | deed | | {each("{list} |", "| {list}")}\n")
+    == "2: expected NAME or NAME=1/2, not \"{party}\""
+}
+
 test "the first entry has to name the parcel" {
   expected = "the first entry has to be parcel | P1"
   expect refusal(each("", "\n", "# note\n")) == "1: {expected}"
@@ -24,10 +52,14 @@ test "the first entry has to name the parcel" {
 
 test "a malformed line is refused" {
   (line, message) = each(
-    ("D1", "expected NUMBER | ok or void"),
-    ("D1 | fine", "expected NUMBER | ok or void"),
+    ("D1", "expected NUMBER | ok, void, deed or mortgage"),
+    ("D1 | fine", "expected NUMBER | ok, void, deed or mortgage"),
     ("D1 | void | forged", "expected NUMBER | void"),
     ("D1 | ok |", "expected NUMBER | ok"),
+    ("D1 | deed | |", "expected NUMBER | deed | DATE | GRANTORS | GRANTEES"),
+    ("D1 | mortgage | | | |", "expected NUMBER | mortgage | DATE | BORROWERS | LENDERS"),
+    ("D1 | deed | 20010229 | |", "expected a date as YYYYMMDD, not 20010229"),
+    ("D1 | deed | 2001-01-01 | |", "expected a date as YYYYMMDD, not 2001-01-01"),
     (" | ok", "a document number is empty"),
     ("D\u{200b}1 | ok", "a document number has an invisible character"),
     ("D1\t| ok", "the line has a tab or another control character"),

@@ -11,7 +11,10 @@ import ./pulls { Pull, Reason }
 import ./readings { Reading }
 import ./search { Findings }
 
-fn heading(document: Citation) -> Text { "{document.number}  {document.recorded}  {document.code}" }
+fn heading(document: Citation) -> Text {
+  mark = if document.is_as_read { " (as read)" } else { "" }
+  "{document.number}  {document.recorded}  {document.code}{mark}"
+}
 
 fn indented(lines: [Text]) -> List<Text> { lines.map(line => "  {line}") }
 

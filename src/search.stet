@@ -204,7 +204,7 @@ pub fn examine_as_read(
 
   // A reading may remove a party, who is still searched for.
   indexed_names = pulls.dealers(indexed, parcel, aliases)
-  amendments.apply(edit index, readings)
+  amendments.apply(edit index, readings, parcel)
   var found = try examine(index, parcel, aliases, given_owners, indexed_names)
   found.pulls = pulls.still_to_read(found.pulls, readings)
   found.readings = readings
