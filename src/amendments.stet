@@ -15,24 +15,41 @@ fn missing_numbers(index: Index) -> Set<Text> {
   missing
 }
 
-// Why this reading can't be taken, after the `earlier` ones of the same document.
-fn objection(reading: Reading, earlier: [Reading], index: Index, missing: Set<Text>) -> Text? {
-  number = reading.number
-  if earlier.first() is some(other) {
-    return "{number} already has a reading, on line {other.line}"
-  }
+fn is_foreclosure(one: Reading, other: Reading) -> Bool {
+  (one.finding, other.finding) is (:deed, :release) | (:release, :deed)
+}
 
-  if index.has(number) { return none }
-  is_complete = match reading.finding {
+// Why this reading can't be taken for a number that isn't in the index.
+fn objection_if_missing(reading: Reading, referenced: Set<Text>) -> Text? {
+  has_no_blank = match reading.finding {
     :ok | :void => {
-      if missing.has(number) { return none }
-      return "the index neither has nor references {number}"
+      if referenced.has(reading.number) { return none }
+      return "the index neither has nor references {reading.number}"
     }
     :deed | :mortgage =>
       reading.recorded is not none and reading.grantors.size > 0 and reading.grantees.size > 0
+    :release => reading.recorded is not none
   }
 
-  if is_complete { none } else { "{number} isn't in the index, so no field can be blank" }
+  if has_no_blank {
+    none
+  } else {
+    "{reading.number} isn't in the index, so no field can be blank"
+  }
+}
+
+// Why this reading can't be taken, after the `earlier` ones of the same document.
+fn objection(reading: Reading, earlier: [Reading], index: Index, missing: Set<Text>) -> Text? {
+  if earlier.first_where(each => not is_foreclosure(each, reading)) is some(other) {
+    return "{reading.number} already has a reading, on line {other.line}"
+  }
+
+  indexed = index.get(reading.number)?.recorded
+  if indexed is none and objection_if_missing(reading, missing) is some(message) { return message }
+
+  date = reading.recorded else indexed
+  other = try earlier.first_where(each => (each.recorded else indexed) != date)
+  "the date doesn't agree with that of the {other.finding.name} on line {other.line}"
 }
 
 fn check(readings: [Reading], index: Index) {
@@ -60,6 +77,11 @@ fn amend(edit document: Document, reading: Reading, parcel: Str) {
     }
     :deed => document.kind = :deed
     :mortgage => document.kind = :mortgage
+    :release => {
+      // A foreclosure stays a deed, whichever of its readings comes first.
+      if not document.is_as_read { document.kind = :release }
+      document.released_as_read = reading.mortgages
+    }
   }
 
   document.is_as_read = true
@@ -69,6 +91,28 @@ fn amend(edit document: Document, reading: Reading, parcel: Str) {
   if not reading.grantees.is_empty() { document.grantees = reading.grantees }
 }
 
+// Why a release can't be of this number, now that the index has been amended.
+fn objection_to_release(release: Str, number: Str, index: Index, parcel: Str) -> Text? {
+  if index.get(number) is some(mortgage)
+      and mortgage.kind == :mortgage
+      and mortgage.parcels.has(parcel) {
+    if mortgage.recorded <= index[release].recorded { return none }
+    return "{number} is dated after this release"
+  }
+
+  "{number} isn't a mortgage of this parcel"
+}
+
+fn check_releases(readings: [Reading], index: Index, parcel: Str) {
+  bad_lines = readings.flat_map(reading => reading.mortgages.filter_map(number => {
+    message = try objection_to_release(reading.number, number, index, parcel)
+    some(BadLine { number: reading.line, message })
+  }))
+
+  if not bad_lines.is_empty() { fail Damaged { lines: bad_lines } }
+}
+
+// If it fails, some readings may have been applied.
 pub fn apply(edit index: Index, readings: [Reading], parcel: Str) {
   check(readings, index)
   for reading in readings {
@@ -81,4 +125,6 @@ pub fn apply(edit index: Index, readings: [Reading], parcel: Str) {
 
     amend(edit index[number], reading, parcel)
   }
+
+  check_releases(readings, index, parcel)
 }

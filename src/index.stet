@@ -23,7 +23,8 @@ pub data Document {
   references: List<Text> = [],
   grantors: List<Party> = [],
   grantees: List<Party> = [],
-  is_as_read: Bool = false,  // The examiner has said what kind it is, whatever its code.
+  is_as_read: Bool = false,           // The examiner has said what kind it is, whatever its code.
+  released_as_read: List<Text> = [],  // The mortgages that its `release` reading lists.
 }
 
 // Just enough to name a document, which may itself be 999 lines long.

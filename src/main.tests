@@ -648,3 +648,166 @@ test "a deed that's read as earlier than the first gives the first owners, unles
       == ["  D9", "    break in the chain"]
   })
 }
+
+test "a death, an odd deed and a foreclosure are read, and the chain is mended" with scenarios {
+  index = fixed_index([
+    "1985-100|1|19850301|WD|P1||HOLT E||REYES ANA",
+    "1985-100|2|||||||REYES LUIS",
+    "1985-101|1|19850301|MTG|P1||REYES ANA||FIRST BANK",
+    "1985-101|2|||||REYES LUIS",
+    "1990-7|1|19900101|ASGN||1985-101|FIRST BANK||MERIDIAN",
+    "1998-3|1|19980505|AFFD|P1||REYES LUIS",
+    "2001-5|1|20010101|WD|P1||REYES ANA||KIM J",
+    "2001-9|1|20010201|SAT||1985-101|MERIDIAN||REYES ANA",
+    "2001-9|2|||||||REYES LUIS",
+    "2006-5|1|20060101|SWD|P1||KIM J||PATEL R",
+    "2006-6|1|20060101|MTG|P1||PATEL R||APEX LOANS",
+    "2010-1|1|20100101|SHD|P1||COUNTY SHERIFF||APEX LOANS",
+    "2011-1|1|20110101|WD|P1||APEX LOANS||OBI N",
+    "2011-2|1|20110101|MTG|P1||OBI N||CREDIT UNION",
+    "2020-2|1|20200101|JUDG|||HOLT E||CREDITOR",
+  ])
+  var readings: List<Str> = [
+    "parcel | P1",
+    "1985-100 | ok",
+    "1990-7 | ok",
+    "2001-9 | ok",
+    "# Joint tenants, and Luis died.",
+    "1998-3 | deed | | | Reyes  Ana",
+    "2006-5 | deed | | |",
+    "2010-1 | release | | 2006-6",
+    "2010-1 | deed | | PATEL R |",
+    "2020-2 | void",
+  ]
+  if each(false, true) { readings[1..].reverse() }
+  expected = """
+    DRAFT TITLE REPORT FOR PARCEL P1
+    Made from the index and the examiner's readings.
+
+    CHAIN OF OWNERS (0 breaks)
+      Presumed owners before 1985-100
+        1  HOLT E
+      1985-100  1985-03-01  WD
+        from HOLT E: 1
+        to   REYES ANA: 1/2
+        to   REYES LUIS: 1/2
+      1998-3  1998-05-05  AFFD (as read)
+        from REYES LUIS: 1/2
+        to   REYES ANA: 1/2, now holds 1
+      2001-5  2001-01-01  WD
+        from REYES ANA: 1
+        to   KIM J: 1
+      2006-5  2006-01-01  SWD (as read)
+        from KIM J: 1
+        to   PATEL R: 1
+      2010-1  2010-01-01  SHD (as read)
+        from PATEL R: 1
+        to   APEX LOANS: 1
+      2011-1  2011-01-01  WD
+        from APEX LOANS: 1
+        to   OBI N: 1
+
+    APPARENT OWNERS
+      1  OBI N
+
+    APPARENTLY OPEN MORTGAGES
+      2011-2  2011-01-01  MTG
+        borrower: OBI N
+        lender:   CREDIT UNION
+
+    RELEASED MORTGAGES
+      1985-101  1985-03-01  MTG
+        borrower: REYES ANA; REYES LUIS
+        lender:   FIRST BANK
+        release:  2001-9  2001-02-01  SAT
+      2006-6  2006-01-01  MTG
+        borrower: PATEL R
+        lender:   APEX LOANS
+        release:  2010-1  2010-01-01  SHD (as read)
+
+    DOCUMENTS TO PULL AND READ
+      2011-2
+        apparently open mortgage
+
+    DOCUMENTS ALREADY READ
+      1985-100  ok
+      1990-7  ok
+      1998-3  deed
+      2001-9  ok
+      2006-5  deed
+      2010-1  deed, release
+      2020-2  void
+
+    """
+  with_tool(() => {
+    expect run_with_readings(index, readings) == CommandResult { stdout: expected }
+  })
+}
+
+test "a release as read closes just the mortgages that it lists" with scenarios {
+  index = joint_mortgage("M1") + joint_mortgage("M11") + after_joint_purchase([
+    "M2|1|20030101|MTG|P1||ANN||BANK",
+    "M2|2|||||BOB",
+    "R1|1|20020101|REL||M1|BANK|1/2",
+    "R1|2||||M9",
+    "R2|1|20020101|REL||M1|BANK",
+  ])
+  readings: List<Str> = ["parcel | P1", "r1 | RELEASE | 20030101 | m11; M2", "R2 | release | | M11"]
+  expected = """
+    DRAFT TITLE REPORT FOR PARCEL P1
+    Made from the index and the examiner's readings.
+
+    CHAIN OF OWNERS (0 breaks)
+      Presumed owners before D1
+        1  OLD
+      D1  2000-01-01  WD
+        from OLD: 1
+        to   ANN: 1/2
+        to   BOB: 1/2
+
+    APPARENT OWNERS
+      1/2  ANN
+      1/2  BOB
+
+    APPARENTLY OPEN MORTGAGES
+      M1  2001-01-01  MTG
+        borrower: ANN; BOB
+        lender:   BANK
+
+    RELEASED MORTGAGES
+      M11  2001-01-01  MTG
+        borrower: ANN; BOB
+        lender:   BANK
+        release:  R2  2002-01-01  REL (as read)
+      M2  2003-01-01  MTG
+        borrower: ANN; BOB
+        lender:   BANK
+        release:  R1  2003-01-01  REL (as read)
+
+    DOCUMENTS TO PULL AND READ
+      D1
+        the chain starts here, and its grantors' title is only presumed
+      M1
+        apparently open mortgage
+      M9
+        referenced by R1, but not in the index
+
+    DOCUMENTS ALREADY READ
+      R1  release
+      R2  release
+
+    """
+  with_tool(() => {
+    expect run_with_readings(index, readings) == CommandResult { stdout: expected }
+  })
+}
+
+test "a release of a later mortgage gives no report" with scenarios {
+  index = joint_mortgage("M1") + after_joint_purchase([
+    "M2|1|20030101|MTG|P1||ANN||BANK", "M2|2|||||BOB", "R1|1|20020101|REL||M1|BANK",
+  ])
+  with_tool(() => {
+    expect run_with_readings(index, ["parcel | P1", "D1 | ok", "R1 | release | | M1; M2"])
+      == refused(["readings.txt:3: M2 is dated after this release"])
+  })
+}

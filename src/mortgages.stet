@@ -30,18 +30,31 @@ pub fn obstacle(release: Document, mortgage: Document, parcel: Str) -> Obstacle?
   if is_only_of_a_share(release) { :share_only } else { none }
 }
 
+// Once a document is as read, its indexed references only serve the search.
+fn targets(document: Document) -> [Text] {
+  if document.is_as_read { document.released_as_read } else { document.references }
+}
+
 fn closes(document: Document, mortgage: Document, parcel: Str) -> Bool {
-  document.kind == :release
-    and document.references.has(mortgage.number)
-    and obstacle(document, mortgage, parcel) is none
+  targets(document).has(mortgage.number)
+    and if document.is_as_read {
+      mortgage.recorded <= document.recorded and document.parcels.has(parcel)
+    } else {
+      document.kind == :release and obstacle(document, mortgage, parcel) is none
+    }
 }
 
 spec fn is_release_of(document: Document, mortgage: Document, parcel: Str) -> Bool {
-  document.kind == :release
-    and (any reference in document.references { reference == mortgage.number })
-    and mortgage.recorded <= document.recorded
-    and (document.parcels.size == 0 or any listed in document.parcels { listed == parcel })
-    and not states_less_than_whole(document)
+  mortgage.recorded <= document.recorded
+    and if document.is_as_read {
+      (any number in document.released_as_read { number == mortgage.number })
+        and any listed in document.parcels { listed == parcel }
+    } else {
+      document.kind == :release
+        and (any reference in document.references { reference == mortgage.number })
+        and (document.parcels.size == 0 or any listed in document.parcels { listed == parcel })
+        and not states_less_than_whole(document)
+    }
 }
 
 // For each document number, the positions of the documents that reference it, in order.
@@ -53,21 +66,21 @@ spec fn mentions_at(mentions: Mentions, number: Str, at: Int) -> Bool {
 
 fn mentions_in(documents: [Document]) -> Mentions {
   claim every at, document in documents {
-    every number in document.references { mentions_at(result, number, at) }
+    every number in targets(document) { mentions_at(result, number, at) }
   }
 
   var mentions = Map<Str, List<Size>>()
   for at, document in documents {
     invariant every done in 0..at {
-      every number in documents[done].references { mentions_at(mentions, number, done) }
+      every number in targets(documents[done]) { mentions_at(mentions, number, done) }
     }
 
-    for next, reference in document.references {
+    for next, reference in targets(document) {
       invariant every done in 0..at {
-        every number in documents[done].references { mentions_at(mentions, number, done) }
+        every number in targets(documents[done]) { mentions_at(mentions, number, done) }
       }
 
-      invariant every number in document.references[..next] { mentions_at(mentions, number, at) }
+      invariant every number in targets(document)[..next] { mentions_at(mentions, number, at) }
 
       mentions.get_or_insert(reference, []).push(at)
     }
@@ -123,8 +136,13 @@ pub fn pair(documents: [Document], parcel: Str) -> List<Pairing> {
 
   // A buyer is never told that a debt is gone when nothing on record mentions it.
   claim every pairing in result {
-    pairing.is_open()
-      or any document in documents { document.references.has(pairing.mortgage.number) }
+    pairing.is_open() or any document in documents {
+      if document.is_as_read {
+        document.released_as_read.has(pairing.mortgage.number)
+      } else {
+        document.references.has(pairing.mortgage.number)
+      }
+    }
   }
 
   mentions = mentions_in(documents)

@@ -10,6 +10,7 @@ pub table Finding | form: Str {
   void            | "NUMBER | void"
   deed            | "NUMBER | deed | DATE | GRANTORS | GRANTEES"
   mortgage        | "NUMBER | mortgage | DATE | BORROWERS | LENDERS"
+  release         | "NUMBER | release | DATE | MORTGAGES"
 }
 
 // A date or a list of parties that was left blank means as indexed.
@@ -20,6 +21,7 @@ pub data Reading {
   recorded: Date? = none,
   grantors: List<Party> = [],
   grantees: List<Party> = [],
+  mortgages: List<Text> = [],
 }
 
 fn parse_number(text: Str) -> Text {
@@ -47,10 +49,15 @@ fn parse_parties(field: Str) -> List<Party> {
   })
 }
 
+fn parse_mortgages(field: Str) -> List<Text> {
+  if normalize(field).is_empty() { fail Problem { message: "no mortgages are listed" } }
+  field.split(';').list().map(parse_number)
+}
+
 fn parse_reading(raw: RawLine) -> Reading {
   fields = input.decode(raw.bytes).split('|').list()
   finding = Finding.from_name(normalize(fields.get(1) else "").lower_ascii())
-    else fail Problem { message: "expected NUMBER | ok, void, deed or mortgage" }
+    else fail Problem { message: "expected NUMBER | ok, void, deed, mortgage or release" }
   if fields.size != finding.form.count("|") + 1 {
     fail Problem { message: "expected {finding.form}" }
   }
@@ -63,6 +70,11 @@ fn parse_reading(raw: RawLine) -> Reading {
       recorded: parse_date(fields[2]),
       grantors: parse_parties(fields[3]),
       grantees: parse_parties(fields[4]),
+    }
+    :release => Reading {
+      ..reading,
+      recorded: parse_date(fields[2]),
+      mortgages: parse_mortgages(fields[3]),
     }
   }
 }

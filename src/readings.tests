@@ -52,14 +52,19 @@ test "the first entry has to name the parcel" {
 
 test "a malformed line is refused" {
   (line, message) = each(
-    ("D1", "expected NUMBER | ok, void, deed or mortgage"),
-    ("D1 | fine", "expected NUMBER | ok, void, deed or mortgage"),
+    ("D1", "expected NUMBER | ok, void, deed, mortgage or release"),
+    ("D1 | fine", "expected NUMBER | ok, void, deed, mortgage or release"),
     ("D1 | void | forged", "expected NUMBER | void"),
     ("D1 | ok |", "expected NUMBER | ok"),
     ("D1 | deed | |", "expected NUMBER | deed | DATE | GRANTORS | GRANTEES"),
     ("D1 | mortgage | | | |", "expected NUMBER | mortgage | DATE | BORROWERS | LENDERS"),
     ("D1 | deed | 20010229 | |", "expected a date as YYYYMMDD, not 20010229"),
     ("D1 | deed | 2001-01-01 | |", "expected a date as YYYYMMDD, not 2001-01-01"),
+    ("R1 | release | M1", "expected NUMBER | release | DATE | MORTGAGES"),
+    ("R1 | release | 1 | M1", "expected a date as YYYYMMDD, not 1"),
+    ("R1 | release | | ", "no mortgages are listed"),
+    ("R1 | release | | M1;", "a document number is empty"),
+    ("R1 | release | | M1; M\u{200b}2", "a document number has an invisible character"),
     (" | ok", "a document number is empty"),
     ("D\u{200b}1 | ok", "a document number has an invisible character"),
     ("D1\t| ok", "the line has a tab or another control character"),

@@ -148,7 +148,8 @@ pub fn examine(
   claim if result is some(found) {
     every pairing in found.mortgages {
       if pairing.release is some(cited) {
-        index.get(cited.number) is some(release) and not states_less_than_whole(release)
+        index.get(cited.number) is some(release)
+          and (release.is_as_read or not states_less_than_whole(release))
       }
     }
   }
