@@ -254,11 +254,13 @@ pub fn read_index(file: [u8]) -> Index {
   index
 }
 
-// Pads each run of digits, so that "2001-999" sorts before "2001-1000".
+// Puts each run of digits after its length, so that "2001-999" sorts before "2001-1000". The length
+// is a row of bytes that text never has, since a reading's number can be of any width.
 pub fn sortable_number(number: Str) -> List<u8> {
   number.bytes.chunks_by(byte => byte.is_digit()).flat_map(run => {
-    padding = if run[0].is_digit() { max(layout.Field.document.last - run.size, 0) } else { 0 }
-    concat(["0".repeat(padding), run])
+    if not run[0].is_digit() { return concat([run]) }
+    digits = run[run.skip(0, "0")..]
+    concat(["0", List.filled(digits.size, u8(0xff)), digits])
   })
 }
 

@@ -82,3 +82,11 @@ test "documents are ordered by date, and then by the value of their numbers" {
   expect in_recording_order(index.values()).map(document => document.number).join(" ")
     == "99-9 12-999 12-1000 13-1 1-1"
 }
+
+test "numbers are ordered by value, even if they're too wide for the index" {
+  numbers: List<Str> = [
+    "-", "0", "0A", "00000000000007", "10", "999999999999", "999999999999A", "1000000000000", "A",
+    "A9", "A10", "AB",
+  ]
+  expect numbers.reversed().sorted_by(sortable_number) == numbers
+}
