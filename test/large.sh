@@ -35,6 +35,21 @@ awk "$row"'BEGIN {
     row("M" n, 1, "MTG", "P1", "", "OWNER " n, "BANK")
     if (n > 0) row("R" n, 1, "REL", "", "M" n - 1, "BANK", "")
   }
-}' | timeout 90 "$PROGRAM" - P1 > out || code=$?
+}' | tee mortgages | timeout 90 "$PROGRAM" - P1 > out || code=$?
 [ "$code" = 1 ]
 [ "$(grep -B1 'apparently open mortgage' out | tr -d '\n')" = '  M199999    apparently open mortgage' ]
+
+# The same parcel, with a reading of every document. Each release is of its own mortgage this time,
+# and 100,000 deeds that aren't in the index hand the parcel on.
+awk 'BEGIN {
+  print "parcel | P1"
+  for (n = 0; n < 200000; n++) {
+    print "M" n " | mortgage | | | TRUST"
+    if (n > 0) print "R" n " | release | | M" n
+    if (n < 100000) print "D" n " | deed | 20000101 | OWNER " n " | OWNER " n + 1
+  }
+}' > readings
+timeout 90 "$PROGRAM" mortgages P1 --readings readings > out
+grep -qx '  1  OWNER 100000' out
+[ "$(grep -B1 'apparently open mortgage' out | tr -d '\n')" = '  M0    apparently open mortgage' ]
+[ "$(sed '1,/^DOCUMENTS ALREADY READ$/d' out | wc -l)" -eq 499999 ]
