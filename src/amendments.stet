@@ -1,7 +1,114 @@
 // Checks the examiner's readings against the index, and amends its documents to match them.
-import ./index { Document, Index }
+part proofs/amendments
+
+import time { Date }
+import ./index { Document, Index, is_by_number }
 import ./input { BadLine, Damaged }
-import ./readings { Reading }
+import ./layout { Party }
+import ./readings { Reading, has_reading, is_read_as }
+
+spec fn date_of(reading: Reading, indexed: Document?) -> Date? {
+  reading.recorded else indexed?.recorded
+}
+
+// A document has one reading, or else a deed and a release whose dates agree.
+spec fn can_both_stand(one: Reading, other: Reading, indexed: Document?) -> Bool {
+  date_of(one, indexed) == date_of(other, indexed)
+    and ((one.finding == :deed and other.finding == :release)
+      or (one.finding == :release and other.finding == :deed))
+}
+
+spec fn stands_alone(reading: Reading) -> Bool {
+  match reading.finding {
+    :ok | :void => true
+    :deed | :mortgage =>
+      reading.recorded is not none and reading.grantors.size > 0 and reading.grantees.size > 0
+    :release => reading.recorded is not none
+  }
+}
+
+spec fn fit_together(readings: [Reading], index: Index) -> Bool {
+  every j, reading in readings {
+    (index.has(reading.number) or stands_alone(reading)) and every i in 0..j {
+      if readings[i].number == reading.number {
+        can_both_stand(readings[i], reading, index.get(reading.number))
+      }
+    }
+  }
+}
+
+spec fn are_parties(parties: [Party], written: [Party], indexed: List<Party>?) -> Bool {
+  if written.size > 0 { parties == written } else { indexed is some(found) and parties == found }
+}
+
+// The document is what this reading says, and is as indexed wherever the reading is blank.
+spec fn is_applied(reading: Reading, indexed: Document?, amended: Document?, parcel: Str) -> Bool {
+  if reading.finding == :ok { return amended == indexed }
+  document = amended else return reading.finding == :void and indexed is none
+  if reading.finding == :void {
+    return indexed is some(before) and document == Document { ..before, kind: :other }
+  }
+
+  document.is_as_read
+    and document.parcels.has(parcel)
+    and date_of(reading, indexed) == document.recorded
+    and if reading.finding == :release {
+      document.released_as_read == reading.mortgages
+    } else {
+      document.kind == (if reading.finding == :deed { :deed } else { :mortgage })
+        and are_parties(document.grantors, reading.grantors, indexed?.grantors)
+        and are_parties(document.grantees, reading.grantees, indexed?.grantees)
+    }
+}
+
+// A document that's as read is only what its readings say.
+spec fn is_no_more_than(document: Document, readings: [Reading]) -> Bool {
+  (document.released_as_read.size == 0 or is_read_as(readings, document.number, :release))
+    and if document.is_as_read {
+      match document.kind {
+        :deed => is_read_as(readings, document.number, :deed)
+        :mortgage => is_read_as(readings, document.number, :mortgage)
+        :release => is_read_as(readings, document.number, :release)
+        :other => false
+      }
+    } else {
+      true
+    }
+}
+
+// It still has all that the search follows.
+spec fn keeps_ties_of(document: Document, indexed: Document) -> Bool {
+  document.references == indexed.references
+    and every parcel in indexed.parcels { document.parcels.has(parcel) }
+}
+
+pub spec fn is_amended(amended: Index, indexed: Index, readings: [Reading], parcel: Str) -> Bool {
+  (every reading in readings {
+    is_applied(reading, indexed.get(reading.number), amended.get(reading.number), parcel)
+  })
+    and (every number: Text {
+      has_reading(readings, number) or amended.get(number) == indexed.get(number)
+    })
+    and (every number, document in amended {
+      document.number == number and is_no_more_than(document, readings)
+    })
+    and every number, before in indexed {
+      amended.get(number) is some(document) and keeps_ties_of(document, before)
+    }
+}
+
+// Each release lists only this parcel's mortgages, and none that's dated after it.
+pub spec fn release_only_mortgages(readings: [Reading], index: Index, parcel: Str) -> Bool {
+  every reading in readings {
+    every number in reading.mortgages {
+      index.get(number) is some(mortgage)
+        and index.get(reading.number) is some(release)
+        and mortgage.kind == :mortgage
+        and mortgage.parcels.has(parcel)
+        and mortgage.recorded <= release.recorded
+    }
+  }
+}
 
 // The numbers that the index references, but doesn't have.
 fn missing_numbers(index: Index) -> Set<Text> {
@@ -53,9 +160,16 @@ fn objection(reading: Reading, earlier: [Reading], index: Index, missing: Set<Te
 }
 
 fn check(readings: [Reading], index: Index) {
+  claim if succeeds { fit_together(readings, index) }
+
   missing = missing_numbers(index)
   var taken = Map<Str, List<Reading>>(), bad_lines = List<BadLine>()
-  for reading in readings {
+  for at, reading in readings {
+    invariant if bad_lines.is_empty() {
+      fit_together(readings[..at], index)
+        and every done in readings[..at] { taken.get(done.number) is some(same) and same.has(done) }
+    }
+
     edit earlier = taken.get_or_insert(reading.number, [])
     if objection(reading, earlier, index, missing) is some(message) {
       bad_lines.push(BadLine { number: reading.line, message })
@@ -75,8 +189,11 @@ fn amend(edit document: Document, reading: Reading, parcel: Str) {
       document.kind = :other
       return
     }
-    :deed => document.kind = :deed
-    :mortgage => document.kind = :mortgage
+    :deed | :mortgage => {
+      document.kind = if reading.finding is :deed { :deed } else { :mortgage }
+      if not reading.grantors.is_empty() { document.grantors = reading.grantors }
+      if not reading.grantees.is_empty() { document.grantees = reading.grantees }
+    }
     :release => {
       // A foreclosure stays a deed, whichever of its readings comes first.
       if not document.is_as_read { document.kind = :release }
@@ -87,8 +204,20 @@ fn amend(edit document: Document, reading: Reading, parcel: Str) {
   document.is_as_read = true
   document.parcels.push_unique(parcel)
   if reading.recorded is some(date) { document.recorded = date }
-  if not reading.grantors.is_empty() { document.grantors = reading.grantors }
-  if not reading.grantees.is_empty() { document.grantees = reading.grantees }
+}
+
+fn enter(edit index: Index, reading: Reading, parcel: Str) {
+  proved require index.has(reading.number) or stands_alone(reading)
+  claim is_entered(index, old index, reading, parcel)
+
+  number = reading.number
+  if not index.has(number) {
+    if reading.finding is :ok | :void { return }
+    recorded = reading.recorded else panic("a blank date was refused")
+    index[number] = Document { number, recorded, code: "NONE", kind: :other }
+  }
+
+  amend(edit index[number], reading, parcel)
 }
 
 // Why a release can't be of this number, now that the index has been amended.
@@ -104,6 +233,8 @@ fn objection_to_release(release: Str, number: Str, index: Index, parcel: Str) ->
 }
 
 fn check_releases(readings: [Reading], index: Index, parcel: Str) {
+  claim if succeeds { release_only_mortgages(readings, index, parcel) }
+
   bad_lines = readings.flat_map(reading => reading.mortgages.filter_map(number => {
     message = try objection_to_release(reading.number, number, index, parcel)
     some(BadLine { number: reading.line, message })
@@ -114,16 +245,19 @@ fn check_releases(readings: [Reading], index: Index, parcel: Str) {
 
 // If it fails, some readings may have been applied.
 pub fn apply(edit index: Index, readings: [Reading], parcel: Str) {
-  check(readings, index)
-  for reading in readings {
-    number = reading.number
-    if not index.has(number) {
-      if reading.finding is :ok | :void { continue }
-      recorded = reading.recorded else panic("a blank date was refused")
-      index[number] = Document { number, recorded, code: "NONE", kind: :other }
-    }
+  proved require is_by_number(index) and every _, document in index { document.is_as_indexed() }
+  claim if succeeds { is_amended(index, old index, readings, parcel) }
+  claim if succeeds { release_only_mortgages(readings, index, parcel) }
 
-    amend(edit index[number], reading, parcel)
+  check(readings, index)
+  spec indexed = index
+  for at, reading in readings {
+    invariant is_amended(index, indexed, readings[..at], parcel)
+    invariant keeps_parties(index, indexed, readings[..at])
+
+    spec before = index
+    enter(edit index, reading, parcel)
+    proof one_more_reading(indexed, before, index, readings, at, parcel)
   }
 
   check_releases(readings, index, parcel)

@@ -76,6 +76,9 @@ pub spec fn is_by_number(index: Index) -> Bool {
   every number, document in index { document.number == number }
 }
 
+// No reading has been applied to it.
+pub spec fn Document.is_as_indexed(self) -> Bool { not @is_as_read and @released_as_read.size == 0 }
+
 spec fn mentions(lines: [Line], number: Str, entry: Entry) -> Int {
   lines.count(line => line.document == number and says(line, entry))
 }
@@ -86,6 +89,7 @@ spec fn opens(line: Line, document: Document) -> Bool {
     and heading.recorded == document.recorded
     and heading.code == document.code
     and kind_of(heading.code) == document.kind
+    and document.is_as_indexed()
 }
 
 // It has all that the lines with its number say, and nothing else.
@@ -197,6 +201,9 @@ pub fn read_index(file: [u8]) -> Index {
   }
 
   claim if succeeds { is_by_number(result) }
+  claim if succeeds {
+    every _, document in result { document.is_as_indexed() }
+  }
 
   // No line is read unless its end is there.
   claim if succeeds { file.is_empty() or file.last() == '\n' }

@@ -24,6 +24,14 @@ pub data Reading {
   mortgages: List<Text> = [],
 }
 
+pub spec fn has_reading(readings: [Reading], number: Str) -> Bool {
+  any reading in readings { reading.number == number }
+}
+
+pub spec fn is_read_as(readings: [Reading], number: Str, finding: Finding) -> Bool {
+  any reading in readings { reading.number == number and reading.finding == finding }
+}
+
 fn parse_number(text: Str) -> Text {
   number = normalize(text)
   if number.is_empty() { fail Problem { message: "a document number is empty" } }
@@ -79,6 +87,10 @@ fn parse_reading(raw: RawLine) -> Reading {
   }
 }
 
+fn readable(raw: RawLine) -> Reading? {
+  parse_reading(raw) catch _ { return none }
+}
+
 fn no_parcel_line(parcel: Str) -> Text { "the first entry has to be parcel | {parcel}" }
 
 fn check_parcel_line(raw: RawLine, parcel: Str) {
@@ -95,6 +107,13 @@ fn check_parcel_line(raw: RawLine, parcel: Str) {
 
 // Returns the readings in the order of their lines. They haven't been compared with the index yet.
 pub fn read_readings(file: [u8], parcel: Str) -> List<Reading> {
+  // Every entry after the parcel's is a reading, and no line is read unless its end is there.
+  spec raws = input.lines(file).filter(raw => not raw.is_comment())
+  claim if succeeds { result.size == raws.size - 1 and file.last() == '\n' }
+  claim if succeeds {
+    every at, reading in result { readable(raws[at + 1]) == reading }
+  }
+
   entries = input.lines(file).filter(raw => not raw.is_comment())
   var readings = List<Reading>(), bad_lines = List<BadLine>()
   if entries.is_empty() {
@@ -102,6 +121,11 @@ pub fn read_readings(file: [u8], parcel: Str) -> List<Reading> {
   }
 
   for at, raw in entries {
+    invariant if bad_lines.is_empty() {
+      readings.size == max(at - 1, 0)
+        and every i, each in readings { readable(raws[i + 1]) == each }
+    }
+
     {
       if at == 0 { check_parcel_line(raw, parcel) } else { readings.push(parse_reading(raw)) }
     } catch problem {

@@ -198,7 +198,7 @@ pub fn examine_as_read(
   aliases: Aliases,
   given_owners: [Allotment] = [],
 ) -> Findings? {
-  proved require is_by_number(index)
+  proved require is_by_number(index) and every _, document in index { document.is_as_indexed() }
 
   indexed = index.filter_map((_, each) => if each.parcels.has(parcel) { some(each) } else { none })
   if indexed.is_empty() { return none }

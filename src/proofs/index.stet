@@ -6,6 +6,7 @@ spec fn Document.extends(self, before: Document, line: Line) -> Bool {
     and @recorded == before.recorded
     and @code == before.code
     and @kind == before.kind
+    and @is_as_indexed() == before.is_as_indexed()
     and (every text: Text {
       @parcels.has(text) == (before.parcels.has(text) or line.parcel == text)
     })
