@@ -27,7 +27,7 @@ spec fn stands_alone(reading: Reading) -> Bool {
   }
 }
 
-spec fn fit_together(readings: [Reading], index: Index) -> Bool {
+pub spec fn fit_together(readings: [Reading], index: Index) -> Bool {
   every j, reading in readings {
     (index.has(reading.number) or stands_alone(reading)) and every i in 0..j {
       if readings[i].number == reading.number {
@@ -246,6 +246,7 @@ fn check_releases(readings: [Reading], index: Index, parcel: Str) {
 // If it fails, some readings may have been applied.
 pub fn apply(edit index: Index, readings: [Reading], parcel: Str) {
   proved require is_by_number(index) and every _, document in index { document.is_as_indexed() }
+  claim if succeeds { fit_together(readings, old index) }
   claim if succeeds { is_amended(index, old index, readings, parcel) }
   claim if succeeds { release_only_mortgages(readings, index, parcel) }
 

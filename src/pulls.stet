@@ -5,7 +5,7 @@ import ./index { Document, Index }
 import ./layout { Party }
 import ./mortgages { Obstacle, Pairing, states_less_than_whole }
 import ./names { Aliases }
-import ./readings { Reading }
+import ./readings { Reading, has_reading }
 
 pub type Reason =
   | root_of_title
@@ -28,7 +28,9 @@ pub data Pull { number: Text, reason: Reason }
 pub spec fn covers_breaks(pulls: [Pull], chain: Chain) -> Bool {
   every link in chain.links {
     if link.is_break() {
-      any pull in pulls { pull.number == link.deed.number }
+      any pull in pulls {
+        pull.number == link.deed.number and pull.reason == :break_in_chain
+      }
     }
   }
 }
@@ -36,7 +38,9 @@ pub spec fn covers_breaks(pulls: [Pull], chain: Chain) -> Bool {
 pub spec fn covers_open_mortgages(pulls: [Pull], pairings: [Pairing]) -> Bool {
   every pairing in pairings {
     if pairing.release is none {
-      any pull in pulls { pull.number == pairing.mortgage.number }
+      any pull in pulls {
+        pull.number == pairing.mortgage.number and pull.reason == :open_mortgage
+      }
     }
   }
 }
@@ -159,6 +163,13 @@ pub fn list(chain: Chain, pairings: [Pairing], doubts: [Pull]) -> List<Pull> {
 
 // A document that has been read only stays on the list as a break or an open mortgage.
 pub fn still_to_read(pulls: [Pull], readings: [Reading]) -> List<Pull> {
+  claim every pull: Pull {
+    result.has(pull)
+      == (pulls.has(pull)
+        and (pull.reason is :break_in_chain | :open_mortgage
+          or not has_reading(readings, pull.number)))
+  }
+
   already_read = Set.of(readings.map(reading => reading.number))
   pulls.filter(
     pull => pull.reason is :break_in_chain | :open_mortgage or not already_read.has(pull.number)

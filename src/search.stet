@@ -8,7 +8,7 @@ import ./index { Document, Index, in_recording_order, is_by_date, is_by_number }
 import ./mortgages { Pairing, has_every_mortgage, has_every_release, states_less_than_whole }
 import ./names { Aliases }
 import ./pulls { Pull }
-import ./readings { Reading }
+import ./readings { Reading, has_reading, is_read_as }
 
 pub data Findings {
   parcel: Text,
@@ -168,6 +168,11 @@ pub fn examine(
   // So is every document that's tied to no parcel, and names someone who dealt in this one.
   claim if result is some(found) { pulls.covers_names(found.pulls, index, parcel, aliases) }
 
+  // The same goes for anyone else who is sought, and no related document is let off.
+  claim if result is some(found) {
+    pulls.covers_sought(found.pulls, [], index, also_sought, aliases)
+  }
+
   // So is a deed or a mortgage that only a reference ties to the parcel.
   claim if result is some(found) { pulls.covers_referrers(found.pulls, index, parcel) }
 
@@ -186,8 +191,54 @@ pub fn examine(
     + pulls.for_names(related, index, sought, aliases)
   to_pull = pulls.list(title, pairings, doubts)
   proof no_release_is_missed(to_pull, pairings, related, index, parcel, aliases)
-  proof no_name_is_missed(to_pull, sought, pairings, related, index, parcel, aliases)
+  proof no_name_is_missed(to_pull, sought, also_sought, pairings, related, index, parcel, aliases)
   Findings { parcel, pulls: to_pull, chain: title, mortgages: pairings }
+}
+
+// Whoever sold, bought or mortgaged the parcel, going by the index.
+fn indexed_dealers(index: Index, parcel: Str, aliases: Aliases) -> Set<Text> {
+  claim every name: Text {
+    result.has(name) == any _, document in index { pulls.dealt_in(name, parcel, document, aliases) }
+  }
+
+  listed = index.filter_map((_, each) => if each.parcels.has(parcel) { some(each) } else { none })
+  pulls.dealers(listed, parcel, aliases)
+}
+
+// A reading has its effect where the examiner would look for it.
+spec fn takes_effect(reading: Reading, found: Findings) -> Bool {
+  number = reading.number
+  is_link = any link in found.chain.links { link.deed.number == number }
+  is_mortgage = any pairing in found.mortgages { pairing.mortgage.number == number }
+  match reading.finding {
+    :ok => true
+    :void => not is_link and not is_mortgage
+    :deed => is_link and not is_mortgage
+    :mortgage => is_mortgage and not is_link
+    :release => not is_mortgage and every listed in reading.mortgages {
+      any pairing in found.mortgages {
+        pairing.mortgage.number == listed and pairing.release is not none
+      }
+    }
+  }
+}
+
+// It's read as a release of this mortgage, or else it's indexed as one and no reading says
+// otherwise.
+spec fn may_close(release: Str, mortgage: Str, indexed: Index, readings: [Reading]) -> Bool {
+  if is_read_as(readings, release, :release) {
+    not is_read_as(readings, release, :void) and every reading in readings {
+      if reading.number == release and reading.finding == :release {
+        reading.mortgages.has(mortgage)
+      }
+    }
+  } else {
+    (every reading in readings { reading.number != release or reading.finding == :ok })
+      and indexed.get(release) is some(document)
+      and document.kind == :release
+      and document.references.has(mortgage)
+      and not states_less_than_whole(document)
+  }
 }
 
 // The same, once the index has been amended by the readings. It fails if one can't be applied.
@@ -199,15 +250,56 @@ pub fn examine_as_read(
   given_owners: [Allotment] = [],
 ) -> Findings? {
   proved require is_by_number(index) and every _, document in index { document.is_as_indexed() }
+  claim (succeeds and result is none)
+    == every _, document in old index { not document.parcels.has(parcel) }
 
-  indexed = index.filter_map((_, each) => if each.parcels.has(parcel) { some(each) } else { none })
-  if indexed.is_empty() { return none }
+  // Every reading is applied and shown.
+  claim if succeeds and result is some(found) {
+    amendments.is_amended(index, old index, readings, parcel)
+      and found.readings is some(shown)
+      and shown == readings
+      and every reading in readings { takes_effect(reading, found) }
+  }
+
+  // The chain and the mortgages are those of the amended index.
+  claim if succeeds and result is some(found) {
+    has_every_deed(found.chain, index, parcel, aliases)
+      and found.chain.starts_from(given_owners, aliases)
+      and has_every_mortgage(found.mortgages, index.values(), parcel)
+      and has_every_release(found.mortgages, index.values(), parcel)
+  }
+
+  // A buyer is never told that a debt is gone on the strength of a void or misindexed release.
+  claim if succeeds and result is some(found) {
+    every pairing in found.mortgages {
+      if pairing.release is some(cited) {
+        may_close(cited.number, pairing.mortgage.number, old index, readings)
+      }
+    }
+  }
+
+  // No reading takes a break or an open mortgage off the list to pull.
+  claim if succeeds and result is some(found) {
+    pulls.covers_breaks(found.pulls, found.chain)
+      and pulls.covers_open_mortgages(found.pulls, found.mortgages)
+  }
+
+  // Nothing else leaves it without a reading of its own.
+  claim if succeeds and result is some(found) {
+    examine(index, parcel, aliases, given_owners, indexed_dealers(old index, parcel, aliases))
+        is some(ruled)
+      and every pull in ruled.pulls { found.pulls.has(pull) or has_reading(readings, pull.number) }
+  }
+
+  if not index.any((_, document) => document.parcels.has(parcel)) { return none }
 
   // A reading may remove a party, who is still searched for.
-  indexed_names = pulls.dealers(indexed, parcel, aliases)
+  indexed_names = indexed_dealers(index, parcel, aliases)
   amendments.apply(edit index, readings, parcel)
   var found = try examine(index, parcel, aliases, given_owners, indexed_names)
   found.pulls = pulls.still_to_read(found.pulls, readings)
   found.readings = readings
+  proof no_reading_is_lost(found, index, old index, readings, parcel, aliases)
+  proof no_debt_is_lost(found.mortgages, index, old index, readings, parcel)
   found
 }

@@ -30,6 +30,7 @@ proof fn no_release_is_missed(
 proof fn no_name_is_missed(
   to_pull: [Pull],
   sought: Set<Text>,
+  also_sought: Set<Text>,
   pairings: [Pairing],
   related: [Document],
   index: Index,
@@ -44,7 +45,45 @@ proof fn no_name_is_missed(
     }
   }
 
+  require every name in also_sought { sought.has(name) }
   require pulls.covers_sought(to_pull, related, index, sought, aliases)
   require pulls.covers_unlisted(to_pull, related, pairings, parcel)
   claim pulls.covers_names(to_pull, index, parcel, aliases)
+  claim pulls.covers_sought(to_pull, [], index, also_sought, aliases)
+}
+
+proof fn no_reading_is_lost(
+  found: Findings,
+  amended: Index,
+  indexed: Index,
+  readings: [Reading],
+  parcel: Str,
+  aliases: Aliases,
+) {
+  require every _, document in indexed { document.is_as_indexed() }
+  require amendments.fit_together(readings, indexed)
+  require amendments.is_amended(amended, indexed, readings, parcel)
+  require amendments.release_only_mortgages(readings, amended, parcel)
+  require has_every_deed(found.chain, amended, parcel, aliases)
+  require has_every_mortgage(found.mortgages, amended.values(), parcel)
+  require has_every_release(found.mortgages, amended.values(), parcel)
+  claim every reading in readings { takes_effect(reading, found) } by { cases reading.finding }
+}
+
+proof fn no_debt_is_lost(
+  pairings: [Pairing],
+  amended: Index,
+  indexed: Index,
+  readings: [Reading],
+  parcel: Str,
+) {
+  require every _, document in indexed { document.is_as_indexed() }
+  require amendments.fit_together(readings, indexed)
+  require amendments.is_amended(amended, indexed, readings, parcel)
+  require has_every_release(pairings, amended.values(), parcel)
+  claim every pairing in pairings {
+    if pairing.release is some(cited) {
+      may_close(cited.number, pairing.mortgage.number, indexed, readings)
+    }
+  }
 }
