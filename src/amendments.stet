@@ -254,6 +254,8 @@ pub fn apply(edit index: Index, readings: [Reading], parcel: Str) {
   spec indexed = index
   for at, reading in readings {
     invariant is_amended(index, indexed, readings[..at], parcel)
+
+    // So a blank list of parties still means as indexed when its reading is reached.
     invariant keeps_parties(index, indexed, readings[..at])
 
     spec before = index

@@ -302,6 +302,8 @@ pub fn build(parcel_deeds: [Document], aliases: Aliases, given_owners: [Allotmen
   spec var allotments: List<Allotment> = given_owners
   for at, deed in parcel_deeds {
     invariant links.size == at and every i in 0..at { links[i].deed == parcel_deeds[i] }
+
+    // A deed that comes before the first owners is a break.
     invariant 0 <= start <= links.size and every link in links[..start] { link.effect.is_break() }
     invariant if root is :not_found {
       has_no_known_owner(ownership) and every link in links { link.effect.is_break() }

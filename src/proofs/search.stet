@@ -67,7 +67,7 @@ proof fn no_reading_is_lost(
   require has_every_deed(found.chain, amended, parcel, aliases)
   require has_every_mortgage(found.mortgages, amended.values(), parcel)
   require has_every_release(found.mortgages, amended.values(), parcel)
-  claim every reading in readings { takes_effect(reading, found) } by { cases reading.finding }
+  claim every reading in readings { takes_effect(reading, found) }
 }
 
 proof fn no_debt_is_lost(
