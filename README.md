@@ -20,12 +20,13 @@ A misspelled name breaks that chain. Part of the report:
 - The first argument is the index, or `-` for standard input. The second is the parcel.
 - `--aliases FILE` has one approved alias on each line. Adding `BRANT FELIX = BRANDT FELIX` mends the break above.
 - `--owner NAME` or `--owner NAME=1/2`, which can be repeated, says who owned the parcel before the index begins. Without it, the first deed's grantors are presumed to hold what they convey. Any rest belongs to an unknown owner.
+- `--readings FILE` has what you found by reading the documents. See [Readings](#readings).
 
 The exit code is 1 if the chain has a break, or if the unknown owner is among the apparent owners, even for a share that `--owner` left. It's 0 for any other report, 2 for bad input or a parcel that isn't in the index, and 3 if the report couldn't be written. A closed pipe, as after `| head`, gives 141. Open mortgages don't affect the code.
 
 ## The index
 
-It's UTF-8, and columns count characters. The column after each field is blank, and trailing blanks may be left off. In both files, blank lines and comment lines (`#` and a space) are skipped. The index has to end in a newline, or it's refused as cut short.
+It's UTF-8, and columns count characters. The column after each field is blank, and trailing blanks may be left off. In all the files, blank lines and comment lines (`#` and a space) are skipped. The index has to end in a newline, or it's refused as cut short.
 
 | Columns | Field | |
 |-|-|-|
@@ -47,28 +48,97 @@ Each line may add a parcel, a reference, a grantor and a grantee, and each of th
 - a line that's joined onto a comment
 - a malformed line that starts with `# `, which is taken for a comment
 
+## Readings
+
+The sample's list to pull has four documents: the first deed, an open mortgage, its assignment and the break. Once they've been read, sample/readings.txt records what they say:
+
+    parcel | 14-220-031
+
+    1978-00412 | ok
+    2008-00950 | ok
+    # The deed spells Felix's name correctly. Only the index doesn't.
+    2019-04410 | deed | | BRANDT CLARA; BRANDT FELIX |
+    # The seller has a recorded release that the index left out.
+    2015-01100 | release | 20150601 | 2006-03341
+
+Run it with that file:
+
+    tmp/main sample/index.txt 14-220-031 --aliases sample/aliases.txt --readings sample/readings.txt
+
+The break is mended, the mortgage is closed, and nothing is left to pull. The report ends:
+
+      2019-04410  2019-09-30  WD (as read)
+        from BRANDT CLARA: 2/3
+        from BRANDT FELIX: 1/3
+        to   NGUYEN LINH: 1
+
+    APPARENT OWNERS
+      1  NGUYEN LINH
+
+    APPARENTLY OPEN MORTGAGES
+      none
+
+    RELEASED MORTGAGES
+      2003-01877  2003-04-09  MTG
+        borrower: BRANDT CLARA
+        lender:   PRAIRIE SAVINGS BANK
+        release:  2012-00066  2012-01-09  REL
+      2006-03341  2006-07-17  MTG
+        borrower: BRANDT CLARA
+        lender:   PRAIRIE SAVINGS BANK
+        release:  2015-01100  2015-06-01  NONE (as read)
+
+    DOCUMENTS TO PULL AND READ
+      none
+
+    DOCUMENTS ALREADY READ
+      1978-00412  ok
+      2008-00950  ok
+      2015-01100  release
+      2019-04410  deed
+
+The file follows the index's rules for encoding, blank lines, comments, the final newline, case and spacing. Its first entry is `parcel | PARCEL`, and the readings follow in any order.
+
+| Reading | The document |
+|-|-|
+| `NUMBER \| ok` | stands as indexed |
+| `NUMBER \| void` | makes no link, is no mortgage and closes nothing |
+| `NUMBER \| deed \| DATE \| GRANTORS \| GRANTEES` | is a deed of this parcel. Enter a death this way |
+| `NUMBER \| mortgage \| DATE \| BORROWERS \| LENDERS` | is a mortgage of this parcel. Enter a judgment this way |
+| `NUMBER \| release \| DATE \| MORTGAGES` | is a whole release, for this parcel, of exactly these mortgages |
+
+- DATE is YYYYMMDD, and lists are divided by `;`. A party is `NAME` or `NAME=1/2`, where the fraction is a share or a portion, as in the index. A blank date or list of parties means as indexed.
+- With the last three, the document is only what its readings say, whatever its code. It may be missing from the index, if no field is blank.
+- A document has one reading, except that a foreclosure may have a `deed` and a `release` whose dates agree.
+- Any reading takes a document off the list to pull, unless it's a break or an open mortgage. So `ok` on a judgment drops it from the list, and only `mortgage` shows it as a debt.
+- Readings never narrow the search. Indexed references are still followed, and indexed names are still searched for.
+
+A file that breaks these rules is refused, with exit code 2 and the line's number. So is one for another parcel, an `ok` or a `void` for a number that the index neither has nor references, and a release of anything that, with all the readings applied, isn't this parcel's mortgage or is dated after the release.
+
 ## What's proved, and what's tested
 
-The proofs hold for every input, and run from the index's bytes to the findings. They're about runs that finish. **Reading the command line, printing the findings, and the exit code are only tested.** The numbers are those of the rules in NOTES.md.
+The proofs hold for every input, and run from the index's bytes to the findings. They're about runs that finish. **Reading the command line, printing the findings, and the exit code are only tested.** The numbers are those of the rules in NOTES.md. With readings, rows 1 to 3 and 6 to 9 are about the index as the readings amend it, and a document that has a reading needn't be on the list to pull unless it's a break or an open mortgage.
 
 | Rule | Proved | Only tested |
 |-|-|-|
 | 1. Shares | The first owners are those given, or else the grantors of the first deed whose grantors are clear and whose shares fit in the parcel. Their shares, with any unknown owner's, total exactly one, and so do the present owners'. A sound grantor loses exactly what they convey. Each grantee gains exactly their portion of that, which is the share given beside them. Those losses and gains lead from the first owners to the present ones. | Reading `--owner`, and that fractions are in lowest terms |
 | 2. Breaks | Every deed that the index lists for the parcel has one link, in order of date. A deed that comes before the first owners, or can't be followed, is a break. It can't be followed exactly when it has no grantor, no grantee, someone twice on a side with a fraction, or portions that don't total one. Any other has the deed's own parties, and is a break exactly when the earlier links left one of its grantors with nothing, or less than they convey. That grantor loses nothing. | Which of those defects is named, and the order within a day |
-| 3. Releases | Every mortgage that the index lists for the parcel is found. It's closed exactly when a release, anywhere in the index, references it, isn't dated before it, lists this parcel or none, and states no share or portion below one. | Which type codes mean a deed, a mortgage or a release |
+| 3. Releases | Every mortgage that the index lists for the parcel is found. It's closed exactly when a release, anywhere in the index, references it, isn't dated before it, lists this parcel or none, and states no share or portion below one. If that document is read as a deed, a mortgage or a release, it closes just the mortgages that its `release` reading lists, and if it's void it closes none. | Which type codes mean a deed, a mortgage or a release |
 | 4. Names | An ASCII name changes only in case and spacing. One name stands for another only if a line of the alias file says so. | Names that aren't ASCII, splitting an alias's line, and that every approved alias is kept |
 | 5. Lines | If an index is accepted, it's empty or ends in a newline, every line that isn't blank or a comment was read, and no comment is a valid first line of a document. Each document has just the parcels, references and parties of the lines that carry its number, and the date and code of a first line among them. | Reading a line's columns, refusing a repeated line or a gap, and accepting a sound index |
-| 6. Pulls | Every break and every open mortgage is on the list to pull. So is every document, other than a release, that doesn't list the parcel but references one that does. | The reason that's given, listing any document that this table doesn't name, and listing no more than is needed |
-| 7. Partial releases | The release that's shown beside a mortgage states no share or portion below one. | Reading a share's or a portion's columns |
+| 6. Pulls | Every break and every open mortgage is on the list to pull. So is every document, other than a release, that doesn't list the parcel but references one that does. | The reasons for the others, listing any document that this table doesn't name, and listing no more than is needed |
+| 7. Partial releases | The release that's shown beside a mortgage has a `release` reading, or states no share or portion below one. | Reading a share's or a portion's columns |
 | 8. Doubtful releases | A release that references one of the parcel's mortgages is on the list to pull if it states a share or portion below one, isn't given by every lender, or names grantees and leaves out a borrower. Names are matched under the approved aliases. | The reasons that are given, and their order |
 | 9. Search by name | A document is on the list to pull if neither it nor any that it references lists a parcel, and it names a grantor or grantee of a deed that lists this one, or a borrower on a mortgage that does. They may be on either side, under any approved alias. | Leaving out lenders, and pulling for someone whom only `--owner` names, though collecting and recognizing those owners is proved |
+| 10. Readings | If the file is accepted, it ends in a newline, and each entry after the first is a reading in the findings. No document has two, except a deed and a release whose dates agree. Each is what its readings say, with the indexed date or parties for a blank, and every other document is as indexed. A deed has a link, a mortgage is found, every mortgage that a release lists is closed, and a void document is neither a link nor a mortgage. | Reading a line's fields, checking the parcel's line, refusing `ok` or `void` for an unknown number, accepting a sound file, and the code and mark that are shown |
+| 11. Pulls with readings | Whatever the rules pull for the amended index is on the list, with the same reason, unless it has a reading. No document loses an indexed reference or parcel, and whoever sold, bought or mortgaged the parcel as it was indexed is still searched for. | That a document which was read leaves the list |
 
-Rule 5's proof assumes that reading one line comes to an end without a crash.
+The proofs of rules 5 and 10 assume that reading one line comes to an end without a crash, and rule 11's assumes the same of the search.
 
 Checked on every run: reducing a fraction leaves no remainder, the first owners' shares fit in the parcel, and a grantor who was judged sound never runs short while their share is divided.
 
-On generated histories, a plain model is compared with the printed owners, grantees' shares, number of breaks and open mortgages, and with the breaks, open mortgages, judgments, and releases of a share or of some borrowers on the printed list to pull.
+On generated histories, a plain model is compared with the printed owners, grantees' shares, number of breaks and open mortgages, and with the breaks, open mortgages, judgments, and releases of a share or of some borrowers on the printed list to pull. So it is with generated readings of those histories, along with the documents already read.
 
 `stet prove --list-claims` lists the claims. Their lemmas are in src/proofs/, and their arithmetic in src/rational.stet.
 
-The whole index is held in memory. A million lines take about 3 seconds and 650 MB, or about 6 seconds and 1.8 GB if they're all the parcel's own mortgages and releases.
+The whole index is held in memory. A million lines take about 3 seconds and 650 MB, or about 6 seconds and 1.8 GB if they're all the parcel's own mortgages and releases. With a reading of every one of those, it's about 13 seconds and 2.2 GB. One release that's read as listing 100,000 mortgages adds about 13 seconds, and that grows as the square of their number.
