@@ -1,7 +1,7 @@
 # Notes
 
 ## Open questions
-None.
+- Should `--since` also leave off an old break, an old open mortgage, or an old release of a share or of only some borrowers? Its ticket doesn't name them, and rules 6 and 8 say that they're always on the list, so they stay.
 
 ## Rules that must always hold
 1. The owners' shares are exact fractions, and always total one, whatever I record.
@@ -9,12 +9,14 @@ None.
 3. A mortgage is closed only by a release that isn't void and references it, however similar the names on another. If the release has a `release` reading, only that reading's references count. Every other mortgage is shown as open.
 4. Two different names are one person only if I approved the alias.
 5. No line of the index is silently dropped, or attached to the wrong document.
-6. Every break and every open mortgage is on my list of documents to pull, whatever I record.
+6. Every break and every open mortgage is on my list of documents to pull, whatever I record and however old it is.
 7. A mortgage is never shown as released by a release that states less than the whole, unless I've recorded a `release` reading of it.
-8. Every release that references one of the parcel's mortgages, and states less than the whole or names some of its borrowers but not all, is on my list to pull, unless I've recorded a reading of it.
-9. A document that's tied to no parcel, and names anyone who sold, bought or mortgaged this one, as indexed or as read, is on my list to pull, unless I've recorded a reading of it.
+8. Every release that references one of the parcel's mortgages, and states less than the whole or names some of its borrowers but not all, is on my list to pull, however old it is, unless I've recorded a reading of it.
+9. A document that's tied to no parcel, and names anyone who sold, bought or mortgaged this one, as indexed or as read, is on my list to pull, unless I've recorded a reading of it or it was recorded before `--since`.
 10. Every reading is applied and shown, or the run is refused.
-11. Any other document that the rules would pull is on my list to pull, unless I've recorded a reading of it.
+11. Any other document that the rules would pull is on my list to pull, unless I've recorded a reading of it or it was recorded before `--since`.
+12. `--since` changes only the report's third line and the list to pull.
+13. `--since` never takes a document off the list, or changes its reasons, unless it was recorded before that day. One that's missing from the index has no date, and stays.
 
 ## Other rules
 - The layout and the type codes are the program's own (README.md), and no county's.
@@ -46,3 +48,6 @@ None.
 - Faults in the readings are reported in three rounds, each once the last is mended: malformed lines, then readings that don't fit the index or each other, and then what the releases list. A file with no entry is refused at line 1.
 - A reading that's commented out is a comment. `ok` and `void` may be for any number that the index has or references, even another parcel's.
 - A reading's names and numbers may be longer than the index's columns. There's no way to write `|` in them, `;` in a list's item, or `=` in a name. A mortgage that a release lists twice counts once.
+- An old document that stays on the list under rule 6 or 8 keeps all of its reasons, and isn't counted as left off.
+- Rule 8 goes by a release's grantees, under the approved aliases, and holds even if the release is dated before its mortgage or is for other parcels. `--since` leaves off any other old release, such as one that isn't by the lender, or whose grantees include none of the borrowers.
+- `--since` takes any date that the index could have, even a future one. The number of documents left off is printed without commas.
