@@ -5,8 +5,9 @@ import system
 import ./deeds { Allotment }
 import ./index { read_index }
 import ./input { Damaged }
-import ./layout { parse_party }
+import ./layout { parse_date, parse_party }
 import ./names { Aliases, normalize, read_aliases }
+import ./period
 import ./readings { read_readings }
 import ./report
 import ./search
@@ -18,10 +19,11 @@ data Options {
   aliases: cli.File?,     // approved aliases, with ALIAS = APPROVED NAME on each line
   readings: cli.File?,    // what you found by reading the documents that were pulled
   owners: List<Text>,     // an owner before the first deed, as NAME or NAME=1/2
+  since: Text?,           // your search period's first day, which trims the list to pull
 }
 
 Options is cli.Cli {
-  index as "INDEX", parcel as "PARCEL", owners as "--owner NAME"
+  index as "INDEX", parcel as "PARCEL", owners as "--owner NAME", since as "--since YYYYMMDD"
 }
 
 const exit_title_in_doubt: u8 = 1
@@ -58,6 +60,10 @@ fn given_owners(arguments: [Text], aliases: Aliases) -> List<Allotment> {
 }
 
 fn examine(options: Options) -> search.Findings {
+  since = options.since.map(text => {
+    parse_date(text) else fail refusal("--since {text}: expected a date as YYYYMMDD")
+  })
+
   aliases = if options.aliases is some(file) { load(file, read_aliases) } else { Aliases() }
   owners = given_owners(options.owners, aliases)
   var index = load(options.index.file(), read_index)
@@ -71,7 +77,9 @@ fn examine(options: Options) -> search.Findings {
     search.examine(index, parcel, aliases, owners)
   }
 
-  findings else fail refusal("no document in the index lists parcel {parcel}")
+  var found = findings else fail refusal("no document in the index lists parcel {parcel}")
+  if since is some(day) { period.trim(edit found, day, index, aliases) }
+  found
 }
 
 fn complain(message: Str) { Log.line("deedchain: {system.unquoted_line(message)}") }

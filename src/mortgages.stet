@@ -15,7 +15,7 @@ pub spec fn states_less_than_whole(document: Document) -> Bool {
   }
 }
 
-fn is_only_of_a_share(release: Document) -> Bool {
+pub fn is_only_of_a_share(release: Document) -> Bool {
   claim result == states_less_than_whole(release)
 
   release.grantors.any(party => party.fraction is some(share) and share.is_below_one())

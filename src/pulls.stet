@@ -176,7 +176,7 @@ pub fn still_to_read(pulls: [Pull], readings: [Reading]) -> List<Pull> {
   )
 }
 
-fn approved_names(parties: [Party], aliases: Aliases) -> Set<Text> {
+pub fn approved_names(parties: [Party], aliases: Aliases) -> Set<Text> {
   claim every name: Text {
     result.has(name) == any party in parties { aliases.approved(party.name) == name }
   }

@@ -9,7 +9,7 @@ import ./mortgages { Pairing }
 import ./ownership { Holding }
 import ./pulls { Pull, Reason }
 import ./readings { Reading }
-import ./search { Findings }
+import ./search { Findings, Period }
 
 fn heading(document: Citation) -> Text {
   mark = if document.is_as_read { " (as read)" } else { "" }
@@ -143,6 +143,11 @@ fn reading_lines(readings: [Reading]) -> List<Text> {
     .map(run => "{run[0].number}  {run.map(each => each.finding.name).join(", ")}")
 }
 
+fn period_line(period: Period) -> Text {
+  "Search period from {period.since}. "
+    + "Older documents left off the list to pull: {period.left_off}.\n"
+}
+
 fn section(title: Str, lines: [Text]) -> Text {
   if lines.is_empty() { return "\n{title}\n  none\n" }
   "\n{titled(title, lines).join("\n")}\n"
@@ -161,6 +166,7 @@ pub fn render(findings: Findings) -> Text {
 
   "DRAFT TITLE REPORT FOR PARCEL {findings.parcel}\n"
     + "Made from the index {sources}.\n"
+    + (findings.period.map(period => period_line(period)) else "")
     + section("CHAIN OF OWNERS ({breaks.with_noun("break", "breaks")})", chain_lines(chain))
     + section("APPARENT OWNERS", holding_lines(chain.owners))
     + section("APPARENTLY OPEN MORTGAGES", open.flat_map(mortgage_lines))

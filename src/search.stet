@@ -1,6 +1,7 @@
 // Searches the index for everything that bears on one parcel.
 part proofs/search
 
+import time { Date }
 import ./amendments
 import ./chain { Chain }
 import ./deeds { Allotment }
@@ -10,12 +11,16 @@ import ./names { Aliases }
 import ./pulls { Pull }
 import ./readings { Reading, has_reading, is_read_as }
 
+// The first day of the search period, and how many older documents were left off the list to pull.
+pub data Period { since: Date, left_off: Int }
+
 pub data Findings {
   parcel: Text,
   chain: Chain,
   mortgages: List<Pairing>,
   pulls: List<Pull>,
   readings: List<Reading>? = none,  // None if they were made from the index alone.
+  period: Period? = none,
 }
 
 type Referrers = Map<Str, List<Str>>

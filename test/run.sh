@@ -34,6 +34,7 @@ expect_text err 'no such file or folder'
 
 expect_exit 0 "$PROGRAM" --help
 expect_text out usage
+expect_text out '--since YYYYMMDD'
 
 # A report that can't be written mustn't look like a finished one.
 if [ -w /dev/full ]; then
