@@ -1,9 +1,11 @@
 // Compares the printed report for a generated history with a plain model's answer.
 import big { Nat }
 import sim
+import time { Date }
 import ./fixtures { fixed_index, section_of }
 import ./index { read_index }
 import ./names { read_aliases }
+import ./period
 import ./readings { read_readings }
 
 // ANNIE is an approved alias of ANN. ANNE is someone else.
@@ -251,6 +253,59 @@ test "the report agrees with a plain model" (events: List<Event>, is_reversed: B
   for at, event in events { rows.append(event.rows(at, events.size)) }
   if is_reversed { rows.reverse() }
   compare_with_model(report_on(rows.map(row => row[..]), "ANNIE = ANN"), events)
+}
+
+// It's of a share of one of P1's mortgages, or of one of its borrowers without the other.
+fn Release.is_partial(self, events: [Event]) -> Bool {
+  @targets(events.size).any(target => {
+    :mortgage(:this, borrower, coborrower) = events[target] else return false
+    not @is_whole() or @leaves_out(borrower) != @leaves_out(coborrower else borrower)
+  })
+}
+
+// The search period starts on 2000-01-01.
+table Day | cell: Str {
+  eve     | "19991231"
+  first   | "20000101"
+  second  | "20000102"
+}
+
+test "a search period trims the list to pull as a plain model does" (
+  history: List<(Event, Day, Bool)>,
+) {
+  events = history.map(each => each.0)
+  var rows: List<Text> = [root_row], lines = "parcel|P1\n"
+  var trimmable: List<Text> = ["ROOT"]
+  for at, (event, day, is_read) in history {
+    rows.append(event.rows(at, events.size).map(row => row.replace("20000101", day.cell)))
+    if is_read { lines.add("{event.number(at)}|ok\n") }
+    if day is :eve and not (event is :release(release) and release.is_partial(events)) {
+      trimmable.push(event.number(at))
+    }
+  }
+
+  aliases = read_aliases("ANNIE = ANN")
+  var index = read_index(fixed_index(rows.map(row => row[..])))
+  var found = try search.examine_as_read(edit index, read_readings(lines, "P1"), "P1", aliases)
+  whole = render(found)
+  period.trim(edit found, try Date.of(2000, 1, 1), index, aliases)
+  report = render(found)
+
+  unsettled =
+    pulled_for(whole, "break in the chain") + pulled_for(whole, "apparently open mortgage")
+  kept = printed_pulls(whole).filter(each => unsettled.has(each.0) or not trimmable.has(each.0))
+  expect printed_pulls(report) == kept
+
+  left_off =
+    Set.of(printed_pulls(whole).map(each => each.0)).size - Set.of(kept.map(each => each.0)).size
+  third_line =
+    "Search period from 2000-01-01. Older documents left off the list to pull: {left_off}."
+  expect without_pulls(report)
+    == without_pulls(whole).replace("readings.\n", "readings.\n{third_line}\n")
+}
+
+fn without_pulls(report: Str) -> Text {
+  report.split_text("\n\n").filter(part => not part.starts_with("DOCUMENTS TO PULL")).join("\n\n")
 }
 
 type Code = deed | mtg | rel | judg
