@@ -1,10 +1,40 @@
 // Trims the list to pull to the examiner's search period.
+part proofs/period
+
 import time { Date }
 import ./index { Document, Index }
-import ./mortgages { is_only_of_a_share }
+import ./mortgages { is_only_of_a_share, states_less_than_whole }
 import ./names { Aliases }
-import ./pulls { approved_names }
+import ./pulls { Pull, approved_names, is_among }
 import ./search { Findings, Period }
+
+spec fn is_old(number: Str, since: Date, index: Index) -> Bool {
+  index.get(number) is some(document) and document.recorded < since
+}
+
+spec fn is_unsettled(number: Str, listed: [Pull]) -> Bool {
+  any pull in listed {
+    pull.number == number and pull.reason is :break_in_chain | :open_mortgage
+  }
+}
+
+// Rule 8 in NOTES.md is about these releases.
+spec fn releases_in_part(release: Document, index: Index, parcel: Str, aliases: Aliases) -> Bool {
+  release.kind == :release and any number in release.references {
+    index.get(number) is some(mortgage)
+      and mortgage.kind == :mortgage
+      and mortgage.parcels.has(parcel)
+      and (states_less_than_whole(release)
+        or ((any borrower in mortgage.grantors {
+          is_among(aliases.approved(borrower.name), release.grantees, aliases)
+        })
+          and any borrower in mortgage.grantors {
+            not is_among(aliases.approved(borrower.name), release.grantees, aliases)
+          }))
+  }
+}
+
+spec fn document_count(listed: [Pull]) -> Int { Set.of(listed.map(pull => pull.number)).size }
 
 fn has_only_some_borrowers(names: Set<Text>, mortgage: Document, aliases: Aliases) -> Bool {
   named = mortgage.grantors.count(borrower => names.has(aliases.resolve(borrower.name)))
@@ -14,6 +44,8 @@ fn has_only_some_borrowers(names: Set<Text>, mortgage: Document, aliases: Aliase
 // It releases just a share of one of the parcel's mortgages, or just some of its borrowers. Its
 // reasons wouldn't tell, since "recorded before it" and "only for other parcels" hide the others.
 fn is_partial_release(document: Document, index: Index, parcel: Str, aliases: Aliases) -> Bool {
+  claim result == releases_in_part(document, index, parcel, aliases)
+
   if document.kind != :release { return false }
 
   is_of_a_share = is_only_of_a_share(document)
@@ -26,22 +58,71 @@ fn is_partial_release(document: Document, index: Index, parcel: Str, aliases: Al
   })
 }
 
-// Leaves off what was recorded before `since`, in the index that the findings were made from. Age
-// doesn't mend a title or pay a debt, so breaks, open mortgages and partial releases stay.
-pub fn trim(edit found: Findings, since: Date, index: Index, aliases: Aliases) {
+// Age doesn't mend a title or pay a debt, so breaks, open mortgages and partial releases stay.
+fn numbers_to_leave_off(
+  listed: [Pull],
+  since: Date,
+  index: Index,
+  parcel: Str,
+  aliases: Aliases,
+) -> Set<Text> {
+  claim every number: Text {
+    result.has(number)
+      == ((any pull in listed { pull.number == number })
+        and is_old(number, since, index)
+        and not is_unsettled(number, listed)
+        and not releases_in_part(index[number], index, parcel, aliases))
+  }
+
   unsettled = Set.of(
-    found.pulls
-      .filter(pull => pull.reason is :break_in_chain | :open_mortgage)
-      .map(pull => pull.number)
+    listed.filter(pull => pull.reason is :break_in_chain | :open_mortgage).map(pull => pull.number)
   )
-  var left_off = Set.of(found.pulls.map(pull => pull.number))
-  left_off.retain(number => {
+  numbers = Set.of(listed.map(pull => pull.number)).keys()
+  Set.of(numbers.filter(number => {
     index.get(number) is some(document)
       and document.recorded < since
       and not unsettled.has(number)
-      and not is_partial_release(document, index, found.parcel, aliases)
-  })
+      and not is_partial_release(document, index, parcel, aliases)
+  }))
+}
 
+// Leaves off what was recorded before `since`, in the index that the findings were made from.
+pub fn trim(edit found: Findings, since: Date, index: Index, aliases: Aliases) {
+  // A document that isn't old keeps its place and its reasons, and nothing else is touched.
+  claim found.pulls.filter(pull => not is_old(pull.number, since, index))
+    == (old found.pulls).filter(pull => not is_old(pull.number, since, index))
+  claim identical(found, Findings { ..old found, pulls: found.pulls, period: found.period })
+
+  // No break or open mortgage leaves the list, however old it is.
+  claim if pulls.covers_breaks(old found.pulls, old found.chain) {
+    pulls.covers_breaks(found.pulls, found.chain)
+  }
+
+  claim if pulls.covers_open_mortgages(old found.pulls, old found.mortgages) {
+    pulls.covers_open_mortgages(found.pulls, found.mortgages)
+  }
+
+  // Nor does a partial release, but every other old document does.
+  claim every pull: Pull {
+    found.pulls.has(pull)
+      == ((old found.pulls).has(pull)
+        and (not is_old(pull.number, since, index)
+          or is_unsettled(pull.number, old found.pulls)
+          or releases_in_part(index[pull.number], index, found.parcel, aliases)))
+  }
+
+  claim found.period is some(shown)
+    and shown.since == since
+    and shown.left_off == document_count(old found.pulls) - document_count(found.pulls)
+
+  left_off = numbers_to_leave_off(found.pulls, since, index, found.parcel, aliases)
+  spec before = found.pulls
   found.pulls.retain(pull => not left_off.has(pull.number))
+  proof others_keep_their_order(before, left_off, since, index)
+  proof sizes_add_up(
+    Set.of(before.map(pull => pull.number)),
+    Set.of(found.pulls.map(pull => pull.number)),
+    left_off,
+  )
   found.period = Period { since, left_off: left_off.size }
 }

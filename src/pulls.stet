@@ -88,7 +88,7 @@ spec fn is_tied_to_no_parcel(document: Document, index: Index) -> Bool {
   }
 }
 
-spec fn is_among(name: Str, parties: [Party], aliases: Aliases) -> Bool {
+pub spec fn is_among(name: Str, parties: [Party], aliases: Aliases) -> Bool {
   any party in parties { aliases.approved(party.name) == name }
 }
 
