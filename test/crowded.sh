@@ -13,6 +13,13 @@ BEGIN {
     row("A" n, codes[n % 4 + 1], "P1", "", "FIRST " n)
     row("B" n, codes[int(n / 4) % 4 + 1], (n % 32 < 16 ? "P1" : ""), "A" n, "SECOND " n)
   }
-}' | timeout 120 "$PROGRAM" - P1 --owner FOUNDER > out
+}' | tee index | timeout 120 "$PROGRAM" - P1 --owner FOUNDER > out
 [ "$(grep -c '^  1/120000  ' out)" = 120000 ]
 [ "$(grep -c 'apparently open mortgage' out)" = 100000 ]
+
+# They're all old, so a search period leaves off everything but the open mortgages.
+count_pulls() { sed '1,/^DOCUMENTS TO PULL AND READ$/d' "$1" | grep -c '^  [^ ]'; }
+timeout 120 "$PROGRAM" index P1 --owner FOUNDER --since 20000102 > trimmed
+[ "$(count_pulls trimmed)" = 100000 ]
+[ "$(grep -c 'apparently open mortgage' trimmed)" = 100000 ]
+sed -n 3p trimmed | grep -q "left off the list to pull: $(($(count_pulls out) - 100000))\.$"
