@@ -21,6 +21,7 @@ A misspelled name breaks that chain. Part of the report:
 - `--aliases FILE` has one approved alias on each line. Adding `BRANT FELIX = BRANDT FELIX` mends the break above.
 - `--owner NAME` or `--owner NAME=1/2`, which can be repeated, says who owned the parcel before the index begins. Without it, the first deed's grantors are presumed to hold what they convey. Any rest belongs to an unknown owner.
 - `--readings FILE` has what you found by reading the documents. See [Readings](#readings).
+- `--since YYYYMMDD` is the first day of your search period, and trims older paperwork from the list to pull. See [Search period](#search-period).
 
 The exit code is 1 if the chain has a break, or if the unknown owner is among the apparent owners, even for a share that `--owner` left. It's 0 for any other report, 2 for bad input or a parcel that isn't in the index, and 3 if the report couldn't be written. A closed pipe, as after `| head`, gives 141. Open mortgages don't affect the code.
 
@@ -115,9 +116,24 @@ The file follows the index's rules for encoding, blank lines, comments, the fina
 
 A file that breaks these rules is refused, with exit code 2 and the line's number. So is one for another parcel, an `ok` or a `void` for a number that the index neither has nor references, and a release of anything that, with all the readings applied, isn't this parcel's mortgage or is dated after the release.
 
+## Search period
+
+    tmp/main sample/index.txt 14-220-031 --aliases sample/aliases.txt --since 20100101
+
+That leaves the first deed, from 1978, and the assignment, from 2008, off the list to pull. The report gains a third line:
+
+    Search period from 2010-01-01. Older documents left off the list to pull: 2.
+
+- A document is old if it was recorded before that day. It goes by its own date, so one that's referenced but missing from the index isn't old. What the search by name finds is trimmed too.
+- **Some documents stay, however old they are,** with all of their reasons: a break, an open mortgage such as the sample's from 2006, and a release of one of the parcel's mortgages that states less than the whole or names some of its borrowers but not all. A reading still takes such a release off.
+- The number is how many fewer documents the list has than it would without `--since`. One that a reading already took off doesn't count.
+- The rest of the report, and the exit code, still come from the whole index.
+
+Anything but a real date as YYYYMMDD is refused with exit code 2, and so is giving the option twice.
+
 ## What's proved, and what's tested
 
-The proofs hold for every input, and run from the index's bytes to the findings. They're about runs that finish. **Reading the command line, printing the findings, and the exit code are only tested.** The numbers are those of the rules in NOTES.md. With readings, rows 1 to 3 and 6 to 9 are about the index as the readings amend it, and a document that has a reading needn't be on the list to pull unless it's a break or an open mortgage.
+The proofs hold for every input, and run from the index's bytes to the findings. They're about runs that finish. **Reading the command line, printing the findings, and the exit code are only tested.** The numbers are those of the rules in NOTES.md. With readings, rows 1 to 3 and 6 to 9 are about the index as the readings amend it, and a document that has a reading needn't be on the list to pull unless it's a break or an open mortgage. Rows 6, 8, 9 and 11 are about the list before `--since` trims it, and the last row says what that leaves.
 
 | Rule | Proved | Only tested |
 |-|-|-|
@@ -132,12 +148,13 @@ The proofs hold for every input, and run from the index's bytes to the findings.
 | 9. Search by name | A document is on the list to pull if neither it nor any that it references lists a parcel, and it names a grantor or grantee of a deed that lists this one, or a borrower on a mortgage that does. They may be on either side, under any approved alias. | Leaving out lenders, and pulling for someone whom only `--owner` names, though collecting and recognizing those owners is proved |
 | 10. Readings | If the file is accepted, it ends in a newline, and each entry after the first is a reading in the findings. No document has two, except a deed and a release whose dates agree. Each is what its readings say, with the indexed date or parties for a blank, and every other document is as indexed. A deed has a link, a mortgage is found, every mortgage that a release lists is closed, and a void document is neither a link nor a mortgage. | Reading a line's fields, checking the parcel's line, refusing `ok` or `void` for an unknown number, accepting a sound file, and the code and mark that are shown |
 | 11. Pulls with readings | Whatever the rules pull for the amended index is on the list, with the same reason, unless it has a reading. No document loses an indexed reference or parcel, and whoever sold, bought or mortgaged the parcel as it was indexed is still searched for. | That a document which was read leaves the list |
+| 12, 13. Search period | Trimming changes nothing in the findings but the list to pull, and adds nothing to that. A document leaves it exactly when it has a date before the period, and isn't a break, an open mortgage, or a release of one of the parcel's mortgages that states less than the whole or has some of its borrowers among its grantees but not all. Any other keeps all of its reasons. The number that's given is how many fewer documents the list has. | Reading `--since`, trimming only when it's given, and printing the third line |
 
 The proofs of rules 5 and 10 assume that reading one line comes to an end without a crash, and rule 11's assumes the same of the search.
 
 Checked on every run: reducing a fraction leaves no remainder, the first owners' shares fit in the parcel, and a grantor who was judged sound never runs short while their share is divided.
 
-On generated histories, a plain model is compared with the printed owners, grantees' shares, number of breaks and open mortgages, and with the breaks, open mortgages, judgments, and releases of a share or of some borrowers on the printed list to pull. So it is with generated readings of those histories, along with the documents already read.
+On generated histories, a plain model is compared with the printed owners, grantees' shares, number of breaks and open mortgages, and with the breaks, open mortgages, judgments, and releases of a share or of some borrowers on the printed list to pull. So it is with generated readings of those histories, along with the documents already read. Another model checks what a search period leaves on the printed list, its count, and that the rest of the report is unchanged.
 
 `stet prove --list-claims` lists the claims. Their lemmas are in src/proofs/, and their arithmetic in src/rational.stet.
 
