@@ -133,26 +133,32 @@ Anything but a real date as YYYYMMDD is refused with exit code 2, and so is givi
 
 ## What's proved, and what's tested
 
-The proofs hold for every input, and run from the index's bytes to the findings. They're about runs that finish. **Reading the command line, printing the findings, and the exit code are only tested.** The numbers are those of the rules in NOTES.md. With readings, rows 1 to 3 and 6 to 9 are about the index as the readings amend it, and a document that has a reading needn't be on the list to pull unless it's a break or an open mortgage. Rows 6, 8, 9 and 11 are about the list before `--since` trims it, and the last row says what that leaves.
+The proofs hold for every input, on runs that finish. **Every rule below also relies on these jobs, which are only tested:**
+- reading the fields of a line in any of the files, and telling a deed, a mortgage or a release by its type code
+- matching names that aren't ASCII, and putting every alias that you approved into effect
+- reading the command line, and handing the right parcel, files and date to the search and to `--since`
+- printing the report, and the exit code
+
+The numbers are those of the rules in NOTES.md. With readings, rows 1 to 3 and 6 to 9 are about the index as your readings amend it. A document that row 6, 8 or 9 puts on the list to pull can still be taken off by a reading or by `--since`, as the last two rows say.
 
 | Rule | Proved | Only tested |
 |-|-|-|
-| 1. Shares | The first owners are those given, or else the grantors of the first deed whose grantors are clear and whose shares fit in the parcel. Their shares, with any unknown owner's, total exactly one, and so do the present owners'. A sound grantor loses exactly what they convey. Each grantee gains exactly their portion of that, which is the share given beside them. Those losses and gains lead from the first owners to the present ones. | Reading `--owner`, and that fractions are in lowest terms |
+| 1. Shares | The first owners are those given, or else the grantors of the first deed whose grantors are clear and whose shares fit in the parcel. Their shares, with any unknown owner's, total exactly one, and so do the present owners'. A grantor who holds what they convey loses exactly that. Each grantee gains exactly their portion of it, which is the share given beside them. Those losses and gains lead from the first owners to the present ones. | That fractions are in lowest terms |
 | 2. Breaks | Every deed that the index lists for the parcel has one link, in order of date. A deed that comes before the first owners, or can't be followed, is a break. It can't be followed exactly when it has no grantor, no grantee, someone twice on a side with a fraction, or portions that don't total one. Any other has the deed's own parties, and is a break exactly when the earlier links left one of its grantors with nothing, or less than they convey. That grantor loses nothing. | Which of those defects is named, and the order within a day |
-| 3. Releases | Every mortgage that the index lists for the parcel is found. It's closed exactly when a release, anywhere in the index, references it, isn't dated before it, lists this parcel or none, and states no share or portion below one. If that document is read as a deed, a mortgage or a release, it closes just the mortgages that its `release` reading lists, and if it's void it closes none. | Which type codes mean a deed, a mortgage or a release |
-| 4. Names | An ASCII name changes only in case and spacing. One name stands for another only if a line of the alias file says so. | Names that aren't ASCII, splitting an alias's line, and that every approved alias is kept |
-| 5. Lines | If an index is accepted, it's empty or ends in a newline, every line that isn't blank or a comment was read, and no comment is a valid first line of a document. Each document has just the parcels, references and parties of the lines that carry its number, and the date and code of a first line among them. | Reading a line's columns, refusing a repeated line or a gap, and accepting a sound index |
-| 6. Pulls | Every break and every open mortgage is on the list to pull. So is every document, other than a release, that doesn't list the parcel but references one that does. | The reasons for the others, listing any document that this table doesn't name, and listing no more than is needed |
-| 7. Partial releases | The release that's shown beside a mortgage has a `release` reading, or states no share or portion below one. | Reading a share's or a portion's columns |
+| 3. Releases | Every mortgage that the index lists for the parcel is found. It's closed exactly when a release, anywhere in the index, references it, isn't dated before it, lists this parcel or none, and states no share or portion below one. If that document is read as a deed, a mortgage or a release, it closes just the mortgages that its `release` reading lists, and if it's void it closes none. | |
+| 4. Names | An ASCII name changes only in case and spacing. One name stands for another only if a line of the alias file says so. | |
+| 5. Lines | If an index is accepted, it's empty or ends in a newline, every line that isn't blank or a comment was read, and no comment is a valid first line of a document. Each document has just the parcels, references and parties of the lines that carry its number, and the date and code of a first line among them. | Refusing a repeated line or a gap, and accepting a sound index |
+| 6. Pulls | Every break and every open mortgage is on the list to pull. So is every document, other than a release, that doesn't list the parcel but references one that does. | Pulling anything that this table doesn't name, such as **a lien or a judgment that lists the parcel**, the first deed, or a referenced document that's missing. Also any reason but a break or an open mortgage, and pulling no more than is needed |
+| 7. Partial releases | The release that's shown beside a mortgage has a `release` reading, or states no share or portion below one. | |
 | 8. Doubtful releases | A release that references one of the parcel's mortgages is on the list to pull if it states a share or portion below one, isn't given by every lender, or names grantees and leaves out a borrower. Names are matched under the approved aliases. | The reasons that are given, and their order |
-| 9. Search by name | A document is on the list to pull if neither it nor any that it references lists a parcel, and it names a grantor or grantee of a deed that lists this one, or a borrower on a mortgage that does. They may be on either side, under any approved alias. | Leaving out lenders, and pulling for someone whom only `--owner` names, though collecting and recognizing those owners is proved |
-| 10. Readings | If the file is accepted, it ends in a newline, and each entry after the first is a reading in the findings. No document has two, except a deed and a release whose dates agree. Each is what its readings say, with the indexed date or parties for a blank, and every other document is as indexed. A deed has a link, a mortgage is found, every mortgage that a release lists is closed, and a void document is neither a link nor a mortgage. | Reading a line's fields, checking the parcel's line, refusing `ok` or `void` for an unknown number, accepting a sound file, and the code and mark that are shown |
-| 11. Pulls with readings | Whatever the rules pull for the amended index is on the list, with the same reason, unless it has a reading. No document loses an indexed reference or parcel, and whoever sold, bought or mortgaged the parcel as it was indexed is still searched for. | That a document which was read leaves the list |
-| 12, 13. Search period | Trimming changes nothing in the findings but the list to pull, and adds nothing to that. A document leaves it exactly when it has a date before the period, and isn't a break, an open mortgage, or a release of one of the parcel's mortgages that states less than the whole or has some of its borrowers among its grantees but not all. Any other keeps all of its reasons. The number that's given is how many fewer documents the list has. | Reading `--since`, trimming only when it's given, and printing the third line |
+| 9. Search by name | A document is on the list to pull if neither it nor any that it references lists a parcel, and it names a grantor or grantee of a deed that lists this one, or a borrower on a mortgage that does. They may be on either side, under any approved alias. | Leaving out lenders, and searching for someone whom only `--owner` names |
+| 10. Readings | If the file is accepted, it ends in a newline, and each entry after the first is kept as a reading. No document has two, except a deed and a release whose dates agree. A document that you read is what its readings say, with the indexed date or parties for a blank, and every other document is as indexed. A deed has a link, a mortgage is found, every mortgage that a release lists is closed, and a void document is neither a link nor a mortgage. | Checking the parcel's line, refusing `ok` or `void` for an unknown number, accepting a sound file, and the code and mark that are shown |
+| 11. Pulls with readings | No reading takes a break or an open mortgage off the list to pull. Anything else that the search of the amended index pulls stays on it, with the same reasons, unless it has a reading of its own. No document loses an indexed reference or parcel, and whoever sold, bought or mortgaged the parcel as it was indexed is still searched for. | That a document which was read leaves the list |
+| 12, 13. Search period | Trimming changes only the list to pull, and adds nothing to it. Only a document that's dated before the period can leave. Breaks and open mortgages stay. So does a release of one of the parcel's mortgages, if it states less than the whole, or its grantees include some of the borrowers but not all. Every other old document leaves, and whatever stays keeps all of its reasons. The number that's given is how many fewer documents the list has. | Trimming only when `--since` is given |
 
 The proofs of rules 5 and 10 assume that reading one line comes to an end without a crash, and rule 11's assumes the same of the search.
 
-Checked on every run: reducing a fraction leaves no remainder, the first owners' shares fit in the parcel, and a grantor who was judged sound never runs short while their share is divided.
+Checked on every run: reducing a fraction leaves no remainder, the first owners' shares fit in the parcel, and a grantor who holds what they convey never runs short while it's divided among the grantees.
 
 On generated histories, a plain model is compared with the printed owners, grantees' shares, number of breaks and open mortgages, and with the breaks, open mortgages, judgments, and releases of a share or of some borrowers on the printed list to pull. So it is with generated readings of those histories, along with the documents already read. Another model checks what a search period leaves on the printed list, its count, and that the rest of the report is unchanged.
 
