@@ -50,3 +50,29 @@ With or without it:
 - Names that differ in accents, punctuation, case or kind of space.
 - An index that's doubled, cut inside a line, reversed, in CR LF or reached through a link, the report piped back in, and a full disk.
 - A million documents, judgments or malformed lines, 500,000 references in a chain, a timeshare with 100,000 owners, 3,000 divisions among heirs, and a deed with 999 people on each side. Each took about 4 seconds or less.
+
+## 2027-01-08, a second review, at 2d2c1d5
+
+No new bug was found. The one above is still open. This review looked mostly at the printed chain, slips in the readings, `--owner` and encodings.
+
+### For the owner to decide
+
+Each of these was seen, with exit code 0 and no warning. Each can be squared with README.md and NOTES.md, and could hurt a user.
+
+1. **A reading with no `=` gives the wrong shares.** `X | deed | 20050101 | ANN | BOB 3/4; CY 1/4` gives 1/2 each to people named `BOB 3/4` and `CY 1/4`. Since it's a reading, it isn't pulled for its assumed portions. Should a name that ends in a fraction be refused?
+2. **An index that's padded by bytes can put a portion into a name.** C's `%-30s` pads that way. A grantee NGUYỄN THỊ LINH with the portion 1/4 is then read as `NGUYỄN THỊ LINH 1/4`. The line isn't refused as misaligned, and a judgment against her is missed.
+3. **A `release` reading under the wrong number erases a debt.** M1 and M2 are open mortgages. With `M2 | release | | M1`, neither is open or pulled. Likewise, a foreclosure that's indexed as a DEED and given only its `release` reading leaves the chain, so the borrower is shown as the owner. Should the report say when a reading takes away an indexed deed or mortgage?
+4. **A name that's read in full doesn't match the index's 30 columns.** A `deed` reading makes MARGARET ELIZABETH MONTGOMERY-SMITH the owner. A judgment that's indexed against `MARGARET ELIZABETH MONTGOMERY-` isn't pulled.
+5. **A release closes a mortgage that was recorded after it on the same day.** BANK's release 2005-10 references its mortgage 2005-11, as a slip on the day of a refinancing might. The new mortgage is shown as released, and neither is pulled. Deeds go by number within a day, but releases go by date alone.
+6. **A second release of a mortgage is nowhere in the report.** BANK holds M1 and M2, and its releases R1 and R2 both reference M1. M2 is shown as open, and R2, which may well be its release, is neither shown nor pulled.
+7. **A missing mortgage's later papers aren't found.** The first deed references M0, which isn't in the index, so M0 is pulled. A 2010 notice of foreclosure that references M0, lists no parcel and names only the lender and an earlier owner isn't.
+8. **Marks that look alike don't match.** A mortgage on `P‑1`, with a non-breaking hyphen (U+2011), is nowhere in the report for `P-1`. A judgment against `O’NEIL` is missed if the owner is `O'NEIL`. So is one against `ALİ ÇELİK` if the owner is `Ali Çelik`, though in Turkish those differ only in case.
+
+### What was tried, and was right
+
+- 4,000 random chains with defective deeds, aliases, given owners and tied dates, some with deeds replaced by readings. A separate model agreed with every line of the chain and the owners, including balances, which defect is named and the order within a day.
+- 3,600 random indexes, each with and without two readings. No document that was pulled for naming someone, or for being referenced, left the list without a reading of its own. Reversing the lines of both files changed nothing.
+- About 78,000 characters, each in a name in the index and in a reading: as they are, decomposed, and in small and capital letters by Unicode's default rules. All matched.
+- 10,000 damaged copies of the sample's three files. Each gave a report or a refusal, and none a crash.
+- Odd fractions, dates and values of `--owner`. An index in UTF-16, or with a second byte order mark, a form feed, a Ctrl-Z or NULs. Pipes and folders as files, and closed input or output.
+- A million accented lines, a million aliases, 1,000 mortgages of 999 parcels each, and 5,000 halvings of a share each took under 8 seconds. Ten million lines took 20. The slowest was far-fetched: 10,000 sales with random six-digit denominators took 41 seconds, and made a report of 660 MB.
