@@ -1006,3 +1006,25 @@ test "--since is refused if it has no value, or is given twice" with scenarios {
       and run.stderr.lines()[0].contains("--since")
   })
 }
+
+test "an old document that may have sold or mortgaged the parcel stays on the list" with scenarios {
+  input = fixed_index([
+    "D1|1|19700101|WD|P1||OLD||ANN",
+    "S1|1|19900101|SWD|P1||ANN||BOB",
+    "M1|1|19960101|MTG||D1|ANN||BANK",
+    "D9|1|19950101|QCD|||ANN||CY",
+    "E1|1|19650101|EASE|P1||OLD||POWER CO",
+    "A1|1|19850101|AFFD|P1||ANN",
+    "J1|1|19800101|JUDG|||ANN||CREDITOR",
+  ])
+  with_tool(() => {
+    expect pulls_since("1997-01-01", input, left_off: 4) == [
+      "  D9",
+      "    lists no parcel, but names ANN",
+      "  M1",
+      "    refers to this parcel's documents, but doesn't list the parcel",
+      "  S1",
+      "    not a deed, mortgage or release, so its effect is unknown",
+    ]
+  })
+}
