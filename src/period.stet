@@ -5,6 +5,7 @@ import time { Date }
 import ./index { Document, Index }
 import ./mortgages { is_only_of_a_share, states_less_than_whole }
 import ./names { Aliases }
+import ./ownership { Holding }
 import ./pulls { Pull, approved_names, is_among }
 import ./search { Findings, Period }
 
@@ -32,6 +33,23 @@ spec fn releases_in_part(release: Document, index: Index, parcel: Str, aliases: 
             not is_among(aliases.approved(borrower.name), release.grantees, aliases)
           }))
   }
+}
+
+// It may have sold or mortgaged the parcel, and only the list to pull would show that.
+spec fn may_be_a_dealing(
+  number: Str,
+  listed: [Pull],
+  owners: [Holding],
+  index: Index,
+  aliases: Aliases,
+) -> Bool {
+  document = index.get(number) else return false
+  (document.kind is :deed | :mortgage and document.parcels.size == 0)
+    or ((any pull in listed { pull.number == number and pull.reason == :type_not_followed })
+      and document.grantees.size > 0
+      and any holding in owners {
+        holding.owner is :named(name) and is_among(name, document.grantors, aliases)
+      })
 }
 
 spec fn document_count(listed: [Pull]) -> Int { Set.of(listed.map(pull => pull.number)).size }
@@ -102,13 +120,14 @@ pub fn trim(edit found: Findings, since: Date, index: Index, aliases: Aliases) {
     pulls.covers_open_mortgages(found.pulls, found.mortgages)
   }
 
-  // Nor does a partial release, but every other old document does.
+  // Nor does a partial release, or what may be a sale or a mortgage. Every other old document does.
   claim every pull: Pull {
     found.pulls.has(pull)
       == ((old found.pulls).has(pull)
         and (not is_old(pull.number, since, index)
           or is_unsettled(pull.number, old found.pulls)
-          or releases_in_part(index[pull.number], index, found.parcel, aliases)))
+          or releases_in_part(index[pull.number], index, found.parcel, aliases)
+          or may_be_a_dealing(pull.number, old found.pulls, found.chain.owners, index, aliases)))
   }
 
   claim found.period is some(shown)

@@ -270,6 +270,17 @@ table Day | cell: Str {
   second  | "20000102"
 }
 
+// The report without the search period, and with it.
+fn whole_and_trimmed(rows: [Text], readings: Str) -> (Text, Text) {
+  aliases = read_aliases("ANNIE = ANN")
+  var index = read_index(fixed_index(rows.map(row => row[..])))
+  var found = search.examine_as_read(edit index, read_readings(readings, "P1"), "P1", aliases)
+    else panic("a row lists P1")
+  whole = render(found)
+  period.trim(edit found, Date.of(2000, 1, 1) else panic("it's a real date"), index, aliases)
+  (whole, render(found))
+}
+
 test "a search period trims the list to pull as a plain model does" (
   history: List<(Event, Day, Bool)>,
 ) {
@@ -279,18 +290,16 @@ test "a search period trims the list to pull as a plain model does" (
   for at, (event, day, is_read) in history {
     rows.append(event.rows(at, events.size).map(row => row.replace("20000101", day.cell)))
     if is_read { lines.add("{event.number(at)}|ok\n") }
-    if day is :eve and not (event is :release(release) and release.is_partial(events)) {
-      trimmable.push(event.number(at))
+    stays = match event {
+      :deed(parcel, _, _, _, _, _) | :mortgage(parcel, _, _) => parcel == :blank
+      :release(release) => release.is_partial(events)
+      :judgment(_) => false
     }
+
+    if day is :eve and not stays { trimmable.push(event.number(at)) }
   }
 
-  aliases = read_aliases("ANNIE = ANN")
-  var index = read_index(fixed_index(rows.map(row => row[..])))
-  var found = try search.examine_as_read(edit index, read_readings(lines, "P1"), "P1", aliases)
-  whole = render(found)
-  period.trim(edit found, try Date.of(2000, 1, 1), index, aliases)
-  report = render(found)
-
+  (whole, report) = whole_and_trimmed(rows, lines)
   unsettled =
     pulled_for(whole, "break in the chain") + pulled_for(whole, "apparently open mortgage")
   kept = printed_pulls(whole).filter(each => unsettled.has(each.0) or not trimmable.has(each.0))
@@ -306,6 +315,61 @@ test "a search period trims the list to pull as a plain model does" (
 
 fn without_pulls(report: Str) -> Text {
   report.split_text("\n\n").filter(part => not part.starts_with("DOCUMENTS TO PULL")).join("\n\n")
+}
+
+type PaperCode = wd | mtg | swd | judg | lien
+type PaperReading = ok | void
+type Names = List<Name> where it.size <= 2
+
+// Anything but a release, with any parties and references. Its number is its position.
+data Paper {
+  code: PaperCode,
+  parcel: Parcel,
+  day: Day,
+  references: List<u8>,
+  grantors: Names,
+  grantees: Names,
+  reading: PaperReading?,
+} where references.size <= 3
+
+fn Paper.targets(self, paper_count: Int) -> List<Int> {
+  Set.of(@references.map(each => Int(each) % paper_count)).keys()
+}
+
+// The reports on these papers, without a search period and with one.
+fn reports_on(papers: [Paper]) -> (Text, Text) {
+  var rows: List<Text> = [root_row], lines = "parcel|P1\n"
+  for at, paper in papers {
+    rows.push("{at}|1|{paper.day.cell}|{paper.code.name}|{paper.parcel.cell}")
+    entries = paper.targets(papers.size).map(target => "|||{target}")
+      + paper.grantors.map(name => "||||{name.name}")
+      + paper.grantees.map(name => "||||||{name.name}")
+    for line, cells in entries { rows.push("{at}|{line + 2}|{cells}") }
+    if paper.reading is some(reading) { lines.add("{at}|{reading.name}\n") }
+  }
+
+  whole_and_trimmed(rows, lines)
+}
+
+fn reasons_for(report: Str, number: Int) -> List<Text> {
+  printed_pulls(report).filter(each => each.0 == "{number}").map(each => each.1)
+}
+
+test "a search period keeps just the old papers that may change the owners or their debts" (
+  papers: List<Paper>,
+) {
+  (whole, trimmed) = reports_on(papers)
+  owners = section_of(whole, "APPARENT OWNERS").map(line => line.cut_last(' ').1 else "")
+  for at, paper in papers {
+    reasons = reasons_for(whole, at)
+    stays = paper.day != :eve
+      or reasons.any(reason => reason is "break in the chain" | "apparently open mortgage")
+      or (paper.code is :wd | :mtg and paper.parcel == :blank)
+      or (reasons.any(reason => reason.starts_with("not a deed, mortgage or release"))
+        and not paper.grantees.is_empty()
+        and paper.grantors.any(name => owners.has(people[name.person])))
+    expect reasons_for(trimmed, at) == if stays { reasons } else { [] }
+  }
 }
 
 type Code = deed | mtg | rel | judg
