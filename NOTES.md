@@ -1,7 +1,7 @@
 # Notes
 
 ## Open questions
-- Should `--since` also leave off an old break, an old open mortgage, or an old release of a share or of only some borrowers? Its ticket doesn't name them, and rules 6 and 8 say that they're always on the list, so they stay.
+- Should an old document with an unknown code, such as SWD, stay under `--since` if it lists no parcel and is only found by name? It may be the owner's sale, but it looks just like a judgment, so it's left off. So is an old deed or mortgage that references this parcel's documents and lists only another parcel.
 
 ## Rules that must always hold
 1. The owners' shares are exact fractions, and always total one, whatever I record.
@@ -17,6 +17,7 @@
 11. Any other document that the rules would pull is on my list to pull, unless I've recorded a reading of it or it was recorded before `--since`.
 12. `--since` changes only the report's third line and the list to pull.
 13. `--since` never takes a document off the list, or changes its reasons, unless it was recorded before that day. One that's missing from the index has no date, and stays.
+14. `--since` never leaves off a deed or a mortgage that lists no parcel.
 
 ## Other rules
 - The layout and the type codes are the program's own (README.md), and no county's.
@@ -48,6 +49,6 @@
 - Faults in the readings are reported in three rounds, each once the last is mended: malformed lines, then readings that don't fit the index or each other, and then what the releases list. A file with no entry is refused at line 1.
 - A reading that's commented out is a comment. `ok` and `void` may be for any number that the index has or references, even another parcel's.
 - A reading's names and numbers may be longer than the index's columns. There's no way to write `|` in them, `;` in a list's item, or `=` in a name. A mortgage that a release lists twice counts once.
-- An old document that stays on the list under rule 6 or 8 keeps all of its reasons, and isn't counted as left off.
+- An old document that stays on the list isn't counted as left off. An old lien or judgment stays if it's pulled as `not a deed, mortgage or release`, names a creditor and is against an apparent owner.
 - Rule 8 goes by a release's grantees, under the approved aliases, and holds even if the release is dated before its mortgage or is for other parcels. `--since` leaves off any other old release, such as one that isn't by the lender, or whose grantees include none of the borrowers.
 - `--since` takes any date that the index could have, even a future one. The number of documents left off is printed without commas.

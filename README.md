@@ -125,7 +125,11 @@ That leaves the first deed, from 1978, and the assignment, from 2008, off the li
     Search period from 2010-01-01. Older documents left off the list to pull: 2.
 
 - A document is old if it was recorded before that day. It goes by its own date, so one that's referenced but missing from the index isn't old. What the search by name finds is trimmed too.
-- **Some documents stay, however old they are,** with all of their reasons: a break, an open mortgage such as the sample's from 2006, and a release of one of the parcel's mortgages that states less than the whole or names some of its borrowers but not all. A reading still takes such a release off.
+- **Some documents stay, however old they are,** with all of their reasons. A reading still takes off any but the first kind:
+  - a break, or an open mortgage such as the sample's from 2006
+  - a release of one of the parcel's mortgages that states less than the whole, or names some of its borrowers but not all
+  - a deed or a mortgage that lists no parcel
+  - a document that's pulled as `not a deed, mortgage or release`, if it names a grantee and one of its grantors is an apparent owner
 - The number is how many fewer documents the list has than it would without `--since`. One that a reading already took off doesn't count.
 - The rest of the report, and the exit code, still come from the whole index.
 
@@ -154,7 +158,7 @@ The numbers are those of the rules in NOTES.md. With readings, rows 1 to 3 and 6
 | 9. Search by name | A document is on the list to pull if neither it nor any that it references lists a parcel, and it names a grantor or grantee of a deed that lists this one, or a borrower on a mortgage that does. They may be on either side, under any approved alias. | Leaving out lenders, and searching for someone whom only `--owner` names |
 | 10. Readings | If the file is accepted, it ends in a newline, and each entry after the first is kept as a reading. No document has two, except a deed and a release whose dates agree. A document that you read is what its readings say, with the indexed date or parties for a blank, and every other document is as indexed. A deed has a link, a mortgage is found, every mortgage that a release lists is closed, and a void document is neither a link nor a mortgage. | Checking the parcel's line, refusing `ok` or `void` for an unknown number, accepting a sound file, and the code and mark that are shown |
 | 11. Pulls with readings | No reading takes a break or an open mortgage off the list to pull. Anything else that the search of the amended index pulls stays on it, with the same reasons, unless it has a reading of its own. No document loses an indexed reference or parcel, and whoever sold, bought or mortgaged the parcel as it was indexed is still searched for. | That a document which was read leaves the list |
-| 12, 13. Search period | Trimming changes only the list to pull, and adds nothing to it. Only a document that's dated before the period can leave. Breaks and open mortgages stay. So does a release of one of the parcel's mortgages, if it states less than the whole, or its grantees include some of the borrowers but not all. Every other old document leaves, and whatever stays keeps all of its reasons. The number that's given is how many fewer documents the list has. | Trimming only when `--since` is given |
+| 12 to 14. Search period | Trimming changes only the list to pull, and adds nothing to it. Only a document that's dated before the period can leave. Breaks and open mortgages stay. So does a release of one of the parcel's mortgages, if it states less than the whole, or its grantees include some of the borrowers but not all. So does a deed or a mortgage that lists no parcel, and a document that's pulled for its unknown type if it names a grantee and has an apparent owner as a grantor. Every other old document leaves, and whatever stays keeps all of its reasons. The number that's given is how many fewer documents the list has. | Trimming only when `--since` is given |
 
 The proofs of rules 5 and 10 assume that reading one line comes to an end without a crash, and rule 11's assumes the same of the search.
 

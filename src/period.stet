@@ -5,7 +5,7 @@ import time { Date }
 import ./index { Document, Index }
 import ./mortgages { is_only_of_a_share, states_less_than_whole }
 import ./names { Aliases }
-import ./ownership { Holding }
+import ./ownership { Holding, Owner }
 import ./pulls { Pull, approved_names, is_among }
 import ./search { Findings, Period }
 
@@ -47,8 +47,8 @@ spec fn may_be_a_dealing(
   (document.kind is :deed | :mortgage and document.parcels.size == 0)
     or ((any pull in listed { pull.number == number and pull.reason == :type_not_followed })
       and document.grantees.size > 0
-      and any holding in owners {
-        holding.owner is :named(name) and is_among(name, document.grantors, aliases)
+      and any grantor in document.grantors {
+        owners.map(holding => holding.owner).has(:named(aliases.approved(grantor.name)))
       })
 }
 
@@ -76,31 +76,43 @@ fn is_partial_release(document: Document, index: Index, parcel: Str, aliases: Al
   })
 }
 
-// Age doesn't mend a title or pay a debt, so breaks, open mortgages and partial releases stay.
-fn numbers_to_leave_off(
-  listed: [Pull],
-  since: Date,
-  index: Index,
-  parcel: Str,
-  aliases: Aliases,
-) -> Set<Text> {
+fn may_be_a_sale(document: Document, owners: Set<Owner>, aliases: Aliases) -> Bool {
+  claim result
+    == (document.grantees.size > 0
+      and any grantor in document.grantors { owners.has(:named(aliases.approved(grantor.name))) })
+
+  not document.grantees.is_empty()
+    and document.grantors.any(grantor => owners.has(:named(aliases.resolve(grantor.name))))
+}
+
+// Age doesn't mend a title or pay a debt, so breaks, open mortgages and partial releases stay. Nor
+// does it undo a sale or a mortgage that the rest of the report can't show.
+fn numbers_to_leave_off(found: Findings, since: Date, index: Index, aliases: Aliases) -> Set<Text> {
   claim every number: Text {
     result.has(number)
-      == ((any pull in listed { pull.number == number })
+      == ((any pull in found.pulls { pull.number == number })
         and is_old(number, since, index)
-        and not is_unsettled(number, listed)
-        and not releases_in_part(index[number], index, parcel, aliases))
+        and not is_unsettled(number, found.pulls)
+        and not releases_in_part(index[number], index, found.parcel, aliases)
+        and not may_be_a_dealing(number, found.pulls, found.chain.owners, index, aliases))
   }
 
-  unsettled = Set.of(
-    listed.filter(pull => pull.reason is :break_in_chain | :open_mortgage).map(pull => pull.number)
-  )
-  numbers = Set.of(listed.map(pull => pull.number)).keys()
+  owners = Set.of(found.chain.owners.map(holding => holding.owner))
+  staying = found.pulls.filter(pull => match pull.reason {
+    :break_in_chain | :open_mortgage => true
+    :type_not_followed =>
+      index.get(pull.number) is some(document) and may_be_a_sale(document, owners, aliases)
+    else => false
+  })
+
+  kept = Set.of(staying.map(pull => pull.number))
+  numbers = Set.of(found.pulls.map(pull => pull.number)).keys()
   Set.of(numbers.filter(number => {
     index.get(number) is some(document)
       and document.recorded < since
-      and not unsettled.has(number)
-      and not is_partial_release(document, index, parcel, aliases)
+      and not kept.has(number)
+      and not (document.kind is :deed | :mortgage and document.parcels.is_empty())
+      and not is_partial_release(document, index, found.parcel, aliases)
   }))
 }
 
@@ -134,7 +146,7 @@ pub fn trim(edit found: Findings, since: Date, index: Index, aliases: Aliases) {
     and shown.since == since
     and shown.left_off == document_count(old found.pulls) - document_count(found.pulls)
 
-  left_off = numbers_to_leave_off(found.pulls, since, index, found.parcel, aliases)
+  left_off = numbers_to_leave_off(found, since, index, aliases)
   spec before = found.pulls
   found.pulls.retain(pull => not left_off.has(pull.number))
   proof others_keep_their_order(before, left_off, since, index)
