@@ -1028,3 +1028,81 @@ test "an old document that may have sold or mortgaged the parcel stays on the li
     ]
   })
 }
+
+test "a deed that may be recorded again is pulled, and the chain is left alone" with scenarios {
+  input = fixed_index([
+    "D1|1|19700101|WD|P1||OLD||ANN",
+    "D2|1|19800101|WD|P1|D1|ANN|1/2|BOB",
+    "D3|1|19800201|WD|P1|D2|ANN|1/2|BOB",
+    "D4|1|20050101|WD|P1|D3|BOB||CY",
+    "D5|1|20050201|WD|P1|D4|BOB||CY",
+  ])
+  expected = """
+    DRAFT TITLE REPORT FOR PARCEL P1
+    Made from the index alone, for an examiner to verify.
+
+    CHAIN OF OWNERS (1 break)
+      First owners, as given
+        1  OLD
+      D1  1970-01-01  WD
+        from OLD: 1
+        to   ANN: 1
+      D2  1980-01-01  WD
+        from ANN: 1/2, now holds 1/2
+        to   BOB: 1/2
+      D3  1980-02-01  WD
+        from ANN: 1/2
+        to   BOB: 1/2, now holds 1
+      D4  2005-01-01  WD
+        from BOB: 1
+        to   CY: 1
+      D5  2005-02-01  WD
+        BREAK: BOB holds no share
+        to   CY: nothing, now holds 1
+
+    APPARENT OWNERS
+      1  CY
+
+    APPARENTLY OPEN MORTGAGES
+      none
+
+    RELEASED MORTGAGES
+      none
+
+    DOCUMENTS TO PULL AND READ
+      D3
+        may be D2 recorded again
+      D5
+        break in the chain
+        may be D4 recorded again
+
+    """
+  with_tool(() => {
+    expect run_command("- P1 --owner OLD", input: input)
+      == CommandResult { exit_code: 1, stdout: expected }
+  })
+}
+
+test "an old repeat, partial release or sale stays on the list, under an alias too" with scenarios {
+  input = fixed_index([
+    "D1|1|19700101|WD|P1||OLD||ANN",
+    "D2|1|19800101|WD|P1|D1|ANN|1/2|BOB",
+    "D3|1|19800201|WD|P1|D2|ANNIE|1/4|BOB",
+    "M1|1|19850101|MTG|P1||ANN||BANK",
+    "M1|2|||||BOB",
+    "R1|1|19900101|REL||M1|BANK||ANNIE",
+    "R2|1|19910101|REL||M1|BANK||ZED",
+    "S1|1|19920101|SWD|P1||ANNIE||CY",
+  ])
+  with_tool(() => {
+    write_file("aliases", "ANNIE = ANN\r\n")
+    expect pulls_since("1997-01-01", input, left_off: 2, options: " --aliases aliases") == [
+      "  D3",
+      "    may be D2 recorded again",
+      "  R1",
+      "    release of M1, but it doesn't name every borrower",
+      "  S1",
+      "    not a deed, mortgage or release, so its effect is unknown",
+    ]
+  })
+}
