@@ -15,7 +15,7 @@ spec fn is_old(number: Str, since: Date, index: Index) -> Bool {
 
 spec fn is_unsettled(number: Str, listed: [Pull]) -> Bool {
   any pull in listed {
-    pull.number == number and pull.reason is :break_in_chain | :open_mortgage
+    pull.number == number and pull.reason is :break_in_chain | :open_mortgage | :may_repeat(_)
   }
 }
 
@@ -132,7 +132,8 @@ pub fn trim(edit found: Findings, since: Date, index: Index, aliases: Aliases) {
     pulls.covers_open_mortgages(found.pulls, found.mortgages)
   }
 
-  // Nor does a partial release, or what may be a sale or a mortgage. Every other old document does.
+  // Nor does a partial release, a deed that may be recorded again, or what may be a sale or a
+  // mortgage. Every other old document does.
   claim every pull: Pull {
     found.pulls.has(pull)
       == ((old found.pulls).has(pull)

@@ -11,6 +11,7 @@ pub type Reason =
   | root_of_title
   | break_in_chain
   | portions_assumed
+  | may_repeat(deed: Text)
   | open_mortgage
   | release_without_reference
   | release_of_something_else(reference: Text)
@@ -30,6 +31,26 @@ pub spec fn covers_breaks(pulls: [Pull], chain: Chain) -> Bool {
     if link.is_break() {
       any pull in pulls {
         pull.number == link.deed.number and pull.reason == :break_in_chain
+      }
+    }
+  }
+}
+
+spec fn have_someone_in_common(one: [Party], other: [Party], aliases: Aliases) -> Bool {
+  any party in one { is_among(aliases.approved(party.name), other, aliases) }
+}
+
+spec fn may_repeat(deed: Document, earlier: Document, aliases: Aliases) -> Bool {
+  deed.references.has(earlier.number)
+    and have_someone_in_common(deed.grantors, earlier.grantors, aliases)
+    and have_someone_in_common(deed.grantees, earlier.grantees, aliases)
+}
+
+pub spec fn covers_repeats(pulls: [Pull], links: [Link], aliases: Aliases) -> Bool {
+  every at, link in links {
+    every earlier in links[..at] {
+      if may_repeat(link.deed, earlier.deed, aliases) {
+        pulls.has(Pull { number: link.deed.number, reason: :may_repeat(earlier.deed.number) })
       }
     }
   }

@@ -101,6 +101,7 @@ fn explain(reason: Reason) -> Text {
     :root_of_title => "the chain starts here, and its grantors' title is only presumed"
     :break_in_chain => "break in the chain"
     :portions_assumed => "grantees with no stated portion were given equal ones"
+    :may_repeat(deed) => "may be {deed} recorded again"
     :open_mortgage => "apparently open mortgage"
     :release_without_reference => "release that references nothing, so it closes nothing"
     :release_of_something_else(number) =>

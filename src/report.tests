@@ -364,11 +364,46 @@ test "a search period keeps just the old papers that may change the owners or th
     reasons = reasons_for(whole, at)
     stays = paper.day != :eve
       or reasons.any(reason => reason is "break in the chain" | "apparently open mortgage")
+      or reasons.any(reason => reason.ends_with("recorded again"))
       or (paper.code is :wd | :mtg and paper.parcel == :blank)
       or (reasons.any(reason => reason.starts_with("not a deed, mortgage or release"))
         and not paper.grantees.is_empty()
         and paper.grantors.any(name => owners.has(people[name.person])))
     expect reasons_for(trimmed, at) == if stays { reasons } else { [] }
+  }
+}
+
+fn overlap(one: [Name], other: [Name]) -> Bool {
+  one.any(name => other.any(each => each.person == name.person))
+}
+
+fn Paper.is_in_chain(self) -> Bool { @code == :wd and @parcel == :this and @reading != :void }
+
+test "a deed is pulled last of all for each earlier one that it may repeat" (
+  drawn: List<(Paper, Bool)>,
+) {
+  // About half are made deeds of the parcel, so that repeats are common.
+  papers = drawn.map(((paper, is_deed)) => {
+    if is_deed { Paper { ..paper, code: :wd, parcel: :this } } else { paper }
+  })
+
+  (whole, trimmed) = reports_on(papers)
+  for at, paper in papers {
+    repeated = paper.targets(papers.size).filter(target => {
+      earlier = papers[target]
+      paper.is_in_chain()
+        and paper.reading is none
+        and earlier.is_in_chain()
+        and (Int(earlier.day), target) < (Int(paper.day), at)
+        and overlap(paper.grantors, earlier.grantors)
+        and overlap(paper.grantees, earlier.grantees)
+    })
+
+    reasons = reasons_for(whole, at)
+    expect reasons
+      == reasons.filter(reason => not reason.ends_with("recorded again"))
+        + repeated.map(target => "may be {target} recorded again")
+    if not repeated.is_empty() { expect reasons_for(trimmed, at) == reasons }
   }
 }
 

@@ -165,6 +165,9 @@ pub fn examine(
       and pulls.covers_open_mortgages(found.pulls, found.mortgages)
   }
 
+  // So is every deed that may have moved the same share a second time.
+  claim if result is some(found) { pulls.covers_repeats(found.pulls, found.chain.links, aliases) }
+
   // So is every release that may have left some of a mortgage in place.
   claim if result is some(found) {
     pulls.covers_doubtful_releases(found.pulls, index.values(), found.mortgages, aliases)
