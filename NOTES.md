@@ -17,7 +17,7 @@
 11. Any other document that the rules would pull is on my list to pull, unless I've recorded a reading of it or it was recorded before `--since`.
 12. `--since` changes only the report's third line and the list to pull.
 13. `--since` never takes a document off the list, or changes its reasons, unless it was recorded before that day. One that's missing from the index has no date, and stays.
-14. `--since` never leaves off a deed or a mortgage that lists no parcel.
+14. `--since` never leaves off a deed or a mortgage that lists no parcel, or a deed that may be recorded again.
 
 ## Other rules
 - The layout and the type codes are the program's own (README.md), and no county's.
@@ -33,6 +33,7 @@
 - Only a deed moves a share. Inheritance, survivorship and title that's acquired after it was conveyed all show up as breaks, until a `deed` reading accounts for them.
 - A deed's grantors are all judged by what they held before it. At a break nothing moves from that grantor, even if they hold a smaller share. The deed's other grantors still convey theirs.
 - Someone who is listed twice on one side of a deed counts once, unless a fraction is stated for them. Then the deed is a break and moves nothing, as it is with no grantor, no grantee, or portions that don't total one.
+- For a deed that may be recorded again, "earlier" is the chain's order, and the parties are as read. Either deed may be a break. A reading of the earlier one, short of taking it out of the chain or changing its parties or date, leaves the later one on the list.
 - Unless `--owner` is given, the first deed's grantors are presumed to hold what they convey, and that deed is listed to be pulled.
 - If the first deed has no grantor, or their shares are impossible or ambiguous, it's a break, and the first owners are presumed from the next.
 - First owners with no stated share divide the rest equally.

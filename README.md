@@ -49,6 +49,10 @@ Each line may add a parcel, a reference, a grantor and a grantee, and each of th
 - a line that's joined onto a comment
 - a malformed line that starts with `# `, which is taken for a comment
 
+## What the index can't settle
+
+**A deed that's recorded again moves its share again,** since the index can't tell a correction from a second sale. A deed in the chain is pulled, as `may be D2 recorded again`, if it references an earlier deed in the chain with which it shares both a grantor and a grantee, under your aliases. If it's a repeat, read one of the two as `void`. **A repeat without such a reference goes unnoticed.**
+
 ## Readings
 
 The sample's list to pull has four documents: the first deed, an open mortgage, its assignment and the break. Once they've been read, sample/readings.txt records what they say:
@@ -129,6 +133,7 @@ That leaves the first deed, from 1978, and the assignment, from 2008, off the li
   - a break, or an open mortgage such as the sample's from 2006
   - a release of one of the parcel's mortgages that states less than the whole, or names some of its borrowers but not all
   - a deed or a mortgage that lists no parcel
+  - a deed that may be recorded again
   - a document that's pulled as `not a deed, mortgage or release`, if it names a grantee and one of its grantors is an apparent owner
 - The number is how many fewer documents the list has than it would without `--since`. One that a reading already took off doesn't count.
 - The rest of the report, and the exit code, still come from the whole index.
@@ -152,13 +157,13 @@ The numbers are those of the rules in NOTES.md. With readings, rows 1 to 3 and 6
 | 3. Releases | Every mortgage that the index lists for the parcel is found. It's closed exactly when a release, anywhere in the index, references it, isn't dated before it, lists this parcel or none, and states no share or portion below one. If that document is read as a deed, a mortgage or a release, it closes just the mortgages that its `release` reading lists, and if it's void it closes none. | |
 | 4. Names | An ASCII name changes only in case and spacing. One name stands for another only if a line of the alias file says so. | |
 | 5. Lines | If an index is accepted, it's empty or ends in a newline, every line that isn't blank or a comment was read, and no comment is a valid first line of a document. Each document has just the parcels, references and parties of the lines that carry its number, and the date and code of a first line among them. | Refusing a repeated line or a gap, and accepting a sound index |
-| 6. Pulls | Every break and every open mortgage is on the list to pull. So is every document, other than a release, that doesn't list the parcel but references one that does. | Pulling anything that this table doesn't name, such as **a lien or a judgment that lists the parcel**, the first deed, or a referenced document that's missing. Also any reason but a break or an open mortgage, and pulling no more than is needed |
+| 6. Pulls | Every break and every open mortgage is on the list to pull. So is every document, other than a release, that doesn't list the parcel but references one that does. So is every deed in the chain that references an earlier one with which it shares a grantor and a grantee, with a reason that names it. | Pulling anything that this table doesn't name, such as **a lien or a judgment that lists the parcel**, the first deed, or a referenced document that's missing. Also any other reason, the order of the reasons, and pulling no more than is needed |
 | 7. Partial releases | The release that's shown beside a mortgage has a `release` reading, or states no share or portion below one. | |
 | 8. Doubtful releases | A release that references one of the parcel's mortgages is on the list to pull if it states a share or portion below one, isn't given by every lender, or names grantees and leaves out a borrower. Names are matched under the approved aliases. | The reasons that are given, and their order |
 | 9. Search by name | A document is on the list to pull if neither it nor any that it references lists a parcel, and it names a grantor or grantee of a deed that lists this one, or a borrower on a mortgage that does. They may be on either side, under any approved alias. | Leaving out lenders, and searching for someone whom only `--owner` names |
 | 10. Readings | If the file is accepted, it ends in a newline, and each entry after the first is kept as a reading. No document has two, except a deed and a release whose dates agree. A document that you read is what its readings say, with the indexed date or parties for a blank, and every other document is as indexed. A deed has a link, a mortgage is found, every mortgage that a release lists is closed, and a void document is neither a link nor a mortgage. | Checking the parcel's line, refusing `ok` or `void` for an unknown number, accepting a sound file, and the code and mark that are shown |
 | 11. Pulls with readings | No reading takes a break or an open mortgage off the list to pull. Anything else that the search of the amended index pulls stays on it, with the same reasons, unless it has a reading of its own. No document loses an indexed reference or parcel, and whoever sold, bought or mortgaged the parcel as it was indexed is still searched for. | That a document which was read leaves the list |
-| 12 to 14. Search period | Trimming changes only the list to pull, and adds nothing to it. Only a document that's dated before the period can leave. Breaks and open mortgages stay. So does a release of one of the parcel's mortgages, if it states less than the whole, or its grantees include some of the borrowers but not all. So does a deed or a mortgage that lists no parcel, and a document that's pulled for its unknown type if it names a grantee and has an apparent owner as a grantor. Every other old document leaves, and whatever stays keeps all of its reasons. The number that's given is how many fewer documents the list has. | Trimming only when `--since` is given |
+| 12 to 14. Search period | Trimming changes only the list to pull, and adds nothing to it. Only a document that's dated before the period can leave. Breaks, open mortgages and deeds that may be recorded again stay. So does a release of one of the parcel's mortgages, if it states less than the whole, or its grantees include some of the borrowers but not all. So does a deed or a mortgage that lists no parcel, and a document that's pulled for its unknown type if it names a grantee and has an apparent owner as a grantor. Every other old document leaves, and whatever stays keeps all of its reasons. The number that's given is how many fewer documents the list has. | Trimming only when `--since` is given |
 
 The proofs of rules 5 and 10 assume that reading one line comes to an end without a crash, and rule 11's assumes the same of the search.
 

@@ -85,8 +85,8 @@ fn may_be_a_sale(document: Document, owners: Set<Owner>, aliases: Aliases) -> Bo
     and document.grantors.any(grantor => owners.has(:named(aliases.resolve(grantor.name))))
 }
 
-// Age doesn't mend a title or pay a debt, so breaks, open mortgages and partial releases stay. Nor
-// does it undo a sale or a mortgage that the rest of the report can't show.
+// Age doesn't mend a title or pay a debt, so breaks, repeats, open mortgages and partial releases
+// stay. Nor does it undo a sale or a mortgage that the rest of the report can't show.
 fn numbers_to_leave_off(found: Findings, since: Date, index: Index, aliases: Aliases) -> Set<Text> {
   claim every number: Text {
     result.has(number)
@@ -99,7 +99,7 @@ fn numbers_to_leave_off(found: Findings, since: Date, index: Index, aliases: Ali
 
   owners = Set.of(found.chain.owners.map(holding => holding.owner))
   staying = found.pulls.filter(pull => match pull.reason {
-    :break_in_chain | :open_mortgage => true
+    :break_in_chain | :open_mortgage | :may_repeat(_) => true
     :type_not_followed =>
       index.get(pull.number) is some(document) and may_be_a_sale(document, owners, aliases)
     else => false

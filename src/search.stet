@@ -3,7 +3,7 @@ part proofs/search
 
 import time { Date }
 import ./amendments
-import ./chain { Chain }
+import ./chain { Chain, Link }
 import ./deeds { Allotment }
 import ./index { Document, Index, in_recording_order, is_by_date, is_by_number }
 import ./mortgages { Pairing, has_every_mortgage, has_every_release, states_less_than_whole }
@@ -166,7 +166,9 @@ pub fn examine(
   }
 
   // So is every deed that may have moved the same share a second time.
-  claim if result is some(found) { pulls.covers_repeats(found.pulls, found.chain.links, aliases) }
+  claim if result is some(found) {
+    pulls.covers_repeats(found.pulls, found.chain.links, aliases)
+  }
 
   // So is every release that may have left some of a mortgage in place.
   claim if result is some(found) {
@@ -190,6 +192,7 @@ pub fn examine(
   related = in_recording_order(unordered)
   parcel_deeds = related.filter(each => each.kind == :deed and each.parcels.has(parcel))
   title = chain.build(parcel_deeds, aliases, given_owners)
+  proof no_deed_is_linked_twice(title.links, index)
   pairings = mortgages.pair(related, parcel)
   proof no_mortgage_is_missed(pairings, related, index, parcel)
   var sought = pulls.names_to_search(title, related, parcel, aliases)
@@ -197,6 +200,7 @@ pub fn examine(
   doubts = pulls.for_others(related, pairings, parcel, aliases)
     + pulls.for_references(related, index, parcel)
     + pulls.for_names(related, index, sought, aliases)
+    + pulls.for_repeats(title.links, aliases)
   to_pull = pulls.list(title, pairings, doubts)
   proof no_release_is_missed(to_pull, pairings, related, index, parcel, aliases)
   proof no_name_is_missed(to_pull, sought, also_sought, pairings, related, index, parcel, aliases)

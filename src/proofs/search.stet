@@ -1,6 +1,11 @@
 // Lemmas that carry what's true of the documents that were found over to the whole index.
 part of search
 
+proof fn no_deed_is_linked_twice(links: [Link], index: Index) {
+  require is_drawn_from(links.map(link => link.deed), index)
+  claim pulls.has_no_number_twice(links)
+}
+
 proof fn no_mortgage_is_missed(
   pairings: [Pairing],
   related: [Document],
