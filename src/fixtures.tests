@@ -1,5 +1,4 @@
 // Builds indexes and reads reports, for tests.
-import unicode
 
 // These are README.md's widths, written out again so that tests don't rely on the reader's table.
 const widths = [12, 3, 8, 4, 18, 12, 30, 9, 30, 9]
@@ -8,7 +7,7 @@ const widths = [12, 3, 8, 4, 18, 12, 30, 9, 30, 9]
 // fixed-width line.
 pub fn fixed_line(row: Str) -> Text {
   var line = ""
-  for at, cell in row.split('|').list() { line.add(unicode.pad_end(cell, widths[at] + 1)) }
+  for at, cell in row.split('|').list() { line.add(cell.pad_end(widths[at] + 1)) }
   line
 }
 

@@ -1106,3 +1106,62 @@ test "an old repeat, partial release or sale stays on the list, under an alias t
     ]
   })
 }
+
+test "an alias that follows a second byte order mark is approved" with scenarios {
+  input = fixed_index(["D1|1|19700101|WD|P1||OLD||ANN", "J1|1|20100101|JUDG|||ANNIE||CREDITOR"])
+  with_tool(() => {
+    write_file("aliases", "\u{feff}BOBBY = BOB\r\n\u{feff}ANNIE = ANN\r\n")
+    run = run_command("- P1 --owner OLD --aliases aliases", input: input)
+    expect run.exit_code == 0
+    expect section_of(run.stdout, "DOCUMENTS TO PULL AND READ")
+      == ["  J1", "    lists no parcel, but names ANN"]
+  })
+}
+
+test "an invisible character in a name doesn't hide a judgment" with scenarios {
+  input = fixed_index([
+    "D1|1|19700101|WD|P1||OLD||ANN\u{200b}",
+    "J1|1|20100101|JUDG|||ANN||CREDITOR",
+    "J2|1|20110101|JUDG|||BOB LEE\u{200d}||CREDITOR",
+    "J3|1|20120101|JUDG|||AN N||CREDITOR",
+  ])
+  readings: List<Str> = ["parcel | P1", "X1 | deed | 20090101 | AN\u{ad}N=1/2 | BOB \u{200b} LEE"]
+  expected = """
+    DRAFT TITLE REPORT FOR PARCEL P1
+    Made from the index and the examiner's readings.
+
+    CHAIN OF OWNERS (0 breaks)
+      First owners, as given
+        1  OLD
+      D1  1970-01-01  WD
+        from OLD: 1
+        to   ANN: 1
+      X1  2009-01-01  NONE (as read)
+        from ANN: 1/2, now holds 1/2
+        to   BOB LEE: 1/2
+
+    APPARENT OWNERS
+      1/2  ANN
+      1/2  BOB LEE
+
+    APPARENTLY OPEN MORTGAGES
+      none
+
+    RELEASED MORTGAGES
+      none
+
+    DOCUMENTS TO PULL AND READ
+      J1
+        lists no parcel, but names ANN
+      J2
+        lists no parcel, but names BOB LEE
+
+    DOCUMENTS ALREADY READ
+      X1  deed
+
+    """
+  with_tool(() => {
+    expect run_with_readings(input, readings, " --owner OLD\u{2060}")
+      == CommandResult { stdout: expected }
+  })
+}
