@@ -75,5 +75,23 @@ test "no invisible character is accepted in what ties a document to a parcel" {
   }
 }
 
-// Persian names need this joiner, and a stray one in an owner's name shows up as a break.
-expect refusal(fixed_line("D1|2|||||A\u{200c}B")) == "accepted"
+test "no invisible character is a part of a name, wherever it is" {
+  (before, after) = each(("", "ÉVA B"), ("E", "\u{301}VA B"), ("ÉVA ", " B"), ("ÉVA B", ""))
+  expected = Party { name: "ÉVA B", fraction: Fraction(1, 2) }
+  for code in 0..0x110000 {
+    char = Char.of(u32(code)) else continue
+    if not unicode.is_default_ignorable(char) { continue }
+    name = "{before}{char}{after}"
+    line = parse_line(fixed_line("D1|2|||||{name}|1/2|{name}|1/2"))
+    expect line.grantor == expected and line.grantee == expected
+    expect parse_party("{name}=1/2") == expected
+  }
+}
+
+test "a name with only invisible characters is blank" {
+  name = each("\u{200b}", "\u{feff} \u{200c}")
+  line = parse_line(fixed_line("D1|2|||||{name}||{name}"))
+  expect line.grantor is none and line.grantee is none and parse_party(name) is none
+  expect refusal(fixed_line("D1|2|||||{name}|1/2"))
+    == "columns 64-93 (grantor): expected a name to go with the share"
+}

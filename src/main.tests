@@ -1165,3 +1165,52 @@ test "an invisible character in a name doesn't hide a judgment" with scenarios {
       == CommandResult { stdout: expected }
   })
 }
+
+// A run that has a name in each place where one can be written. The last two are left blank.
+fn run_with_names(names: [Text]) -> CommandResult {
+  input = fixed_index([
+    "D1|1|19700101|WD|P1||{names[0]}||{names[1]}",
+    "D1|2|||||||{names[8]}",
+    "D2|1|19800101|WD|P1||ZED||CY",
+    "J1|1|20100101|JUDG|||{names[2]}",
+  ])
+  write_file("aliases", "{names[3]} = {names[4]}\n")
+  readings: List<Str> = [
+    "parcel | P1",
+    "X1 | deed | 19750101 | {names[5]}=1/2 | ZED; {names[6]}",
+    "D2 | deed | | {names[9]} | DEE",
+  ]
+  run_with_readings(input, readings, " --aliases aliases --owner '{names[7]}'")
+}
+
+table Invisible    | char: Char {
+  zero_width_space | '\u{200b}'
+  soft_hyphen      | '\u{ad}'
+  byte_order_mark  | '\u{feff}'
+  joiner           | '\u{200d}'
+  non_joiner       | '\u{200c}'
+  grapheme_joiner  | '\u{34f}'
+  variation        | '\u{fe0f}'
+  hangul_filler    | '\u{3164}'
+  tag              | '\u{e0041}'
+}
+
+// Which name, where in it, and what's put there. This many still fit in the index's columns.
+type Insertions = List<(u8, u8, Invisible)> where it.size <= 18
+
+test "invisible characters in names change nothing that's printed" (insertions: Insertions)
+    with scenarios {
+  accented = "pen\u{303}a  α\u{345}\u{301}"
+  clean: List<Text> = ["OLD", "ANNIE", accented, "ANNIE", "ANN", "ANN", accented, "OLD", "", " "]
+  var names = clean.map(name => name.char_list())
+  for (which, at, invisible) in insertions {
+    edit name = names[Int(which) % names.size]
+    name.insert(Int(at) % (name.size + 1), invisible.char)
+  }
+
+  with_tool(() => {
+    expected = run_with_names(clean)
+    expect expected.exit_code == 0 and expected.stdout.contains("J1\n    lists no parcel")
+    expect run_with_names(names.map(chars => Text.from_chars(chars))) == expected
+  })
+}

@@ -23,6 +23,12 @@ expect refusal("A = B\nC = A") == "2: A can't be both an alias and an approved n
 
 test "a line has exactly two names" {
   expect refusal(each("A", "A =", "= B", "A = B = C")) == "1: expected ALIAS = APPROVED NAME"
+  expect refusal(each("A = \u{200b}", "\u{ad} = B")) == "1: expected ALIAS = APPROVED NAME"
+}
+
+test "a control character in a name is refused, even one that sets the direction of text" {
+  expect refusal("A{each("\u{0}", "\u{7f}", "\u{200e}", "\u{202e}")} = B")
+    == "1: the line has a tab or another control character"
 }
 
 test "no word of a name is dropped, and no mark" {

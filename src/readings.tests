@@ -42,6 +42,12 @@ test "an empty name or a malformed fraction is refused, on either side" {
     == "2: expected NAME or NAME=1/2, not \"{party}\""
 }
 
+test "a fraction may have any space around it, but no invisible character" {
+  expect refusal("parcel | P1\nD1 | deed | | A =\u{a0}1/2 |\n") == "accepted"
+  expect refusal("parcel | P1\nD1 | deed | | A=1/2\u{200b} |\n")
+    == "2: expected NAME or NAME=1/2, not \"A=1/2\u{200b}\""
+}
+
 test "the first entry has to name the parcel" {
   expected = "the first entry has to be parcel | P1"
   expect refusal(each("", "\n", "# note\n")) == "1: {expected}"
