@@ -2,6 +2,7 @@
 
 ## Open questions
 - Should an old document with an unknown code, such as SWD, stay under `--since` if it lists no parcel and is only found by name? It may be the owner's sale, but it looks just like a judgment, so it's left off. So is an old deed or mortgage that references this parcel's documents and lists only another parcel.
+- Should a mark that sets the direction of text, such as U+200E, be ignored in a name in a file? It's invisible, but it has always been refused as a control character, so it still is. In `--owner` it's ignored.
 
 ## Rules that must always hold
 1. The owners' shares are exact fractions, and always total one, whatever I record.
@@ -18,11 +19,13 @@
 12. `--since` changes only the report's third line and the list to pull.
 13. `--since` never takes a document off the list, or changes its reasons, unless it was recorded before that day. One that's missing from the index has no date, and stays.
 14. `--since` never leaves off a deed or a mortgage that lists no parcel, or a deed that may be recorded again.
+15. Names that differ only in invisible characters are one person.
 
 ## Other rules
 - The layout and the type codes are the program's own (README.md), and no county's.
 - Names, parcels and document numbers are compared without regard to case, repeated spaces or how an accent is encoded. Punctuation and leading zeros count. Weiß and Weiss are one name, as are Kıran and Kiran, since they're the same in capitals.
-- An invisible character, such as a zero-width space, in a document number, parcel or reference refuses the index or the readings.
+- An invisible character is one that Unicode calls default-ignorable. In a document number, parcel, reference, date or fraction, it refuses the index or the readings.
+- A control character is refused in any line of a file. In `--owner` it's spacing, as a tab is, or else a part of the name that's printed as �.
 - An alias has one approved name, and can't itself be an approved name.
 - A malformed, repeated or orphaned line, or a gap in a document's sequence, refuses the whole index. All malformed lines are reported together, and faults among continuation lines once those are mended.
 - Lines end in LF or CR LF. An index that isn't empty and doesn't end in LF is refused, with its last line's number, even if that line is blank or a comment. The alias file needs no final newline.

@@ -42,6 +42,8 @@ It's UTF-8, and columns count characters. The column after each field is blank, 
 | 105-134 | grantee | A buyer or a lender |
 | 136-144 | portion | How much **of what's conveyed** this grantee gets. Blanks divide the rest equally |
 
+Invisible characters, such as a zero-width space, a soft hyphen, a joiner or a byte order mark, are ignored in every name: in the index, the aliases, the readings and `--owner`. A name with nothing else is blank. Each still takes a column here. They're refused in a number, a parcel or a reference, and control characters are refused in any of the files.
+
 Each line may add a parcel, a reference, a grantor and a grantee, and each of them applies to the whole document. A release that states any share or portion below one closes nothing.
 
 **Some damage can't be seen,** and the report is then made without what was lost:
@@ -155,7 +157,7 @@ The numbers are those of the rules in NOTES.md. With readings, rows 1 to 3 and 6
 | 1. Shares | The first owners are those given, or else the grantors of the first deed whose grantors are clear and whose shares fit in the parcel. Their shares, with any unknown owner's, total exactly one, and so do the present owners'. A grantor who holds what they convey loses exactly that. Each grantee gains exactly their portion of it, which is the share given beside them. Those losses and gains lead from the first owners to the present ones. | That fractions are in lowest terms |
 | 2. Breaks | Every deed that the index lists for the parcel has one link, in order of date. A deed that comes before the first owners, or can't be followed, is a break. It can't be followed exactly when it has no grantor, no grantee, someone twice on a side with a fraction, or portions that don't total one. Any other has the deed's own parties, and is a break exactly when the earlier links left one of its grantors with nothing, or less than they convey. That grantor loses nothing. | Which of those defects is named, and the order within a day |
 | 3. Releases | Every mortgage that the index lists for the parcel is found. It's closed exactly when a release, anywhere in the index, references it, isn't dated before it, lists this parcel or none, and states no share or portion below one. If that document is read as a deed, a mortgage or a release, it closes just the mortgages that its `release` reading lists, and if it's void it closes none. | |
-| 4. Names | An ASCII name changes only in case and spacing. One name stands for another only if a line of the alias file says so. | |
+| 4, 15. Names | An ASCII name changes only in case and spacing. One name stands for another only if a line of the alias file says so. | Ignoring invisible characters |
 | 5. Lines | If an index is accepted, it's empty or ends in a newline, every line that isn't blank or a comment was read, and no comment is a valid first line of a document. Each document has just the parcels, references and parties of the lines that carry its number, and the date and code of a first line among them. | Refusing a repeated line or a gap, and accepting a sound index |
 | 6. Pulls | Every break and every open mortgage is on the list to pull. So is every document, other than a release, that doesn't list the parcel but references one that does. So is every deed in the chain that references an earlier one with which it shares a grantor and a grantee, with a reason that names it. | Pulling anything that this table doesn't name, such as **a lien or a judgment that lists the parcel**, the first deed, or a referenced document that's missing. Also any other reason, the order of the reasons, and pulling no more than is needed |
 | 7. Partial releases | The release that's shown beside a mortgage has a `release` reading, or states no share or portion below one. | |

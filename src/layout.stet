@@ -1,9 +1,8 @@
 // The columns of one line of the index.
 import time { Date }
-import unicode
 import ./fraction { Fraction, parse_share }
 import ./input { Problem }
-import ./names { normalize }
+import ./names { has_invisible_character, normalize, normalize_name }
 
 // Columns count characters from 1. One blank column follows each field, which is how a line that
 // has slipped sideways gets noticed.
@@ -26,7 +25,7 @@ pub data Party { name: Text, fraction: Fraction? }
 // Reads a party as the examiner writes one, which is NAME or NAME=1/2.
 pub fn parse_party(text: Str) -> Party? {
   (written_name, written_share) = text.cut('=')
-  name = normalize(written_name)
+  name = normalize_name(written_name)
   if name.is_empty() { return none }
   share = written_share else return Party { name, fraction: none }
   Party { name, fraction: try parse_share(share.trim()) }
@@ -49,7 +48,7 @@ pub data Line {
 fn read_field(chars: [Char], field: Field) -> Text? {
   var text = ""
   for at in field.first - 1..min(field.last, chars.size) { text.push_char(chars[at]) }
-  value = normalize(text)
+  value = if field is :grantor | :grantee { normalize_name(text) } else { normalize(text) }
   if value.is_empty() { none } else { value }
 }
 
@@ -57,11 +56,7 @@ fn invalid(field: Field, expected: Str) -> Problem {
   Problem { message: "columns {field.first}-{field.last} ({field.name}): expected {expected}" }
 }
 
-// It would make a number or a parcel look like one that it doesn't match.
-pub fn has_invisible_character(text: Str) -> Bool {
-  not text.is_ascii() and text.char_list().any(unicode.is_default_ignorable)
-}
-
+// An invisible character would make a number or a parcel look like one that it doesn't match.
 fn read_identifier(chars: [Char], field: Field) -> Text? {
   value = try read_field(chars, field)
   if has_invisible_character(value) { fail invalid(field, "no invisible characters") }

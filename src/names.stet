@@ -2,16 +2,34 @@
 import unicode
 import ./input { Problem, RawLine }
 
-// A name, parcel or document number in the form that's compared and printed. Only case, spacing and
-// the encoding of accents are ignored. Anything looser would be a guess that two people are one.
+// A parcel, a document number or another field in the form that's compared and printed. Only case,
+// spacing and the encoding of accents are ignored.
 pub fn normalize(text: Str) -> Text {
-  // An ASCII name keeps every word, and every letter and mark in it.
+  // ASCII text keeps every word, and every letter and mark in it.
   claim if text.is_ascii() {
     result == text.word_list().join(" ").map(byte => byte.upper_ascii())
   }
 
   if text.is_ascii() { return text.words().list().join(" ").upper_ascii() }
   unicode.nfc(unicode.upper(unicode.name_key(unicode.words(text).join(" "))))
+}
+
+pub fn has_invisible_character(text: Str) -> Bool {
+  not text.is_ascii() and text.chars.any(unicode.is_default_ignorable)
+}
+
+// A person's name is normalized too, and also loses its invisible characters. Anything looser would
+// be a guess that two people are one.
+pub fn normalize_name(text: Str) -> Text {
+  claim if text.is_ascii() {
+    result == text.word_list().join(" ").map(byte => byte.upper_ascii())
+  }
+
+  if not has_invisible_character(text) { return normalize(text) }
+
+  // They go first, since one may stand between two spaces, or between a letter and its accent.
+  visible = text.chars.filter(char => not unicode.is_default_ignorable(char))
+  normalize(Text.from_chars(visible))
 }
 
 pub type Aliases { approved_names: Map<Text, Text> }
@@ -35,7 +53,7 @@ pub fn Aliases.resolve(self, name: Str) -> Text {
 
 // The alias and the approved name, if the line has just those.
 fn parse_pair(text: Str) -> (Text, Text)? {
-  [alias, approved] = text.split('=').map(normalize) else return none
+  [alias, approved] = text.split('=').map(normalize_name) else return none
   if alias.is_empty() or approved.is_empty() { none } else { (alias, approved) }
 }
 

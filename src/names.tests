@@ -6,8 +6,8 @@ fn refusal(file: Str) -> Text {
   "accepted"
 }
 
-expect normalize("  Smith   mary ") == "SMITH MARY"
-expect normalize("Pen\u{303}a  José") == "PEÑA JOSÉ"
+expect normalize_name("  Smith   mary ") == "SMITH MARY"
+expect normalize_name("Pen\u{303}a  José") == "PEÑA JOSÉ"
 
 test "only an approved alias is followed" {
   aliases = read_aliases("# Married in 1988\nsmith mary = Jones Mary\nSMITH M = JONES MARY\n")
@@ -36,8 +36,8 @@ test "no word of a name is dropped, and no mark" {
   word =
     each("JR", "JR.", "SR", "II", "III", "MRS", "A", "THE", "ET UX", "TRUSTEE", "LLC", "&", "0")
   name = each("{word} {surname} JOHN", "{surname} {word} JOHN", "{surname}, JOHN {word}")
-  expect normalize(name) == name
-  expect normalize(" {unicode.lower(name).replace(" ", "  ")} ") == name
+  expect normalize_name(name) == name
+  expect normalize_name(" {unicode.lower(name).replace(" ", "  ")} ") == name
 }
 
 table Piece       | written: Str | compared: Str {
@@ -51,20 +51,23 @@ table Piece       | written: Str | compared: Str {
   apostrophe      | "'"          | "'"
   space           | " "          | " "
   no_break_space  | "\u{a0}"     | " "
+  joiner          | "\u{200d}"   | ""
 }
 
-test "only case, spacing and the encoding of accents are ignored" (pieces: List<Piece>) {
+test "only case, spacing, invisible characters and how accents are encoded are ignored" (
+  pieces: List<Piece>,
+) {
   compared = pieces.map(piece => piece.compared).join("")
-  expect normalize(pieces.map(piece => piece.written).join(""))
+  expect normalize_name(pieces.map(piece => piece.written).join(""))
     == compared.split(' ').filter(word => not word.is_empty()).join(" ")
 }
 
 test "every capital matches its small letter, and accents match in either order" {
-  expect normalize("WEIẞ") == normalize("Weiß")
-  expect normalize("α\u{345}\u{301}") == normalize("α\u{301}\u{345}")
+  expect normalize_name("WEIẞ") == normalize_name("Weiß")
+  expect normalize_name("α\u{345}\u{301}") == normalize_name("α\u{301}\u{345}")
   for code in 0..0x20000 {
     char = Char.of(u32(code)) else continue
-    expect normalize("{char}") == normalize(unicode.lower("{char}"))
+    expect normalize_name("{char}") == normalize_name(unicode.lower("{char}"))
   }
 }
 

@@ -1,8 +1,9 @@
 // The file in which the examiner records what the pulled documents say.
 import time { Date }
+import unicode
 import ./input { BadLine, Damaged, Problem, RawLine }
-import ./layout { Party, has_invisible_character }
-import ./names { normalize }
+import ./layout { Party }
+import ./names { has_invisible_character, normalize, normalize_name }
 
 // What the examiner found a document to be.
 pub table Finding | form: Str {
@@ -49,11 +50,13 @@ fn parse_date(field: Str) -> Date? {
 }
 
 fn parse_parties(field: Str) -> List<Party> {
-  text = normalize(field)
-  if text.is_empty() { return [] }
+  if normalize_name(field).is_empty() { return [] }
+
+  // Capitals have to wait until a name has lost its invisible characters, or an accent could move.
+  text = unicode.words(unicode.nfc(field)).join(" ")
   text.split(';').list().map(written => {
     layout.parse_party(written)
-      else fail Problem { message: "expected NAME or NAME=1/2, not \"{written.trim()}\"" }
+      else fail Problem { message: "expected NAME or NAME=1/2, not \"{normalize(written)}\"" }
   })
 }
 
