@@ -1214,3 +1214,31 @@ test "invisible characters in names change nothing that's printed" (insertions: 
     expect run_with_names(names.map(chars => Text.from_chars(chars))) == expected
   })
 }
+
+test "an owner's judgment or lien is pulled, though it cites another parcel's document"
+    with scenarios {
+  input = fixed_index([
+    "D1|1|19700101|WD|P1||OLD||ANN",
+    "M9|1|20030101|MTG|P2||ANN||BANK",
+    "J1|1|20100101|JUDG||M9|ANN||CREDITOR",
+    "J2|1|20100101|JUDG||M9|STRANGER||CREDITOR",
+    "L1|1|20110101|LIEN||M9|ANN||CREDITOR",
+    "L2|1|20110101|LIEN|P2||ANN||ROOFER",
+    "A1|1|20050101|ASGN||M9|BANK||MERIDIAN",
+    "A1|2|||||ANN",
+    "R1|1|20120101|REL||M9|MERIDIAN||ANN",
+  ])
+  with_tool(() => {
+    run = run_command("- P1 --owner OLD", input: input)
+    expect run.exit_code == 0
+    expect section_of(run.stdout, "DOCUMENTS TO PULL AND READ") == [
+      "  J1",
+      "    lists no parcel, but names ANN",
+      "  L1",
+      "    lists no parcel, but names ANN",
+    ]
+
+    expect pulls_since("2011-01-01", input, left_off: 1, options: " --owner OLD")
+      == ["  L1", "    lists no parcel, but names ANN"]
+  })
+}
