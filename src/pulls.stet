@@ -109,6 +109,12 @@ spec fn is_tied_to_no_parcel(document: Document, index: Index) -> Bool {
   }
 }
 
+// A judgment or a lien that lists no parcel follows its debtor, whatever it references.
+spec fn is_searched_by_name(document: Document, index: Index) -> Bool {
+  is_tied_to_no_parcel(document, index)
+    or (document.parcels.size == 0 and (document.code == "JUDG" or document.code == "LIEN"))
+}
+
 pub spec fn is_among(name: Str, parties: [Party], aliases: Aliases) -> Bool {
   any party in parties { aliases.approved(party.name) == name }
 }
@@ -126,7 +132,7 @@ pub spec fn dealt_in(name: Str, parcel: Str, document: Document, aliases: Aliase
 pub spec fn covers_names(pulls: [Pull], index: Index, parcel: Str, aliases: Aliases) -> Bool {
   every number, document in index {
     every party in document.grantors + document.grantees {
-      if is_tied_to_no_parcel(document, index)
+      if is_searched_by_name(document, index)
           and (any _, dealing in index {
             dealt_in(aliases.approved(party.name), parcel, dealing, aliases)
           }) {
@@ -449,7 +455,7 @@ pub spec fn covers_sought(
   aliases: Aliases,
 ) -> Bool {
   every number, document in index {
-    if is_tied_to_no_parcel(document, index) and names_any(document, sought, aliases) {
+    if is_searched_by_name(document, index) and names_any(document, sought, aliases) {
       (any each in related { each.number == number }) or any pull in pulls { pull.number == number }
     }
   }

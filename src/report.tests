@@ -407,6 +407,30 @@ test "a deed is pulled last of all for each earlier one that it may repeat" (
   }
 }
 
+test "a judgment or a lien with no parcel is searched by name, whatever it references" (
+  papers: List<Paper>,
+) {
+  (whole, _) = reports_on(papers)
+  var dealers: List<Name> = [:ann, :bob]
+  for paper in papers.filter(each => each.parcel == :this) {
+    if paper.code is :wd | :mtg { dealers.append(paper.grantors) }
+    if paper.code is :wd { dealers.append(paper.grantees) }
+  }
+
+  for at, paper in papers {
+    named =
+      reasons_for(whole, at).filter_map(each => each.strip_prefix("lists no parcel, but names "))
+    if paper.parcel != :blank or paper.reading is not none {
+      expect named.is_empty()
+    } else if paper.code is :judg | :lien {
+      sought = (paper.grantors + paper.grantees).filter(name => overlap([name], dealers))
+      expect named == sought.first_items(1).map(name => people[name.person])
+    } else if paper.targets(papers.size).any(target => papers[target].parcel != :blank) {
+      expect named.is_empty()
+    }
+  }
+}
+
 type Code = deed | mtg | rel | judg
 
 // An entry that says something other than what the document does.

@@ -175,7 +175,8 @@ pub fn examine(
     pulls.covers_doubtful_releases(found.pulls, index.values(), found.mortgages, aliases)
   }
 
-  // So is every document that's tied to no parcel, and names someone who dealt in this one.
+  // So is whatever names someone who dealt in the parcel, if it's tied to no parcel, or is a
+  // judgment or a lien that lists none.
   claim if result is some(found) { pulls.covers_names(found.pulls, index, parcel, aliases) }
 
   // The same goes for anyone else who is sought, and no related document is let off.

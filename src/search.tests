@@ -152,8 +152,15 @@ test "a later reference is doubted like the first" {
 }
 
 test "a document is searched by name unless it, or one that it references, lists a parcel" {
-  expect reasons("X", ["J|1|20010101|JUDG", "X|1|20020101|LIEN||J|BOB"]) == [:names_a_party("BOB")]
-  expect reasons("X", ["X|1|20020101|LIEN|P7||BOB"]).is_empty()
+  code = each("LIEN", "ASGN")
+  expect reasons("X", ["J|1|20010101|JUDG", "X|1|20020101|{code}||J|BOB"])
+    == [:names_a_party("BOB")]
+  expect reasons("X", ["X|1|20020101|{code}|P7||BOB"]).is_empty()
+}
+
+test "a judgment or a lien is searched by name even if it references the parcel's own documents" {
+  expect reasons("X", ["X|1|20020101|{each("JUDG", "LIEN")}||M1|ROBERT"])
+    == [:type_not_followed, :names_a_party("BOB")]
 }
 
 test "a deed is pulled however many equal portions were assumed" {
