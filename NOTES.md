@@ -13,7 +13,7 @@
 6. Every break and every open mortgage is on my list of documents to pull, whatever I record and however old it is.
 7. A mortgage is never shown as released by a release that states less than the whole, unless I've recorded a `release` reading of it.
 8. Every release that references one of the parcel's mortgages, and states less than the whole or names some of its borrowers but not all, is on my list to pull, however old it is, unless I've recorded a reading of it.
-9. A document that's tied to no parcel, and names anyone who sold, bought or mortgaged this one, as indexed or as read, is on my list to pull, unless I've recorded a reading of it or it was recorded before `--since`.
+9. A document that's tied to no parcel, or a JUDG or LIEN that lists none, and that names anyone who sold, bought or mortgaged this one, as indexed or as read, is on my list to pull, unless I've recorded a reading of it or it was recorded before `--since`.
 10. Every reading is applied and shown, or the run is refused.
 11. Any other document that the rules would pull is on my list to pull, unless I've recorded a reading of it or it was recorded before `--since`.
 12. `--since` changes only the report's third line and the list to pull.
@@ -46,6 +46,7 @@
 - A release that leaves out a borrower still closes the mortgage. If it could close that mortgage and names any grantee, and some borrower isn't among its grantees under the approved aliases, it's listed to be pulled. That reason follows the same mortgage's reason about lenders.
 - Also listed to be pulled are: a deed whose equal portions were assumed; a release with a reference that closes nothing here, or with none; a deed or mortgage that references this parcel's documents without listing the parcel; and a referenced document that's missing or not indexed to the parcel.
 - A document is tied to no parcel if neither it nor any that it references lists one. It's listed to be pulled if it names a past or present owner, a grantor or grantee of a deed that lists the parcel, or a borrower on a mortgage that lists it. Being a lender isn't enough.
+- A JUDG or LIEN that lists no parcel and references this parcel's documents is searched by name too, so it can have both reasons, with the name last.
 - A document that's read as a deed, a mortgage or a release is only that, whatever its code. The rules above apply to it with its date and parties as read, and it counts as listing the parcel. A `release` reading is whole, whatever was indexed.
 - Readings never narrow the search. A void or reread document's indexed references are still followed, and its indexed parties are still searched for.
 - A document with a reading is listed to be pulled only as a break or an open mortgage.

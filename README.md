@@ -55,6 +55,8 @@ Each line may add a parcel, a reference, a grantor and a grantee, and each of th
 
 **A deed that's recorded again moves its share again,** since the index can't tell a correction from a second sale. A deed in the chain is pulled, as `may be D2 recorded again`, if it references an earlier deed in the chain with which it shares both a grantor and a grantee, under your aliases. If it's a repeat, read one of the two as `void`. **A repeat without such a reference goes unnoticed.**
 
+**A document that lists no parcel is searched by name,** for anyone who owned, sold, bought or mortgaged this one. With the code JUDG or LIEN, that's so whatever it references. **With any other code, it isn't searched by name if it references a document that lists a parcel,** or a bank's assignments would flood the list. So an owner's debt under another code is missed if it cites only another parcel's documents.
+
 ## Readings
 
 The sample's list to pull has four documents: the first deed, an open mortgage, its assignment and the break. Once they've been read, sample/readings.txt records what they say:
@@ -162,7 +164,7 @@ The numbers are those of the rules in NOTES.md. With readings, rows 1 to 3 and 6
 | 6. Pulls | Every break and every open mortgage is on the list to pull. So is every document, other than a release, that doesn't list the parcel but references one that does. So is every deed in the chain that references an earlier one with which it shares a grantor and a grantee, with a reason that names it. | Pulling anything that this table doesn't name, such as **a lien or a judgment that lists the parcel**, the first deed, or a referenced document that's missing. Also any other reason, the order of the reasons, and pulling no more than is needed |
 | 7. Partial releases | The release that's shown beside a mortgage has a `release` reading, or states no share or portion below one. | |
 | 8. Doubtful releases | A release that references one of the parcel's mortgages is on the list to pull if it states a share or portion below one, isn't given by every lender, or names grantees and leaves out a borrower. Names are matched under the approved aliases. | The reasons that are given, and their order |
-| 9. Search by name | A document is on the list to pull if neither it nor any that it references lists a parcel, and it names a grantor or grantee of a deed that lists this one, or a borrower on a mortgage that does. They may be on either side, under any approved alias. | Leaving out lenders, and searching for someone whom only `--owner` names |
+| 9. Search by name | A document that lists no parcel is on the list to pull if it names a grantor or grantee of a deed that lists this one, or a borrower on a mortgage that does. They may be on either side, under any approved alias. Unless its code is JUDG or LIEN, that's only so if none that it references lists a parcel. | Leaving out lenders, and searching for someone whom only `--owner` names |
 | 10. Readings | If the file is accepted, it ends in a newline, and each entry after the first is kept as a reading. No document has two, except a deed and a release whose dates agree. A document that you read is what its readings say, with the indexed date or parties for a blank, and every other document is as indexed. A deed has a link, a mortgage is found, every mortgage that a release lists is closed, and a void document is neither a link nor a mortgage. | Checking the parcel's line, refusing `ok` or `void` for an unknown number, accepting a sound file, and the code and mark that are shown |
 | 11. Pulls with readings | No reading takes a break or an open mortgage off the list to pull. Anything else that the search of the amended index pulls stays on it, with the same reasons, unless it has a reading of its own. No document loses an indexed reference or parcel, and whoever sold, bought or mortgaged the parcel as it was indexed is still searched for. | That a document which was read leaves the list |
 | 12 to 14. Search period | Trimming changes only the list to pull, and adds nothing to it. Only a document that's dated before the period can leave. Breaks, open mortgages and deeds that may be recorded again stay. So does a release of one of the parcel's mortgages, if it states less than the whole, or its grantees include some of the borrowers but not all. So does a deed or a mortgage that lists no parcel, and a document that's pulled for its unknown type if it names a grantee and has an apparent owner as a grantor. Every other old document leaves, and whatever stays keeps all of its reasons. The number that's given is how many fewer documents the list has. | Trimming only when `--since` is given |

@@ -110,9 +110,12 @@ spec fn is_tied_to_no_parcel(document: Document, index: Index) -> Bool {
 }
 
 // A judgment or a lien that lists no parcel follows its debtor, whatever it references.
+spec fn follows_its_debtor(document: Document) -> Bool {
+  document.parcels.size == 0 and (document.code == "JUDG" or document.code == "LIEN")
+}
+
 spec fn is_searched_by_name(document: Document, index: Index) -> Bool {
-  is_tied_to_no_parcel(document, index)
-    or (document.parcels.size == 0 and (document.code == "JUDG" or document.code == "LIEN"))
+  is_tied_to_no_parcel(document, index) or follows_its_debtor(document)
 }
 
 pub spec fn is_among(name: Str, parties: [Party], aliases: Aliases) -> Bool {
@@ -335,7 +338,7 @@ spec fn have_distinct_numbers(pairings: [Pairing]) -> Bool {
 }
 
 // Each that doesn't list the parcel is pulled, unless it's a release of one of its mortgages. The
-// search by name relies on this, since it skips related documents.
+// search by name relies on this, since it skips most related documents.
 pub spec fn covers_unlisted(
   pulls: [Pull],
   related: [Document],
@@ -436,6 +439,12 @@ fn has_no_known_parcel(document: Document, index: Index) -> Bool {
     )
 }
 
+// Other codes that cite another parcel aren't searched, or a bank's assignments would flood the
+// list.
+fn is_personal_debt(document: Document) -> Bool {
+  document.parcels.is_empty() and document.code is "JUDG" | "LIEN"
+}
+
 spec fn names_any(document: Document, names: Set<Text>, aliases: Aliases) -> Bool {
   any party in document.grantors + document.grantees { names.has(aliases.approved(party.name)) }
 }
@@ -456,7 +465,8 @@ pub spec fn covers_sought(
 ) -> Bool {
   every number, document in index {
     if is_searched_by_name(document, index) and names_any(document, sought, aliases) {
-      (any each in related { each.number == number }) or any pull in pulls { pull.number == number }
+      (not follows_its_debtor(document) and any each in related { each.number == number })
+        or any pull in pulls { pull.number == number }
     }
   }
 }
@@ -472,7 +482,9 @@ pub fn for_names(
 
   known = Set.of(related.map(document => document.number))
   index.filter_map((number, document) => {
-    if not has_no_known_parcel(document, index) or known.has(number) { return none }
+    is_searched =
+      is_personal_debt(document) or (has_no_known_parcel(document, index) and not known.has(number))
+    if not is_searched { return none }
     some(Pull { number, reason: :names_a_party(try first_named(document, sought, aliases)) })
   })
 }
