@@ -1242,3 +1242,36 @@ test "an owner's judgment or lien is pulled, though it cites another parcel's do
       == ["  L1", "    lists no parcel, but names ANN"]
   })
 }
+
+test "a reading that's commented out with no space is refused" with scenarios {
+  input = fixed_index(["D1|1|19700101|WD|P1||OLD||ANN", "M1|1|20050101|MTG|P1||ANN||BANK"])
+  readings: List<Str> = ["parcel | P1", "D1 | ok", "#R9 | release | 20150601 | M1"]
+  with_tool(() => {
+    expect run_with_readings(input, readings, " --owner OLD") == refused([
+      "readings.txt:3: the index neither has nor references #R9; a comment needs a space after #",
+    ])
+  })
+}
+
+test "a number that starts with # may be read if the index has or references it" with scenarios {
+  input = fixed_index([
+    "D1|1|19700101|WD|P1||OLD||ANN",
+    "D2|1|19800101|WD|P1|D1|ANN|1/2|BOB",
+    "#3|1|19800201|WD|P1|D2|ANN|1/2|BOB",
+    "M1|1|20050101|MTG|P1|#7|ANN||BANK",
+  ])
+  readings: List<Str> = [
+    "parcel | P1",
+    "#3 | void",
+    "#7 | mortgage | 19990101 | ANN | BANK",
+    "# R9 | release | 20150601 | M1",
+  ]
+  with_tool(() => {
+    run = run_with_readings(input, readings, " --owner OLD")
+    expect run.exit_code == 0
+    expect section_of(run.stdout, "APPARENT OWNERS") == ["  1/2  ANN", "  1/2  BOB"]
+    expect section_of(run.stdout, "DOCUMENTS TO PULL AND READ")
+      == ["  #7", "    apparently open mortgage", "  M1", "    apparently open mortgage"]
+    expect section_of(run.stdout, "DOCUMENTS ALREADY READ") == ["  #3  void", "  #7  mortgage"]
+  })
+}
