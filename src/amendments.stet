@@ -37,6 +37,13 @@ pub spec fn fit_together(readings: [Reading], index: Index) -> Bool {
   }
 }
 
+// It starts like a comment, and nothing in the index shows that it's a document's number.
+pub spec fn is_struck_out(number: Str, index: Index) -> Bool {
+  number.starts_with("#")
+    and not index.has(number)
+    and every _, document in index { not document.references.has(number) }
+}
+
 spec fn are_parties(parties: [Party], written: [Party], indexed: List<Party>?) -> Bool {
   if written.size > 0 { parties == written } else { indexed is some(found) and parties == found }
 }
@@ -161,6 +168,9 @@ fn objection(reading: Reading, earlier: [Reading], index: Index, missing: Set<Te
 
 fn check(readings: [Reading], index: Index) {
   claim if succeeds { fit_together(readings, index) }
+  claim if succeeds {
+    every reading in readings { not is_struck_out(reading.number, index) }
+  }
 
   missing = missing_numbers(index)
   var taken = Map<Str, List<Reading>>(), bad_lines = List<BadLine>()
@@ -247,6 +257,10 @@ fn check_releases(readings: [Reading], index: Index, parcel: Str) {
 pub fn apply(edit index: Index, readings: [Reading], parcel: Str) {
   proved require is_by_number(index) and every _, document in index { document.is_as_indexed() }
   claim if succeeds { fit_together(readings, old index) }
+  claim if succeeds {
+    every reading in readings { not is_struck_out(reading.number, old index) }
+  }
+
   claim if succeeds { is_amended(index, old index, readings, parcel) }
   claim if succeeds { release_only_mortgages(readings, index, parcel) }
 

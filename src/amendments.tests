@@ -52,6 +52,27 @@ test "a release or a foreclosure may be missing from the index, if it has its da
     == "3: N isn't in the index, so no field can be blank"
 }
 
+test "a reading of any kind that's commented out badly is refused, with a hint" {
+  (mark, shown) = each(("#", "#"), ("##", "##"), (" #", "#"), (" # ", "# "), ("#\u{a0}", "# "))
+  number = each("F", "404", "N")
+  reading = each(
+    "ok",
+    "void",
+    "deed|||",
+    "deed|20020101|BOB|CY",
+    "mortgage|20020101|BOB|CY",
+    "release||M",
+    "release|20020101|M",
+  )
+  expect refusal(["{mark}{number}|{reading}"])
+    == "2: the index neither has nor references {shown}{number}; a comment needs a space after #"
+}
+
+test "a # later in a number, or in a release's list, is nothing special" {
+  expect refusal(["BOOK #7|mortgage|20010101|BOB|CY", "F|release||BOOK #7"]) == "accepted"
+  expect refusal(["F|release||#M"]) == "2: #M isn't a mortgage of this parcel"
+}
+
 test "a reading doesn't count as the index's reference" {
   expect refusal(["404|{each("ok", "void")}"]) == "accepted"
   expect refusal(["F|release||N", "N|ok"]) == "3: the index neither has nor references N"

@@ -274,6 +274,11 @@ pub fn examine_as_read(
       and every reading in readings { takes_effect(reading, found) }
   }
 
+  // None is a line that the examiner meant to comment out.
+  claim if succeeds and result is not none {
+    every reading in readings { not amendments.is_struck_out(reading.number, old index) }
+  }
+
   // The chain and the mortgages are those of the amended index.
   claim if succeeds and result is some(found) {
     has_every_deed(found.chain, index, parcel, aliases)
