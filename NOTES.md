@@ -52,7 +52,8 @@
 - A document with a reading is listed to be pulled only as a break or an open mortgage.
 - A blank date in one of a foreclosure's two readings is the indexed date, so the other can't give a different one. Of two readings that clash, the later line is refused.
 - Faults in the readings are reported in three rounds, each once the last is mended: malformed lines, then readings that don't fit the index or each other, and then what the releases list. A file with no entry is refused at line 1.
-- A reading that's commented out is a comment. `ok` and `void` may be for any number that the index has or references, even another parcel's.
+- A reading that's commented out, by `#` and a space at the very start of its line, is a comment. If it's indented, or the space is missing, it's taken for a number that starts with `#`.
+- `ok` and `void` may be for any number that the index has or references, even another parcel's.
 - A reading's names and numbers may be longer than the index's columns. There's no way to write `|` in them, `;` in a list's item, or `=` in a name. A mortgage that a release lists twice counts once.
 - An old document that stays on the list isn't counted as left off. An old lien or judgment stays if it's pulled as `not a deed, mortgage or release`, names a creditor and is against an apparent owner.
 - Rule 8 goes by a release's grantees, under the approved aliases, and holds even if the release is dated before its mortgage or is for other parcels. `--since` leaves off any other old release, such as one that isn't by the lender, or whose grantees include none of the borrowers.

@@ -118,6 +118,7 @@ The file follows the index's rules for encoding, blank lines, comments, the fina
 
 - DATE is YYYYMMDD, and lists are divided by `;`. A party is `NAME` or `NAME=1/2`, where the fraction is a share or a portion, as in the index. A blank date or list of parties means as indexed.
 - With the last three, the document is only what its readings say, whatever its code. It may be missing from the index, if no field is blank.
+- A reading's own number can start with `#` only if the index has or references it. To comment a reading out, put a space after the `#`.
 - A document has one reading, except that a foreclosure may have a `deed` and a `release` whose dates agree.
 - Any reading takes a document off the list to pull, unless it's a break or an open mortgage. So `ok` on a judgment drops it from the list, and only `mortgage` shows it as a debt.
 - Readings never narrow the search. Indexed references are still followed, and indexed names are still searched for.
@@ -165,7 +166,7 @@ The numbers are those of the rules in NOTES.md. With readings, rows 1 to 3 and 6
 | 7. Partial releases | The release that's shown beside a mortgage has a `release` reading, or states no share or portion below one. | |
 | 8. Doubtful releases | A release that references one of the parcel's mortgages is on the list to pull if it states a share or portion below one, isn't given by every lender, or names grantees and leaves out a borrower. Names are matched under the approved aliases. | The reasons that are given, and their order |
 | 9. Search by name | A document that lists no parcel is on the list to pull if it names a grantor or grantee of a deed that lists this one, or a borrower on a mortgage that does. They may be on either side, under any approved alias. Unless its code is JUDG or LIEN, that's only so if none that it references lists a parcel. | Leaving out lenders, and searching for someone whom only `--owner` names |
-| 10. Readings | If the file is accepted, it ends in a newline, and each entry after the first is kept as a reading. No document has two, except a deed and a release whose dates agree. A document that you read is what its readings say, with the indexed date or parties for a blank, and every other document is as indexed. A deed has a link, a mortgage is found, every mortgage that a release lists is closed, and a void document is neither a link nor a mortgage. | Checking the parcel's line, refusing `ok` or `void` for an unknown number, accepting a sound file, and the code and mark that are shown |
+| 10. Readings | If the file is accepted, it ends in a newline, and each entry after the first is kept as a reading. No document has two, except a deed and a release whose dates agree. None has a number that starts with `#`, unless the index has or references it. A document that you read is what its readings say, with the indexed date or parties for a blank, and every other document is as indexed. A deed has a link, a mortgage is found, every mortgage that a release lists is closed, and a void document is neither a link nor a mortgage. | Checking the parcel's line, refusing `ok` or `void` for an unknown number, accepting a sound file, and the code and mark that are shown |
 | 11. Pulls with readings | No reading takes a break or an open mortgage off the list to pull. Anything else that the search of the amended index pulls stays on it, with the same reasons, unless it has a reading of its own. No document loses an indexed reference or parcel, and whoever sold, bought or mortgaged the parcel as it was indexed is still searched for. | That a document which was read leaves the list |
 | 12 to 14. Search period | Trimming changes only the list to pull, and adds nothing to it. Only a document that's dated before the period can leave. Breaks, open mortgages and deeds that may be recorded again stay. So does a release of one of the parcel's mortgages, if it states less than the whole, or its grantees include some of the borrowers but not all. So does a deed or a mortgage that lists no parcel, and a document that's pulled for its unknown type if it names a grantee and has an apparent owner as a grantor. Every other old document leaves, and whatever stays keeps all of its reasons. The number that's given is how many fewer documents the list has. | Trimming only when `--since` is given |
 

@@ -119,6 +119,10 @@ pub spec fn release_only_mortgages(readings: [Reading], index: Index, parcel: St
 
 // The numbers that the index references, but doesn't have.
 fn missing_numbers(index: Index) -> Set<Text> {
+  claim every number in result {
+    any _, document in index { document.references.has(number) }
+  }
+
   var missing = Set<Text>()
   for _, document in index {
     for number in document.references {
@@ -135,6 +139,10 @@ fn is_foreclosure(one: Reading, other: Reading) -> Bool {
 
 // Why this reading can't be taken for a number that isn't in the index.
 fn objection_if_missing(reading: Reading, referenced: Set<Text>) -> Text? {
+  if reading.number.starts_with("#") and not referenced.has(reading.number) {
+    return "the index neither has nor references {reading.number}; a comment needs a space after #"
+  }
+
   has_no_blank = match reading.finding {
     :ok | :void => {
       if referenced.has(reading.number) { return none }
@@ -178,6 +186,7 @@ fn check(readings: [Reading], index: Index) {
     invariant if bad_lines.is_empty() {
       fit_together(readings[..at], index)
         and every done in readings[..at] { taken.get(done.number) is some(same) and same.has(done) }
+        and every done in readings[..at] { not is_struck_out(done.number, index) }
     }
 
     edit earlier = taken.get_or_insert(reading.number, [])
