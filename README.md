@@ -174,7 +174,7 @@ The proofs of rules 5 and 10 assume that reading one line comes to an end withou
 
 Checked on every run: reducing a fraction leaves no remainder, the first owners' shares fit in the parcel, and a grantor who holds what they convey never runs short while it's divided among the grantees.
 
-On generated histories, a plain model is compared with the printed owners, grantees' shares, number of breaks and open mortgages, and with the breaks, open mortgages, judgments, and releases of a share or of some borrowers on the printed list to pull. So it is with generated readings of those histories, along with the documents already read. Another model checks what a search period leaves on the printed list, its count, and that the rest of the report is unchanged.
+On generated histories, a plain model is compared with the printed owners, grantees' shares, number of breaks and open mortgages, and with the breaks, open mortgages, judgments, and releases of a share or of some borrowers on the printed list to pull. So it is with generated readings of those histories, along with the documents already read. Another model checks what a search period leaves on the printed list, its count, and that the rest of the report is unchanged. On generated papers with any parties and references, tests check exactly which deeds are pulled as repeats, which judgments and liens are found by name, and which old papers stay. Another puts invisible characters wherever a name can be written, and checks that nothing printed changes.
 
 `stet prove --list-claims` lists the claims. Their lemmas are in src/proofs/, and their arithmetic in src/rational.stet.
 
