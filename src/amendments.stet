@@ -276,6 +276,7 @@ pub fn apply(edit index: Index, readings: [Reading], parcel: Str) {
   check(readings, index)
   spec indexed = index
   for at, reading in readings {
+    // Each reading so far has been applied, and nothing else has changed.
     invariant is_amended(index, indexed, readings[..at], parcel)
 
     // So a blank list of parties still means as indexed when its reading is reached.
