@@ -17,9 +17,11 @@ BEGIN {
 [ "$(grep -c '^  1/120000  ' out)" = 120000 ]
 [ "$(grep -c 'apparently open mortgage' out)" = 100000 ]
 
-# They're all old, so a search period leaves off everything but the open mortgages.
+# They're all old, so a search period leaves off everything but the open mortgages, and the 40,000
+# deeds and 40,000 mortgages that list no parcel. The founder has sold out, so no lien stays.
 count_pulls() { sed '1,/^DOCUMENTS TO PULL AND READ$/d' "$1" | grep -c '^  [^ ]'; }
 timeout 120 "$PROGRAM" index P1 --owner FOUNDER --since 20000102 > trimmed
-[ "$(count_pulls trimmed)" = 100000 ]
+[ "$(count_pulls trimmed)" = 180000 ]
 [ "$(grep -c 'apparently open mortgage' trimmed)" = 100000 ]
-sed -n 3p trimmed | grep -q "left off the list to pull: $(($(count_pulls out) - 100000))\.$"
+[ "$(grep -c "but doesn't list the parcel" trimmed)" = 80000 ]
+sed -n 3p trimmed | grep -q "left off the list to pull: $(($(count_pulls out) - 180000))\.$"
