@@ -151,10 +151,6 @@ pub fn trim(edit found: Findings, since: Date, index: Index, aliases: Aliases) {
   spec before = found.pulls
   found.pulls.retain(pull => not left_off.has(pull.number))
   proof others_keep_their_order(before, left_off, since, index)
-  proof sizes_add_up(
-    Set.of(before.map(pull => pull.number)),
-    Set.of(found.pulls.map(pull => pull.number)),
-    left_off,
-  )
+  proof counts_add_up(before, found.pulls, left_off)
   found.period = Period { since, left_off: left_off.size }
 }

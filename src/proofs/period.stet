@@ -9,6 +9,21 @@ proof fn others_keep_their_order(listed: [Pull], left_off: Set<Text>, since: Dat
     == listed.filter(pull => not is_old(pull.number, since, index))
 }
 
+proof fn counts_add_up(listed: [Pull], kept: [Pull], left_off: Set<Text>) {
+  require kept == listed.filter(pull => not left_off.has(pull.number))
+  require every number in left_off {
+    any pull in listed { pull.number == number }
+  }
+
+  claim document_count(listed) == document_count(kept) + left_off.size
+
+  sizes_add_up(
+    Set.of(listed.map(pull => pull.number)),
+    Set.of(kept.map(pull => pull.number)),
+    left_off,
+  )
+}
+
 proof fn sizes_add_up(all: Set<Text>, kept: Set<Text>, left_off: Set<Text>) {
   require every number: Text {
     all.has(number) == (kept.has(number) or left_off.has(number))
