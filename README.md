@@ -27,7 +27,7 @@ The exit code is 1 if the chain has a break, or if the unknown owner is among th
 
 ## The index
 
-It's UTF-8, and columns count characters. The column after each field is blank, and trailing blanks may be left off. In all the files, blank lines and comment lines (`#` and a space) are skipped. The index has to end in a newline, or it's refused as cut short.
+The layout and the type codes are the program's own, and no county's. The file is UTF-8, and columns count characters. The column after each field is blank, and trailing blanks may be left off. In all the files, blank lines and comment lines (`#` and a space) are skipped. The index has to end in a newline, or it's refused as cut short.
 
 | Columns | Field | |
 |-|-|-|
@@ -147,35 +147,89 @@ Anything but a real date as YYYYMMDD is refused with exit code 2, and so is givi
 
 ## What's proved, and what's tested
 
-The proofs hold for every input, on runs that finish. **Every rule below also relies on these jobs, which are only tested:**
+What's proved holds for every input, on runs that finish. What's tested has been tried on examples and on generated inputs. **Every proof below also relies on these jobs, which are only tested:**
 - reading the fields of a line in any of the files, and telling a deed, a mortgage or a release by its type code
-- matching names that aren't ASCII, and putting every alias that you approved into effect
+- matching names that aren't ASCII, ignoring invisible characters, and putting every alias that you approved into effect
 - reading the command line, and handing the right parcel, files and date to the search and to `--since`
-- printing the report, and the exit code
+- printing the report, and choosing the exit code
 
-The numbers are those of the rules in NOTES.md. With readings, rows 1 to 3 and 6 to 9 are about the index as your readings amend it. A document that row 6, 8 or 9 puts on the list to pull can still be taken off by a reading or by `--since`, as the last two rows say.
+If you give readings, then what's said of shares, breaks, mortgages and the list to pull is about the index as your readings amend it.
 
-| Rule | Proved | Only tested |
-|-|-|-|
-| 1. Shares | The first owners are those given, or else the grantors of the first deed whose grantors are clear and whose shares fit in the parcel. Their shares, with any unknown owner's, total exactly one, and so do the present owners'. A grantor who holds what they convey loses exactly that. Each grantee gains exactly their portion of it, which is the share given beside them. Those losses and gains lead from the first owners to the present ones. | That fractions are in lowest terms |
-| 2. Breaks | Every deed that the index lists for the parcel has one link, in order of date. A deed that comes before the first owners, or can't be followed, is a break. It can't be followed exactly when it has no grantor, no grantee, someone twice on a side with a fraction, or portions that don't total one. Any other has the deed's own parties, and is a break exactly when the earlier links left one of its grantors with nothing, or less than they convey. That grantor loses nothing. | Which of those defects is named, and the order within a day |
-| 3. Releases | Every mortgage that the index lists for the parcel is found. It's closed exactly when a release, anywhere in the index, references it, isn't dated before it, lists this parcel or none, and states no share or portion below one. If that document is read as a deed, a mortgage or a release, it closes just the mortgages that its `release` reading lists, and if it's void it closes none. | |
-| 4, 15. Names | An ASCII name changes only in case and spacing. One name stands for another only if a line of the alias file says so. | Ignoring invisible characters |
-| 5. Lines | If an index is accepted, it's empty or ends in a newline, every line that isn't blank or a comment was read, and no comment is a valid first line of a document. Each document has just the parcels, references and parties of the lines that carry its number, and the date and code of a first line among them. | Refusing a repeated line or a gap, and accepting a sound index |
-| 6. Pulls | Every break and every open mortgage is on the list to pull. So is every document, other than a release, that doesn't list the parcel but references one that does. So is every deed in the chain that references an earlier one with which it shares a grantor and a grantee, with a reason that names it. | Pulling anything that this table doesn't name, such as **a lien or a judgment that lists the parcel**, the first deed, or a referenced document that's missing. Also any other reason, the order of the reasons, and pulling no more than is needed |
-| 7. Partial releases | The release that's shown beside a mortgage has a `release` reading, or states no share or portion below one. | |
-| 8. Doubtful releases | A release that references one of the parcel's mortgages is on the list to pull if it states a share or portion below one, isn't given by every lender, or names grantees and leaves out a borrower. Names are matched under the approved aliases. | The reasons that are given, and their order |
-| 9. Search by name | A document that lists no parcel is on the list to pull if it names a grantor or grantee of a deed that lists this one, or a borrower on a mortgage that does. They may be on either side, under any approved alias. Unless its code is JUDG or LIEN, that's only so if none that it references lists a parcel. | Leaving out lenders, and searching for someone whom only `--owner` names |
-| 10. Readings | If the file is accepted, it ends in a newline, and each entry after the first is kept as a reading. No document has two, except a deed and a release whose dates agree. None has a number that starts with `#`, unless the index has or references it. A document that you read is what its readings say, with the indexed date or parties for a blank, and every other document is as indexed. A deed has a link, a mortgage is found, every mortgage that a release lists is closed, and a void document is neither a link nor a mortgage. | Checking the parcel's line, refusing `ok` or `void` for an unknown number, accepting a sound file, and the code and mark that are shown |
-| 11. Pulls with readings | No reading takes a break or an open mortgage off the list to pull. Anything else that the search of the amended index pulls stays on it, with the same reasons, unless it has a reading of its own. No document loses an indexed reference or parcel, and whoever sold, bought or mortgaged the parcel as it was indexed is still searched for. | That a document which was read leaves the list |
-| 12 to 14. Search period | Trimming changes only the list to pull, and adds nothing to it. Only a document that's dated before the period can leave. Breaks, open mortgages and deeds that may be recorded again stay. So does a release of one of the parcel's mortgages, if it states less than the whole, or its grantees include some of the borrowers but not all. So does a deed or a mortgage that lists no parcel, and a document that's pulled for its unknown type if it names a grantee and has an apparent owner as a grantor. Every other old document leaves, and whatever stays keeps all of its reasons. The number that's given is how many fewer documents the list has. | Trimming only when `--since` is given |
+### Shares and breaks
 
-The proofs of rules 5 and 10 assume that reading one line comes to an end without a crash, and rule 11's assumes the same of the search.
+It's proved that:
+- The first owners are those that you gave. Otherwise they're the grantors of the first deed whose grantors are clear and whose shares fit in the parcel.
+- The first owners' shares total exactly one, counting any unknown owner's, and so do the present owners'.
+- Every deed that the index lists for the parcel is in the chain once, in order of date.
+- A grantor who holds what they convey loses exactly that. Each grantee gains exactly their portion of it, which is the share given beside them. Those losses and gains lead from the first owners to the present ones.
+- A deed that comes before the first owners is a break. So is one that can't be followed, which means that it has no grantor, no grantee, someone twice on a side with a fraction, or portions that don't total one.
+- Any other deed is shown with its own parties. It's a break exactly when the earlier deeds left one of its grantors with nothing, or with less than they convey. That grantor loses nothing.
 
-Checked on every run: reducing a fraction leaves no remainder, the first owners' shares fit in the parcel, and a grantor who holds what they convey never runs short while it's divided among the grantees.
+It's only tested that fractions are in lowest terms, that the right defect is named, and that the deeds of one day are in order.
 
-On generated histories, a plain model is compared with the printed owners, grantees' shares, number of breaks and open mortgages, and with the breaks, open mortgages, judgments, and releases of a share or of some borrowers on the printed list to pull. So it is with generated readings of those histories, along with the documents already read. Another model checks what a search period leaves on the printed list, its count, and that the rest of the report is unchanged. On generated papers with any parties and references, tests check exactly which deeds are pulled as repeats, which judgments and liens are found by name, and which old papers stay. Another puts invisible characters wherever a name can be written, and checks that nothing printed changes.
+Three things are checked on every run. Reducing a fraction leaves no remainder, the first owners' shares fit in the parcel, and a grantor who holds what they convey never runs short while it's divided among the grantees.
 
-`stet prove --list-claims` lists the claims. Their lemmas are in src/proofs/, and their arithmetic in src/rational.stet.
+### Mortgages
+
+It's proved that:
+- Every mortgage that the index lists for the parcel is found.
+- It's closed exactly when a release references it, isn't dated before it, lists this parcel or none, and states no share or portion below one. That release may be anywhere in the index.
+- A document that you read as a deed, a mortgage or a release closes just the mortgages that its `release` reading lists. A void document closes none.
+- The release that's shown beside a mortgage has a `release` reading, or states no share or portion below one.
+
+### The list to pull
+
+It's proved that each of these is on the list, unless a reading or `--since` takes it off:
+- every break and every open mortgage
+- a deed in the chain that references an earlier one with which it shares a grantor and a grantee, with a reason that names the earlier one
+- a release that references one of the parcel's mortgages, if it states a share or portion below one, isn't given by every lender, or names grantees and leaves out a borrower
+- any document but a release that doesn't list the parcel, and references one that does
+- a document that lists no parcel, and names on either side someone who sold, bought or mortgaged this one. Unless its code is JUDG or LIEN, that's only so if none that it references lists a parcel
+
+Names are matched under your aliases in all of these.
+
+Pulling anything else is only tested. That includes **a lien or a judgment that lists the parcel**, the first deed, a referenced document that's missing, and a document that names someone whom only `--owner` gives. It's also only tested that the other reasons are right and in order, that lenders aren't searched for by name, and that no more is pulled than is needed.
+
+### The index and the aliases
+
+It's proved that:
+- If an index is accepted, it's empty or ends in a newline, and every line that isn't blank or a comment was read. No comment in it is a valid first line of a document.
+- Each document has just the parcels, references and parties of the lines that carry its number, and the date and code of a first line among them.
+- An ASCII name changes only in case and spacing. One name stands for another only if a line of the alias file says so.
+
+It's only tested that a repeated line or a gap is refused, and that a sound index is accepted.
+
+### Your readings
+
+It's proved that:
+- If the file is accepted, it ends in a newline, and each entry after the first is kept as a reading.
+- No document has two readings, except a deed and a release whose dates agree. No reading's number starts with `#`, unless the index has or references it.
+- A document that you read is what its readings say, with the indexed date or parties for a blank. Every other document is as indexed.
+- A deed is in the chain, a mortgage is found, and every mortgage that a release lists is closed. A void document is neither in the chain nor among the mortgages.
+- No reading takes a break or an open mortgage off the list to pull. Anything else stays on it, with the same reasons, unless it has a reading of its own.
+- No document loses an indexed reference or parcel. Whoever sold, bought or mortgaged the parcel as it was indexed is still searched for.
+
+It's only tested that the parcel's line is checked, that `ok` or `void` for an unknown number is refused, and that a sound file is accepted. So it is that a document which you read leaves the list, and is shown with the right code and mark.
+
+### The search period
+
+It's proved that:
+- `--since` changes none of the findings but the list to pull, and adds nothing to that.
+- A document leaves the list exactly when it's old and isn't one of the kinds that stay, which are under [Search period](#search-period). Whatever stays keeps all of its reasons.
+- The number that's given is how many fewer documents the list has.
+
+It's only tested that nothing is left off without `--since`.
+
+### What the proofs assume, and how the rest is tested
+
+The proofs about the index and the readings file assume that reading one line comes to an end without a crash. The proof that readings take nothing else off the list assumes the same of the search. `stet prove --list-claims` lists the claims. Their lemmas are in src/proofs/, and their arithmetic is in src/rational.stet.
+
+Besides the examples, there are these tests on generated inputs:
+- A plain model is compared with the printed report, with readings and without. It checks the owners, the grantees' shares, the breaks, the open mortgages and the documents already read. On the list to pull, it checks the breaks, open mortgages, judgments, and releases of a share or of some borrowers.
+- Another model checks what a search period leaves on the printed list, its count, and that the rest of the report is unchanged.
+- On documents with any parties and references, tests check exactly which deeds are pulled as repeats, which judgments and liens are found by name, and which old documents stay.
+- One test puts invisible characters wherever a name can be written, and checks that nothing printed changes.
+
+## Speed
 
 The whole index is held in memory. A million lines take about 3 seconds and 650 MB, or about 6 seconds and 1.8 GB if they're all the parcel's own mortgages and releases. With a reading of every one of those, it's about 13 seconds and 2.2 GB. One release that's read as listing 100,000 mortgages adds about 13 seconds, and that grows as the square of their number.

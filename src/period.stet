@@ -19,7 +19,7 @@ spec fn is_unsettled(number: Str, listed: [Pull]) -> Bool {
   }
 }
 
-// Rule 8 in NOTES.md is about these releases.
+// Rule 7 in NOTES.md keeps these releases on the list.
 spec fn releases_in_part(release: Document, index: Index, parcel: Str, aliases: Aliases) -> Bool {
   release.kind == :release and any number in release.references {
     index.get(number) is some(mortgage)
