@@ -1,9 +1,5 @@
 # Notes
 
-## Open questions
-- Should an old document with an unknown code, such as SWD, stay under `--since` if it lists no parcel and is only found by name? It may be the owner's sale, but it looks just like a judgment, so it's left off. So is an old deed or mortgage that references this parcel's documents and lists only another parcel.
-- Should a mark that sets the direction of text, such as U+200E, be ignored in a name in a file? It's invisible, but it has always been refused as a control character, so it still is. In `--owner` it's ignored.
-
 ## Rules that must always hold
 1. The owners' shares are exact fractions, and always total one, whatever I record.
 2. A transfer from someone who doesn't hold that share is reported as a break, and costs no owner anything.

@@ -46,16 +46,13 @@ Invisible characters, such as a zero-width space, a soft hyphen, a joiner or a b
 
 Each line may add a parcel, a reference, a grantor and a grantee, and each of them applies to the whole document. A release that states any share or portion below one closes nothing.
 
-**Some damage can't be seen,** and the report is then made without what was lost:
-- whole lines that are lost from a document's end, or a whole document, since the index has no line counts
-- a line that's joined onto a comment
-- a malformed line that starts with `# `, which is taken for a comment
+## What's pulled
 
-## What the index can't settle
+Each document on the list to pull is printed with its reasons. Two of those need explaining.
 
-**A deed that's recorded again moves its share again,** since the index can't tell a correction from a second sale. A deed in the chain is pulled, as `may be D2 recorded again`, if it references an earlier deed in the chain with which it shares both a grantor and a grantee, under your aliases. If it's a repeat, read one of the two as `void`. **A repeat without such a reference goes unnoticed.**
+**A deed may have been recorded again.** A deed in the chain is pulled, as `may be D2 recorded again`, if it references an earlier deed in the chain with which it shares both a grantor and a grantee, under your aliases. If it's a repeat, read one of the two as `void`.
 
-**A document that lists no parcel is searched by name,** for anyone who owned, sold, bought or mortgaged this one. With the code JUDG or LIEN, that's so whatever it references. **With any other code, it isn't searched by name if it references a document that lists a parcel,** or a bank's assignments would flood the list. So an owner's debt under another code is missed if it cites only another parcel's documents.
+**A document that lists no parcel is searched by name,** for anyone who owned, sold, bought or mortgaged this one. With the code JUDG or LIEN, that's so whatever it references. With any other code, it isn't searched by name if it references a document that lists a parcel, or a bank's assignments would flood the list.
 
 ## Readings
 
@@ -144,6 +141,33 @@ That leaves the first deed, from 1978, and the assignment, from 2008, off the li
 - The rest of the report, and the exit code, still come from the whole index.
 
 Anything but a real date as YYYYMMDD is refused with exit code 2, and so is giving the option twice.
+
+## Limits
+
+The report is a draft, and it can be wrong without a warning in these ways.
+
+**Damage to the index**
+- The index has no line counts, so a lost document goes unnoticed, and so do whole lines that are lost from a document's end.
+- A line that's joined onto a comment is skipped, and so is a malformed line that starts with `# `.
+
+**Names and numbers**
+- A fraction with no `=` in a reading, or a fraction in an index that's padded by bytes, becomes part of the name. So does a note after an alias.
+- Marks that only look alike don't match, as in O’NEIL and O'NEIL. A name that's read in full doesn't match its first 30 columns.
+- A mark that sets the direction of text, such as U+200E, is invisible, but it's refused in the files. In `--owner` it's ignored.
+
+**Deeds and debts**
+- A deed that's recorded again moves its share again, since the index can't tell a correction from a second sale. If it doesn't reference the earlier deed, it isn't pulled for that.
+- An owner's debt under a code other than JUDG or LIEN is missed if it lists no parcel and cites only another parcel's documents.
+- A release may close a mortgage that was recorded later on the same day.
+- A second release of one mortgage isn't shown.
+- The later papers of a mortgage that's missing from the index may go unfound.
+- A lone `release` reading of an indexed deed or mortgage takes that deed or mortgage out of the report. A foreclosure needs its `deed` reading too.
+
+**What `--since` leaves off, though it may matter**
+- A document with a mistyped old date is left off.
+- So is an old whole release whose grantees match no borrower.
+- So is an old document of unknown type that's found only by name, even if it's the owner's sale.
+- So is an old deed or mortgage that lists only other parcels, even if it references this one's documents.
 
 ## What's proved, and what's tested
 
