@@ -1,13 +1,35 @@
 # Deed Index Chain Builder
 
-`deedchain` reads a county's fixed-width deed index and traces the ownership of one parcel. It prints a draft chain of owners with its breaks, the mortgages that appear to be open, and the documents that an examiner needs to pull and read. It only reads the files that you name, and writes none.
+Before a property is sold, a title examiner traces how it passed from hand to hand. `deedchain` makes the first draft of that work. It reads a county's fixed-width index of recorded documents, and prints one parcel's chain of owners, the mortgages that appear to be open, and the documents that you need to pull and read. It only reads the files that you name, and writes none.
 
-Build it with `stet build`, which writes tmp/main, and try the sample:
+The report comes from the index, and not from the documents themselves. Read [Limits](#limits) before you rely on it.
 
+## Running it
+
+In this folder, build the program and run it on the sample:
+
+    stet build
     tmp/main sample/index.txt 14-220-031 --aliases sample/aliases.txt
 
-A misspelled name breaks that chain. Part of the report:
+It prints this report:
 
+    DRAFT TITLE REPORT FOR PARCEL 14-220-031
+    Made from the index alone, for an examiner to verify.
+
+    CHAIN OF OWNERS (1 break)
+      Presumed owners before 1978-00412
+        1  HOLLOWAY EDWIN
+      1978-00412  1978-03-14  WD
+        from HOLLOWAY EDWIN: 1
+        to   BRANDT OTTO: 1
+      1991-02207  1991-08-22  DEED
+        from BRANDT OTTO: 1
+        to   BRANDT CLARA: 1/3
+        to   BRANDT FELIX: 1/3
+        to   BRANDT IDA: 1/3
+      1999-05120  1999-11-02  QCD
+        from BRANDT IDA (indexed as OKAFOR IDA): 1/3
+        to   BRANDT CLARA: 1/3, now holds 2/3
       2019-04410  2019-09-30  WD
         from BRANDT CLARA: 2/3
         BREAK: BRANT FELIX holds no share
@@ -17,10 +39,33 @@ A misspelled name breaks that chain. Part of the report:
       2/3  NGUYEN LINH
       1/3  BRANDT FELIX
 
+    APPARENTLY OPEN MORTGAGES
+      2006-03341  2006-07-17  MTG
+        borrower: BRANDT CLARA
+        lender:   PRAIRIE SAVINGS BANK
+
+    RELEASED MORTGAGES
+      2003-01877  2003-04-09  MTG
+        borrower: BRANDT CLARA
+        lender:   PRAIRIE SAVINGS BANK
+        release:  2012-00066  2012-01-09  REL
+
+    DOCUMENTS TO PULL AND READ
+      1978-00412
+        the chain starts here, and its grantors' title is only presumed
+      2006-03341
+        apparently open mortgage
+      2008-00950
+        not a deed, mortgage or release, so its effect is unknown
+      2019-04410
+        break in the chain
+
+A break is a transfer that the index doesn't support, such as one from someone who doesn't hold that share. Here the index misspells Felix's name, so his third never reaches the buyer. The usual next step is to read the four documents, write down what they say, and run the program again with those [readings](#readings).
+
 - The first argument is the index, or `-` for standard input. The second is the parcel.
-- `--aliases FILE` has one approved alias on each line. Adding `BRANT FELIX = BRANDT FELIX` mends the break above.
+- `--aliases FILE` gives the aliases that you've approved, with `ALIAS = APPROVED NAME` on each line. Adding `BRANT FELIX = BRANDT FELIX` mends the break above.
 - `--owner NAME` or `--owner NAME=1/2`, which can be repeated, says who owned the parcel before the index begins. Without it, the first deed's grantors are presumed to hold what they convey. Any rest belongs to an unknown owner.
-- `--readings FILE` has what you found by reading the documents. See [Readings](#readings).
+- `--readings FILE` gives what you found by reading the documents. See [Readings](#readings).
 - `--since YYYYMMDD` is the first day of your search period, and trims older paperwork from the list to pull. See [Search period](#search-period).
 
 The exit code is 1 if the chain has a break, or if the unknown owner is among the apparent owners, even for a share that `--owner` left. It's 0 for any other report, 2 for bad input or a parcel that isn't in the index, and 3 if the report couldn't be written. A closed pipe, as after `| head`, gives 141. Open mortgages don't affect the code.
@@ -42,7 +87,7 @@ The layout and the type codes are the program's own, and no county's. The file i
 | 105-134 | grantee | A buyer or a lender |
 | 136-144 | portion | How much **of what's conveyed** this grantee gets. Blanks divide the rest equally |
 
-Invisible characters, such as a zero-width space, a soft hyphen, a joiner or a byte order mark, are ignored in every name: in the index, the aliases, the readings and `--owner`. A name with nothing else is blank. Each still takes a column here. They're refused in a number, a parcel or a reference, and control characters are refused in any of the files.
+Invisible characters, such as a zero-width space, a soft hyphen, a joiner or a byte order mark, are ignored in every name: in the index, the aliases, the readings and `--owner`. A name with nothing else is blank. Each still takes a column here. They're refused in a number, a parcel or a reference. Control characters are refused in any of the files.
 
 Each line may add a parcel, a reference, a grantor and a grantee, and each of them applies to the whole document. A release that states any share or portion below one closes nothing.
 
