@@ -1,6 +1,8 @@
 // These tests run the real main on a simulated machine.
 import server/scenarios { CommandResult, run_command, start_command, write_file }
-import ./fixtures { fixed_index, section_of }
+import ./fixtures {
+  after_joint_purchase, fixed_index, joint_mortgage, later_pulls, mortgages_under, section_of,
+}
 
 fn sample() -> Text {
   fixed_index([
@@ -19,6 +21,16 @@ fn with_tool(scene: fn()) {
     write_file("aliases", "Jones Mary = Smith Mary\n")
     scene()
   })
+}
+
+// Runs the tool for P1, with a file of readings that has these lines.
+fn run_with_readings(index: Str, lines: [Str], options: Str = "") -> CommandResult {
+  write_file("readings.txt", lines.map(line => "{line}\n").join(""))
+  run_command("- P1 --readings readings.txt{options}", input: index)
+}
+
+fn refused(messages: [Str]) -> CommandResult {
+  CommandResult { exit_code: 2, stderr: messages.map(each => "deedchain: {each}\n").join("") }
 }
 
 test "a sound chain is printed, with exit code 0" with scenarios {
@@ -83,10 +95,6 @@ test "a later sound deed doesn't clear a break's exit code" with scenarios {
     run = run_command("- P1", input: sample() + fixed_index(["D3|1|20000101|WD|P1||BOB||CY"]))
     expect run.exit_code == 1 and run.stdout.contains("(1 break)")
   })
-}
-
-fn refused(messages: [Str]) -> CommandResult {
-  CommandResult { exit_code: 2, stderr: messages.map(each => "deedchain: {each}\n").join("") }
 }
 
 test "bad input gives no report, and exit code 2" with scenarios {
@@ -162,32 +170,6 @@ test "a reader that goes away ends the tool with 141" with scenarios {
     process.close_output()
     expect process.wait_for_exit(1m) == 141
   })
-}
-
-// ANN and BOB buy P1, and `rows` follow.
-fn after_joint_purchase(rows: [Str]) -> Text {
-  fixed_index(["D1|1|20000101|WD|P1||OLD||ANN|1/2", "D1|2|||||||BOB|1/2"]) + fixed_index(rows)
-}
-
-// A mortgage of P1 by both of them.
-fn joint_mortgage(number: Str, lender: Str = "BANK") -> Text {
-  fixed_index(["{number}|1|20010101|MTG|P1||ANN||{lender}", "{number}|2|||||BOB"])
-}
-
-// The list to pull, after the first deed.
-fn later_pulls(report: Str) -> List<Str> {
-  from report
-
-  lines = section_of(report, "DOCUMENTS TO PULL AND READ")
-  expect lines[..2]
-    == ["  D1", "    the chain starts here, and its grantors' title is only presumed"]
-  copy lines[2..]
-}
-
-// The numbers of the mortgages in one section, each followed by its release's.
-fn mortgages_under(report: Str, title: Str) -> Text {
-  lines = section_of(report, title).filter(line => line.ends_with("MTG") or line.ends_with("REL"))
-  lines.map(line => line.trim().trim_prefix("release:  ").cut(' ').0).join(" ")
 }
 
 test "releases of a share close nothing, even together, and are pulled" with scenarios {
@@ -341,12 +323,6 @@ test "a release's third reference is examined like the others" with scenarios {
     expect later_pulls(run.stdout)
       == ["  R1", "    release of M3, but its grantors don't match the lenders"]
   })
-}
-
-// Runs the tool for P1, with a file of readings that has these lines.
-fn run_with_readings(index: Str, lines: [Str], options: Str = "") -> CommandResult {
-  write_file("readings.txt", lines.map(line => "{line}\n").join(""))
-  run_command("- P1 --readings readings.txt{options}", input: index)
 }
 
 test "a document that's been read leaves the list, unless it's a break or an open mortgage"

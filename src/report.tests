@@ -2,7 +2,7 @@
 import big { Nat }
 import sim
 import time { Date }
-import ./fixtures { fixed_index, section_of }
+import ./fixtures { fixed_index, printed_pulls, pulled_for, report_on, section_of }
 import ./index { read_index }
 import ./names { read_aliases }
 import ./period
@@ -102,21 +102,6 @@ fn Model.record_deed(edit self, grantors: [(Name, Sixths?)], grantee: Name, part
   } else {
     for name in [grantee, partner] { @receipts.push((name.person, half)) }
   }
-}
-
-// Each reason that the report gives to pull a document, after that document's number.
-fn printed_pulls(report: Str) -> List<(Text, Text)> {
-  var pulls = List<(Text, Text)>(), number = ""
-  for line in section_of(report, "DOCUMENTS TO PULL AND READ") {
-    if line.starts_with("    ") { pulls.push((number, line.trim())) } else { number = line.trim() }
-  }
-
-  pulls
-}
-
-// The numbers of the documents that the report says to pull for this reason.
-fn pulled_for(report: Str, reason: Str) -> List<Text> {
-  printed_pulls(report).filter(each => each.1 == reason).map(each => each.0)
 }
 
 fn Model.is_share(self, printed: Str, units: Nat) -> Bool {
@@ -535,11 +520,6 @@ test "with readings, the report agrees with a plain model" (
       expect reason is "break in the chain" | "apparently open mortgage"
     }
   }
-}
-
-fn report_on(rows: [Str], aliases: Str = "") -> Text {
-  index = read_index(fixed_index(rows))
-  render(search.examine(index, "P1", read_aliases(aliases)) else panic("a row lists P1"))
 }
 
 test "every reason to pull a document is printed under it" {
