@@ -1,4 +1,4 @@
-import ./fixtures { fixed_index }
+import ./fixtures { faults_of, fixed_index }
 import ./index { read_index }
 import ./readings { read_readings }
 
@@ -13,11 +13,8 @@ const rows: List<Str> = [
 // The lines are numbered from 2, since the parcel's comes first.
 fn refusal(lines: [Str]) -> Text {
   var index = read_index(fixed_index(rows))
-  apply(edit index, read_readings("parcel | P1\n{lines.join("\n")}\n", "P1"), "P1") catch damaged {
-    return damaged.lines.map(line => "{line.number}: {line.message}").join("\n")
-  }
-
-  "accepted"
+  file = "parcel | P1\n{lines.join("\n")}\n"
+  faults_of(() => apply(edit index, read_readings(file, "P1"), "P1"))
 }
 
 fn any_reading() -> Str { each("ok", "void", "deed|||", "mortgage|||", "release||M") }

@@ -1,5 +1,6 @@
 // Builds indexes and reads reports, for tests.
 import ./index { read_index }
+import ./input { Damaged }
 import ./names { read_aliases }
 import ./report { render }
 import ./search
@@ -25,6 +26,15 @@ pub fn after_joint_purchase(rows: [Str]) -> Text {
 // A mortgage of P1 by both of them.
 pub fn joint_mortgage(number: Str, lender: Str = "BANK") -> Text {
   fixed_index(["{number}|1|20010101|MTG|P1||ANN||{lender}", "{number}|2|||||BOB"])
+}
+
+// What's wrong with the file that `read` is given, with a line for each fault, or else "accepted".
+pub fn faults_of(read: fn() fails Damaged) -> Text {
+  read() catch damaged {
+    return damaged.lines.map(line => "{line.number}: {line.message}").join("\n")
+  }
+
+  "accepted"
 }
 
 pub fn report_on(rows: [Str], aliases: Str = "") -> Text {

@@ -1,11 +1,7 @@
-import ./fixtures { fixed_index }
+import ./fixtures { faults_of, fixed_index }
 
 fn refusal(rows: [Str]) -> Text {
-  _ = read_index(fixed_index(rows)) catch damaged {
-    return damaged.lines.map(line => "{line.number}: {line.message}").join("\n")
-  }
-
-  "accepted"
+  faults_of(() => { _ = read_index(fixed_index(rows)) })
 }
 
 fn last_fault(file: [u8]) -> BadLine? {

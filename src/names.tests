@@ -1,9 +1,7 @@
-fn refusal(file: Str) -> Text {
-  _ = read_aliases(file) catch damaged {
-    return damaged.lines.map(line => "{line.number}: {line.message}").join("\n")
-  }
+import ./fixtures { faults_of }
 
-  "accepted"
+fn refusal(file: Str) -> Text {
+  faults_of(() => { _ = read_aliases(file) })
 }
 
 expect normalize_name("  Smith   mary ") == "SMITH MARY"

@@ -1,11 +1,8 @@
+import ./fixtures { faults_of }
 import ./fraction { Fraction }
 
 fn refusal(file: [u8]) -> Text {
-  _ = read_readings(file, "P1") catch damaged {
-    return damaged.lines.map(line => "{line.number}: {line.message}").join("\n")
-  }
-
-  "accepted"
+  faults_of(() => { _ = read_readings(file, "P1") })
 }
 
 test "case, spacing, blank lines and comments are ignored" {
