@@ -3,15 +3,16 @@
 # every kind. It takes seconds, unless some step compares each document with each of the others.
 set -eu
 
-awk 'function row(document, code, parcel, reference, grantee) {
-  printf "%-12s   1 20000101 %-4s %-18s %-12s %-30s %-9s %s\n",
-    document, code, parcel, reference, "FOUNDER", (code == "DEED" ? "1/120000" : ""), grantee
-}
-BEGIN {
+row=$(cat "$(dirname "$0")/row.awk")
+
+awk "$row"'BEGIN {
   split("DEED MTG REL LIEN", codes)
+  shares["DEED"] = "1/120000"
   for (n = 0; n < 320000; n++) {
-    row("A" n, codes[n % 4 + 1], "P1", "", "FIRST " n)
-    row("B" n, codes[int(n / 4) % 4 + 1], (n % 32 < 16 ? "P1" : ""), "A" n, "SECOND " n)
+    a = codes[n % 4 + 1]
+    b = codes[int(n / 4) % 4 + 1]
+    row("A" n, 1, a, "P1", "", "FOUNDER", "FIRST " n, shares[a])
+    row("B" n, 1, b, (n % 32 < 16 ? "P1" : ""), "A" n, "FOUNDER", "SECOND " n, shares[b])
   }
 }' | tee index | timeout 120 "$PROGRAM" - P1 --owner FOUNDER > out
 [ "$(grep -c '^  1/120000  ' out)" = 120000 ]

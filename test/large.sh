@@ -2,10 +2,7 @@
 # Runs the built program, $PROGRAM, on a county-sized index and on the largest possible deed.
 set -eu
 
-row='function row(document, sequence, code, parcel, reference, grantor, grantee) {
-  printf "%-12s %3d %-8s %-4s %-18s %-12s %-40s %s\n",
-    document, sequence, (sequence == 1 ? "20000101" : ""), code, parcel, reference, grantor, grantee
-}'
+row=$(cat "$(dirname "$0")/row.awk")
 
 # A million lines. Each of 100 parcels is sold 3,334 times, and only its last mortgage stays open.
 awk "$row"'BEGIN {

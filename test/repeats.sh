@@ -3,12 +3,10 @@
 # each with a judgment against its buyer. It takes seconds, unless each one rereads the large deed.
 set -eu
 
+row=$(cat "$(dirname "$0")/row.awk")
+
 # A judgment's line ends with its debtor, so the bytes of the zero-width space shift no column.
-awk 'function row(document, sequence, code, parcel, reference, grantor, grantee) {
-  printf "%-12s %3d %-8s %-4s %-18s %-12s %-40s %s\n",
-    document, sequence, (sequence == 1 ? "20000101" : ""), code, parcel, reference, grantor, grantee
-}
-BEGIN {
+awk "$row"'BEGIN {
   row("M", 1, "MTG", "P2", "", "STRANGER", "BANK")
   for (n = 1; n <= 999; n++) row("A", n, (n == 1 ? "DEED" : ""), "P1", "", "HEIR " n, "BUYER " n)
   for (n = 0; n < 200000; n++) {
