@@ -1,0 +1,524 @@
+// Compares the printed report for a generated history with a plain model's answer.
+import big { Nat }
+import time { Date }
+import ./fixtures { fixed_index, printed_pulls, pulled_for, report_on, section_of }
+import ./index { read_index }
+import ./names { read_aliases }
+import ./period
+import ./readings { read_readings }
+import ./report { render }
+import ./search
+
+// ANNIE is an approved alias of ANN. ANNE is someone else.
+table Name | person: Size {
+  ann      | 0
+  annie    | 0
+  anne     | 1
+  bob      | 2
+}
+
+const people: List<Str> = ["ANN", "ANNE", "BOB"]
+
+table Parcel | cell: Str {
+  this       | "P1"
+  other      | "P2"
+  blank      | ""
+}
+
+type Sixths = u64 where 1 <= it <= 6
+
+type Event =
+  | deed(Parcel, grantor: Name, share: Sixths?, cosigner: Name?, grantee: Name, partner: Name?)
+  | mortgage(Parcel, borrower: Name, coborrower: Name?)
+  | release(Release)
+  | judgment(debtor: Name)
+
+data Release {
+  parcel: Parcel,
+  target: u8,
+  second_target: u8?,
+  share: Sixths?,
+  grantees: List<(Name, Sixths?)>,
+} where grantees.size <= 3
+
+fn Release.targets(self, event_count: Int) -> List<Int> {
+  [@target, @second_target else @target].map(each => Int(each) % event_count)
+}
+
+fn Release.is_whole(self) -> Bool {
+  (@share else 6) == 6 and @grantees.all(((_, portion)) => (portion else 6) == 6)
+}
+
+fn Release.leaves_out(self, borrower: Name) -> Bool {
+  not @grantees.is_empty() and @grantees.all(((name, _)) => name.person != borrower.person)
+}
+
+// Who sold, bought or mortgaged P1 in this event.
+fn Event.dealers(self) -> List<Name> {
+  match self {
+    :deed(:this, grantor, _, cosigner, grantee, partner) => [
+      grantor,
+      cosigner else grantor,
+      grantee,
+      partner else grantee,
+    ]
+    :mortgage(:this, borrower, coborrower) => [borrower, coborrower else borrower]
+    else => []
+  }
+}
+
+fn fraction_cell(stated: Sixths?) -> Text { stated.map(sixths => "{sixths}/6") else "" }
+
+fn sixth(number: Nat) -> Nat {
+  division = number.div_rem(Nat.from_u64(6)) else panic("six isn't zero")
+  expect division.remainder.is_zero()
+  division.quotient
+}
+
+// The parcel starts out cut so finely that every division comes out even.
+type Model {
+  whole: Nat,
+  held: List<Nat>,
+  breaks: Int = 0,
+  receipts: List<(Size, Nat)>,  // Each grantee of each deed, and what they got.
+}
+
+fn Model.record_deed(edit self, grantors: [(Name, Sixths?)], grantee: Name, partner: Name) {
+  var conveyed = Nat.zero()
+  for (grantor, share) in grantors {
+    held = @held[grantor.person]
+    amount = if share is some(sixths) { sixth(@whole).mul(Nat.from_u64(sixths)) } else { held }
+    if not held.is_zero() and held.checked_sub(amount) is some(kept) {
+      @held[grantor.person] = kept
+      conveyed = conveyed.add(amount)
+    } else {
+      @breaks += 1
+    }
+  }
+
+  half = sixth(conveyed).mul(Nat.from_u64(3))
+  for name in [grantee, partner] { @held[name.person] = @held[name.person].add(half) }
+  if grantee.person == partner.person {
+    @receipts.push((grantee.person, conveyed))
+  } else {
+    for name in [grantee, partner] { @receipts.push((name.person, half)) }
+  }
+}
+
+fn Model.is_share(self, printed: Str, units: Nat) -> Bool {
+  (top, bottom) = (if printed == "nothing" { "0" } else { printed }).cut('/')
+  numerator = Nat.parse_decimal(top) else return false
+  denominator = Nat.parse_decimal(bottom else "1") else return false
+  @whole.mul(numerator) == units.mul(denominator)
+}
+
+// Who signs a deed. Someone who is listed twice with a share would make it ambiguous.
+fn signers(grantor: Name, share: Sixths?, cosigner: Name?) -> List<(Name, Sixths?)> {
+  var grantors: List<(Name, Sixths?)> = [(grantor, share)]
+  if cosigner is some(second) and second.person != grantor.person { grantors.push((second, none)) }
+  grantors
+}
+
+fn Event.number(self, at: Int) -> Text {
+  if self is :judgment(_) { "J{at}" } else { "{at}" }
+}
+
+fn Event.rows(self, at: Int, event_count: Int) -> List<Text> {
+  var rows = List<Text>()
+  match self {
+    :deed(parcel, grantor, share, cosigner, grantee, partner) => {
+      stated = fraction_cell(share)
+      rows.push("{at}|1|20000101|DEED|{parcel.cell}||{grantor.name}|{stated}|{grantee.name}")
+      rows.push("{at}|2|||||||{partner?.name else ""}")
+      if signers(grantor, share, cosigner).get(1) is some((second, _)) {
+        rows.push("{at}|3|||||{second.name}")
+      }
+    }
+    :mortgage(parcel, borrower, coborrower) => {
+      rows.push("{at}|1|20000101|MTG|{parcel.cell}||{borrower.name}||BANK")
+      rows.push("{at}|2|||||{coborrower?.name else ""}")
+    }
+    :release(release) => {
+      rows.push("{at}|1|20000101|REL|{release.parcel.cell}||BANK|{fraction_cell(release.share)}")
+      references = release.targets(event_count).map(target => "|||{target}")
+      grantees =
+        release.grantees.map(((name, portion)) => "||||||{name.name}|{fraction_cell(portion)}")
+      for line, cells in references + grantees { rows.push("{at}|{line + 2}|{cells}") }
+    }
+    :judgment(debtor) => rows.push("J{at}|1|20000101|JUDG|||{debtor.name}||BANK")
+  }
+
+  rows
+}
+
+const root_row = "ROOT|1|19000101|DEED|P1||BOB||ANN"
+
+// What the readings add to a history. Documents are known by their positions in it.
+data Notes {
+  already_read: Set<Int> = Set(),
+  codes: Map<Int, Text> = Map(),  // For those that are shown as read.
+  released: Set<Int> = Set(),
+  indexed_dealers: List<Name> = [],
+}
+
+// `events` are what really happened, whether the index or a reading says so.
+fn compare_with_model(report: Str, events: [Event], notes: Notes = Notes {}) {
+  whole = Nat.from_u64(6).pow(events.size + 2)
+  var model = Model { whole, held: [whole, Nat.zero(), Nat.zero()], receipts: [(0, whole)] }
+  var open = List<Text>(), open_headings = List<Text>(), broken = List<Text>()
+  var doubts = List<(Text, Text)>(), judgments = List<(Text, Text)>()
+  dealers = events.flat_map(event => event.dealers()) + [Name.ann, :bob] + notes.indexed_dealers
+  for at, event in events {
+    match event {
+      :deed(parcel, grantor, share, cosigner, grantee, partner) => {
+        grantors = signers(grantor, share, cosigner)
+        earlier_breaks = model.breaks
+        if parcel == :this { model.record_deed(grantors, grantee, partner else grantee) }
+        if model.breaks > earlier_breaks { broken.push("{at}") }
+      }
+      :mortgage(parcel, borrower, coborrower) => {
+        if parcel != :this { continue }
+
+        var is_released = notes.released.has(at)
+        for position, other in events {
+          :release(release) = other else continue
+          if release.parcel == :other or not release.targets(events.size).has(at) { continue }
+          if release.is_whole() { is_released = true }
+          if notes.already_read.has(position) { continue }
+          if not release.is_whole() {
+            doubts.push(("{position}", "release of {at}, but it may be only of a share"))
+          } else if release.leaves_out(borrower) or release.leaves_out(coborrower else borrower) {
+            doubts.push(("{position}", "release of {at}, but it doesn't name every borrower"))
+          }
+        }
+
+        if is_released { continue }
+        open.push("{at}")
+        code = notes.codes.get(at).map(indexed => "{indexed} (as read)") else "MTG"
+        open_headings.push("  {at}  2000-01-01  {code}")
+      }
+      :release(_) => {}
+      :judgment(debtor) => {
+        if dealers.any(name => name.person == debtor.person) and not notes.already_read.has(at) {
+          judgments.push(("J{at}", "lists no parcel, but names {people[debtor.person]}"))
+        }
+      }
+    }
+  }
+
+  expect report.count("BREAK: ") == model.breaks
+  expect report.contains("CHAIN OF OWNERS ({broken.size.with_commas()} break")
+  printed_open = section_of(report, "APPARENTLY OPEN MORTGAGES").filter(line => line.contains("-"))
+  expect printed_open.join("\n") == open_headings.join("\n")
+  expect pulled_for(report, "break in the chain") == broken
+  expect pulled_for(report, "apparently open mortgage") == open
+  expect printed_pulls(report).filter(each => each.1.contains(", but it ")).sorted()
+    == doubts.sorted()
+  expect printed_pulls(report).filter(each => each.0.starts_with("J")) == judgments
+
+  receipts = report.lines().filter_map(line => line.strip_prefix("    to   "))
+  expect receipts.size == model.receipts.size
+  for at, (person, units) in model.receipts {
+    (name, shares) = receipts[at].cut_text(": ")
+    expect name.cut(' ').0 == people[person] and model.is_share((shares else "").cut(',').0, units)
+  }
+
+  owners = section_of(report, "APPARENT OWNERS")
+  expect owners.size == model.held.count(held => not held.is_zero())
+  for line in owners {
+    [share, name] = line.words().list() else panic("an owner's line has a share and a name")
+    expect model.is_share(
+      share,
+      model.held[people.find(name) else panic("a stranger owns a share")],
+    )
+  }
+}
+
+test "the report agrees with a plain model" (events: List<Event>, is_reversed: Bool) {
+  var rows: List<Text> = [root_row]
+  for at, event in events { rows.append(event.rows(at, events.size)) }
+  if is_reversed { rows.reverse() }
+  compare_with_model(report_on(rows.map(row => row[..]), "ANNIE = ANN"), events)
+}
+
+// It's of a share of one of P1's mortgages, or of one of its borrowers without the other.
+fn Release.is_partial(self, events: [Event]) -> Bool {
+  @targets(events.size).any(target => {
+    :mortgage(:this, borrower, coborrower) = events[target] else return false
+    not @is_whole() or @leaves_out(borrower) != @leaves_out(coborrower else borrower)
+  })
+}
+
+// The search period starts on 2000-01-01.
+table Day | cell: Str {
+  eve     | "19991231"
+  first   | "20000101"
+  second  | "20000102"
+}
+
+// The report without the search period, and with it.
+fn whole_and_trimmed(rows: [Text], readings: Str) -> (Text, Text) {
+  aliases = read_aliases("ANNIE = ANN")
+  var index = read_index(fixed_index(rows.map(row => row[..])))
+  var found = search.examine_as_read(edit index, read_readings(readings, "P1"), "P1", aliases)
+    else panic("a row lists P1")
+  whole = render(found)
+  period.trim(edit found, Date.of(2000, 1, 1) else panic("it's a real date"), index, aliases)
+  (whole, render(found))
+}
+
+test "a search period trims the list to pull as a plain model does" (
+  history: List<(Event, Day, Bool)>,
+) {
+  events = history.map(each => each.0)
+  var rows: List<Text> = [root_row], lines = "parcel|P1\n"
+  var trimmable: List<Text> = ["ROOT"]
+  for at, (event, day, is_read) in history {
+    rows.append(event.rows(at, events.size).map(row => row.replace("20000101", day.cell)))
+    if is_read { lines.add("{event.number(at)}|ok\n") }
+    stays = match event {
+      :deed(parcel, _, _, _, _, _) | :mortgage(parcel, _, _) => parcel == :blank
+      :release(release) => release.is_partial(events)
+      :judgment(_) => false
+    }
+
+    if day is :eve and not stays { trimmable.push(event.number(at)) }
+  }
+
+  (whole, report) = whole_and_trimmed(rows, lines)
+  unsettled =
+    pulled_for(whole, "break in the chain") + pulled_for(whole, "apparently open mortgage")
+  kept = printed_pulls(whole).filter(each => unsettled.has(each.0) or not trimmable.has(each.0))
+  expect printed_pulls(report) == kept
+
+  left_off =
+    Set.of(printed_pulls(whole).map(each => each.0)).size - Set.of(kept.map(each => each.0)).size
+  third_line =
+    "Search period from 2000-01-01. Older documents left off the list to pull: {left_off}."
+  expect without_pulls(report)
+    == without_pulls(whole).replace("readings.\n", "readings.\n{third_line}\n")
+}
+
+fn without_pulls(report: Str) -> Text {
+  report.split_text("\n\n").filter(part => not part.starts_with("DOCUMENTS TO PULL")).join("\n\n")
+}
+
+type PaperCode = wd | mtg | swd | judg | lien
+type PaperReading = ok | void
+type Names = List<Name> where it.size <= 2
+
+// Anything but a release, with any parties and references. Its number is its position.
+data Paper {
+  code: PaperCode,
+  parcel: Parcel,
+  day: Day,
+  references: List<u8>,
+  grantors: Names,
+  grantees: Names,
+  reading: PaperReading?,
+} where references.size <= 3
+
+fn Paper.targets(self, paper_count: Int) -> List<Int> {
+  Set.of(@references.map(each => Int(each) % paper_count)).keys()
+}
+
+// The reports on these papers, without a search period and with one.
+fn reports_on(papers: [Paper]) -> (Text, Text) {
+  var rows: List<Text> = [root_row], lines = "parcel|P1\n"
+  for at, paper in papers {
+    rows.push("{at}|1|{paper.day.cell}|{paper.code.name}|{paper.parcel.cell}")
+    entries = paper.targets(papers.size).map(target => "|||{target}")
+      + paper.grantors.map(name => "||||{name.name}")
+      + paper.grantees.map(name => "||||||{name.name}")
+    for line, cells in entries { rows.push("{at}|{line + 2}|{cells}") }
+    if paper.reading is some(reading) { lines.add("{at}|{reading.name}\n") }
+  }
+
+  whole_and_trimmed(rows, lines)
+}
+
+fn reasons_for(report: Str, number: Int) -> List<Text> {
+  printed_pulls(report).filter(each => each.0 == "{number}").map(each => each.1)
+}
+
+test "a search period keeps just the old papers that may change the owners or their debts" (
+  papers: List<Paper>,
+) {
+  (whole, trimmed) = reports_on(papers)
+  owners = section_of(whole, "APPARENT OWNERS").map(line => line.cut_last(' ').1 else "")
+  for at, paper in papers {
+    reasons = reasons_for(whole, at)
+    stays = paper.day != :eve
+      or reasons.any(reason => reason is "break in the chain" | "apparently open mortgage")
+      or reasons.any(reason => reason.ends_with("recorded again"))
+      or (paper.code is :wd | :mtg and paper.parcel == :blank)
+      or (reasons.any(reason => reason.starts_with("not a deed, mortgage or release"))
+        and not paper.grantees.is_empty()
+        and paper.grantors.any(name => owners.has(people[name.person])))
+    expect reasons_for(trimmed, at) == if stays { reasons } else { [] }
+  }
+}
+
+fn overlap(one: [Name], other: [Name]) -> Bool {
+  one.any(name => other.any(each => each.person == name.person))
+}
+
+fn Paper.is_in_chain(self) -> Bool { @code == :wd and @parcel == :this and @reading != :void }
+
+test "a deed is pulled last of all for each earlier one that it may repeat" (
+  drawn: List<(Paper, Bool)>,
+) {
+  // About half are made deeds of the parcel, so that repeats are common.
+  papers = drawn.map(((paper, is_deed)) => {
+    if is_deed { Paper { ..paper, code: :wd, parcel: :this } } else { paper }
+  })
+
+  (whole, trimmed) = reports_on(papers)
+  for at, paper in papers {
+    repeated = paper.targets(papers.size).filter(target => {
+      earlier = papers[target]
+      paper.is_in_chain()
+        and paper.reading is none
+        and earlier.is_in_chain()
+        and (Int(earlier.day), target) < (Int(paper.day), at)
+        and overlap(paper.grantors, earlier.grantors)
+        and overlap(paper.grantees, earlier.grantees)
+    })
+
+    reasons = reasons_for(whole, at)
+    expect reasons
+      == reasons.filter(reason => not reason.ends_with("recorded again"))
+        + repeated.map(target => "may be {target} recorded again")
+    if not repeated.is_empty() { expect reasons_for(trimmed, at) == reasons }
+  }
+}
+
+test "a judgment or a lien with no parcel is searched by name, whatever it references" (
+  papers: List<Paper>,
+) {
+  (whole, _) = reports_on(papers)
+  var dealers: List<Name> = [:ann, :bob]
+  for paper in papers.filter(each => each.parcel == :this) {
+    if paper.code is :wd | :mtg { dealers.append(paper.grantors) }
+    if paper.code is :wd { dealers.append(paper.grantees) }
+  }
+
+  for at, paper in papers {
+    named =
+      reasons_for(whole, at).filter_map(each => each.strip_prefix("lists no parcel, but names "))
+    if paper.parcel != :blank or paper.reading is not none {
+      expect named.is_empty()
+    } else if paper.code is :judg | :lien {
+      sought = (paper.grantors + paper.grantees).filter(name => overlap([name], dealers))
+      expect named == sought.first_items(1).map(name => people[name.person])
+    } else if paper.targets(papers.size).any(target => papers[target].parcel != :blank) {
+      expect named.is_empty()
+    }
+  }
+}
+
+type Code = deed | mtg | rel | judg
+
+// An entry that says something other than what the document does.
+data Misindexed { code: Code, parcel: Parcel, party: Name, reference: u8, share: Sixths? }
+
+// A document that's `corrected` is read in full, and may be missing from the index. If it's a deed,
+// it may also be a foreclosure.
+type Treatment = unread | ok | void | corrected(Misindexed?, is_foreclosure: Bool)
+
+// What stands in a history for a document that isn't a deed, a mortgage or an indexed release.
+const no_effect: Event = :mortgage(:other, :ann, none)
+
+fn Event.after(self, treatment: Treatment) -> Event {
+  match (treatment, self) {
+    (:unread | :ok, _) => self
+    (:corrected(_, _), :deed(_, grantor, share, cosigner, grantee, partner)) =>
+      :deed(:this, grantor, share, cosigner, grantee, partner)
+    (:corrected(_, _), :mortgage(_, borrower, coborrower)) => :mortgage(:this, borrower, coborrower)
+    (:corrected(_, _), :judgment(debtor)) => :mortgage(:this, debtor, none)
+    (:corrected(_, _), :release(_)) | (:void, _) => no_effect
+  }
+}
+
+fn written(parties: [(Name, Sixths?)]) -> Text {
+  parties.map(((name, share)) => name.name + (share.map(sixths => "={sixths}/6") else "")).join(";")
+}
+
+// The fields that follow the number, in a deed's or a mortgage's reading.
+fn Event.reading(self) -> Text? {
+  match self {
+    :deed(:this, grantor, share, cosigner, grantee, partner) => {
+      grantors = written(signers(grantor, share, cosigner))
+      "deed|20000101|{grantors}|{grantee.name};{(partner else grantee).name}"
+    }
+    :mortgage(:this, borrower, coborrower) =>
+      "mortgage|20000101|{borrower.name};{(coborrower else borrower).name}|BANK"
+    else => none
+  }
+}
+
+test "with readings, the report agrees with a plain model" (
+  history: List<(Event, Treatment)>,
+  is_reversed: Bool,
+) {
+  events = history.map(((event, treatment)) => event.after(treatment))
+  mortgages =
+    List.filled_by(events.size, at => at).filter(at => events[at] is :mortgage(:this, _, _))
+  var rows: List<Text> = [root_row], lines = List<Text>(), notes = Notes {}
+  var shown = List<Text>(), missing = List<Text>()
+  for at, (event, treatment) in history {
+    :corrected(entry, is_foreclosure) = treatment else {
+      rows.append(event.rows(at, events.size))
+      notes.indexed_dealers.append(event.dealers())
+      if treatment is :unread { continue }
+      word = if treatment is :ok { "ok" } else { "void" }
+      lines.push("{event.number(at)}|{word}")
+      shown.push("  {event.number(at)}  {word}")
+      notes.already_read.add(at)
+      continue
+    }
+
+    var readings = List<Text>(), released = List<Int>()
+    if events[at].reading() is some(reading) { readings.push(reading) }
+    if event is :release(release) { released = release.targets(events.size) }
+    if event is :deed(_, _, _, _, _, _) and is_foreclosure {
+      released = copy mortgages.first_items(1)
+    }
+
+    released.retain(target => mortgages.has(target))
+    if not released.is_empty() {
+      readings.push("release|20000101|{released.map(target => "{target}").join(";")}")
+    }
+
+    if readings.is_empty() { continue }
+    for reading in readings { lines.push("{at}|{reading}") }
+    shown.push("  {at}  {readings.map(reading => reading.cut('|').0).join(", ")}")
+    notes.already_read.add(at)
+    notes.released.extend(released)
+    notes.codes[at] = entry?.code.name.upper_ascii() else "NONE"
+
+    Misindexed { code, parcel, party, reference, share } = entry else continue
+    rows.push("{at}|1|20200101|{code.name}|{parcel.cell}|Z{at}|{party.name}|{fraction_cell(share)}")
+    rows.push("{at}|2||||{Int(reference) % events.size}")
+    missing.push("Z{at}")
+    if parcel == :this and code is :deed | :mtg { notes.indexed_dealers.push(party) }
+  }
+
+  if is_reversed { lines.reverse() }
+  var index = read_index(fixed_index(rows.map(row => row[..])))
+  readings = read_readings("parcel|P1\n{lines.join("\n")}\n", "P1")
+  report =
+    render(try search.examine_as_read(edit index, readings, "P1", read_aliases("ANNIE = ANN")))
+  compare_with_model(report, events, notes)
+
+  in_order = shown.filter(line => not line.contains("J")) + shown.filter(line => line.contains("J"))
+  expect section_of(report, "DOCUMENTS ALREADY READ").join("\n")
+    == if shown.is_empty() { "  none" } else { in_order.join("\n") }
+  pulls = printed_pulls(report)
+  expect pulls.map(each => each.0).filter(number => number.starts_with("Z")) == missing
+  for (number, reason) in pulls {
+    if readings.any(reading => reading.number == number) {
+      expect reason is "break in the chain" | "apparently open mortgage"
+    }
+  }
+}
