@@ -4,25 +4,26 @@ import time { Date }
 import ./fixtures { fixed_index, printed_pulls, pulled_for, report_on, section_of }
 import ./index { read_index }
 import ./names { read_aliases }
+import ./papers { Paper, overlap, reasons_for, reports_on }
 import ./period
 import ./readings { read_readings }
 import ./report { render }
 import ./search
 
 // ANNIE is an approved alias of ANN. ANNE is someone else.
-table Name | person: Size {
-  ann      | 0
-  annie    | 0
-  anne     | 1
-  bob      | 2
+pub table Name | person: Size {
+  ann          | 0
+  annie        | 0
+  anne         | 1
+  bob          | 2
 }
 
-const people: List<Str> = ["ANN", "ANNE", "BOB"]
+pub const people: List<Str> = ["ANN", "ANNE", "BOB"]
 
-table Parcel | cell: Str {
-  this       | "P1"
-  other      | "P2"
-  blank      | ""
+pub table Parcel | cell: Str {
+  this           | "P1"
+  other          | "P2"
+  blank          | ""
 }
 
 type Sixths = u64 where 1 <= it <= 6
@@ -151,7 +152,7 @@ fn Event.rows(self, at: Int, event_count: Int) -> List<Text> {
   rows
 }
 
-const root_row = "ROOT|1|19000101|DEED|P1||BOB||ANN"
+pub const root_row = "ROOT|1|19000101|DEED|P1||BOB||ANN"
 
 // What the readings add to a history. Documents are known by their positions in it.
 data Notes {
@@ -250,14 +251,14 @@ fn Release.is_partial(self, events: [Event]) -> Bool {
 }
 
 // The search period starts on 2000-01-01.
-table Day | cell: Str {
-  eve     | "19991231"
-  first   | "20000101"
-  second  | "20000102"
+pub table Day | cell: Str {
+  eve         | "19991231"
+  first       | "20000101"
+  second      | "20000102"
 }
 
 // The report without the search period, and with it.
-fn whole_and_trimmed(rows: [Text], readings: Str) -> (Text, Text) {
+pub fn whole_and_trimmed(rows: [Text], readings: Str) -> (Text, Text) {
   aliases = read_aliases("ANNIE = ANN")
   var index = read_index(fixed_index(rows.map(row => row[..])))
   var found = search.examine_as_read(edit index, read_readings(readings, "P1"), "P1", aliases)
@@ -303,44 +304,6 @@ fn without_pulls(report: Str) -> Text {
   report.split_text("\n\n").filter(part => not part.starts_with("DOCUMENTS TO PULL")).join("\n\n")
 }
 
-type PaperCode = wd | mtg | swd | judg | lien
-type PaperReading = ok | void
-type Names = List<Name> where it.size <= 2
-
-// Anything but a release, with any parties and references. Its number is its position.
-data Paper {
-  code: PaperCode,
-  parcel: Parcel,
-  day: Day,
-  references: List<u8>,
-  grantors: Names,
-  grantees: Names,
-  reading: PaperReading?,
-} where references.size <= 3
-
-fn Paper.targets(self, paper_count: Int) -> List<Int> {
-  Set.of(@references.map(each => Int(each) % paper_count)).keys()
-}
-
-// The reports on these papers, without a search period and with one.
-fn reports_on(papers: [Paper]) -> (Text, Text) {
-  var rows: List<Text> = [root_row], lines = "parcel|P1\n"
-  for at, paper in papers {
-    rows.push("{at}|1|{paper.day.cell}|{paper.code.name}|{paper.parcel.cell}")
-    entries = paper.targets(papers.size).map(target => "|||{target}")
-      + paper.grantors.map(name => "||||{name.name}")
-      + paper.grantees.map(name => "||||||{name.name}")
-    for line, cells in entries { rows.push("{at}|{line + 2}|{cells}") }
-    if paper.reading is some(reading) { lines.add("{at}|{reading.name}\n") }
-  }
-
-  whole_and_trimmed(rows, lines)
-}
-
-fn reasons_for(report: Str, number: Int) -> List<Text> {
-  printed_pulls(report).filter(each => each.0 == "{number}").map(each => each.1)
-}
-
 test "a search period keeps just the old papers that may change the owners or their debts" (
   papers: List<Paper>,
 ) {
@@ -356,40 +319,6 @@ test "a search period keeps just the old papers that may change the owners or th
         and not paper.grantees.is_empty()
         and paper.grantors.any(name => owners.has(people[name.person])))
     expect reasons_for(trimmed, at) == if stays { reasons } else { [] }
-  }
-}
-
-fn overlap(one: [Name], other: [Name]) -> Bool {
-  one.any(name => other.any(each => each.person == name.person))
-}
-
-fn Paper.is_in_chain(self) -> Bool { @code == :wd and @parcel == :this and @reading != :void }
-
-test "a deed is pulled last of all for each earlier one that it may repeat" (
-  drawn: List<(Paper, Bool)>,
-) {
-  // About half are made deeds of the parcel, so that repeats are common.
-  papers = drawn.map(((paper, is_deed)) => {
-    if is_deed { Paper { ..paper, code: :wd, parcel: :this } } else { paper }
-  })
-
-  (whole, trimmed) = reports_on(papers)
-  for at, paper in papers {
-    repeated = paper.targets(papers.size).filter(target => {
-      earlier = papers[target]
-      paper.is_in_chain()
-        and paper.reading is none
-        and earlier.is_in_chain()
-        and (Int(earlier.day), target) < (Int(paper.day), at)
-        and overlap(paper.grantors, earlier.grantors)
-        and overlap(paper.grantees, earlier.grantees)
-    })
-
-    reasons = reasons_for(whole, at)
-    expect reasons
-      == reasons.filter(reason => not reason.ends_with("recorded again"))
-        + repeated.map(target => "may be {target} recorded again")
-    if not repeated.is_empty() { expect reasons_for(trimmed, at) == reasons }
   }
 }
 

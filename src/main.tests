@@ -4,7 +4,7 @@ import ./fixtures {
   after_joint_purchase, fixed_index, joint_mortgage, later_pulls, mortgages_under, section_of,
 }
 
-fn sample() -> Text {
+pub fn sample() -> Text {
   fixed_index([
     "D1|1|19900105|WD|P1||ANN||BOB|2/3",
     "D1|2|||P2||||SMITH MARY",
@@ -15,7 +15,7 @@ fn sample() -> Text {
   ])
 }
 
-fn with_tool(scene: fn()) {
+pub fn with_tool(scene: fn()) {
   scenarios.run(main, autostart: false, () => {
     write_file("index", sample())
     write_file("aliases", "Jones Mary = Smith Mary\n")
@@ -24,12 +24,12 @@ fn with_tool(scene: fn()) {
 }
 
 // Runs the tool for P1, with a file of readings that has these lines.
-fn run_with_readings(index: Str, lines: [Str], options: Str = "") -> CommandResult {
+pub fn run_with_readings(index: Str, lines: [Str], options: Str = "") -> CommandResult {
   write_file("readings.txt", lines.map(line => "{line}\n").join(""))
   run_command("- P1 --readings readings.txt{options}", input: index)
 }
 
-fn refused(messages: [Str]) -> CommandResult {
+pub fn refused(messages: [Str]) -> CommandResult {
   CommandResult { exit_code: 2, stderr: messages.map(each => "deedchain: {each}\n").join("") }
 }
 
@@ -1002,60 +1002,6 @@ test "an old document that may have sold or mortgaged the parcel stays on the li
       "  S1",
       "    not a deed, mortgage or release, so its effect is unknown",
     ]
-  })
-}
-
-test "a deed that may be recorded again is pulled, and the chain is left alone" with scenarios {
-  input = fixed_index([
-    "D1|1|19700101|WD|P1||OLD||ANN",
-    "D2|1|19800101|WD|P1|D1|ANN|1/2|BOB",
-    "D3|1|19800201|WD|P1|D2|ANN|1/2|BOB",
-    "D4|1|20050101|WD|P1|D3|BOB||CY",
-    "D5|1|20050201|WD|P1|D4|BOB||CY",
-  ])
-  expected = """
-    DRAFT TITLE REPORT FOR PARCEL P1
-    Made from the index alone, for an examiner to verify.
-
-    CHAIN OF OWNERS (1 break)
-      First owners, as given
-        1  OLD
-      D1  1970-01-01  WD
-        from OLD: 1
-        to   ANN: 1
-      D2  1980-01-01  WD
-        from ANN: 1/2, now holds 1/2
-        to   BOB: 1/2
-      D3  1980-02-01  WD
-        from ANN: 1/2
-        to   BOB: 1/2, now holds 1
-      D4  2005-01-01  WD
-        from BOB: 1
-        to   CY: 1
-      D5  2005-02-01  WD
-        BREAK: BOB holds no share
-        to   CY: nothing, now holds 1
-
-    APPARENT OWNERS
-      1  CY
-
-    APPARENTLY OPEN MORTGAGES
-      none
-
-    RELEASED MORTGAGES
-      none
-
-    DOCUMENTS TO PULL AND READ
-      D3
-        may be D2 recorded again
-      D5
-        break in the chain
-        may be D4 recorded again
-
-    """
-  with_tool(() => {
-    expect run_command("- P1 --owner OLD", input: input)
-      == CommandResult { exit_code: 1, stdout: expected }
   })
 }
 
