@@ -26,15 +26,15 @@ pub table Parcel | cell: Str {
   blank          | ""
 }
 
-type Sixths = u64 where 1 <= it <= 6
+pub type Sixths = u64 where 1 <= it <= 6
 
-type Event =
+pub type Event =
   | deed(Parcel, grantor: Name, share: Sixths?, cosigner: Name?, grantee: Name, partner: Name?)
   | mortgage(Parcel, borrower: Name, coborrower: Name?)
   | release(Release)
   | judgment(debtor: Name)
 
-data Release {
+pub data Release {
   parcel: Parcel,
   target: u8,
   second_target: u8?,
@@ -42,15 +42,15 @@ data Release {
   grantees: List<(Name, Sixths?)>,
 } where grantees.size <= 3
 
-fn Release.targets(self, event_count: Int) -> List<Int> {
+pub fn Release.targets(self, event_count: Int) -> List<Int> {
   [@target, @second_target else @target].map(each => Int(each) % event_count)
 }
 
-fn Release.is_whole(self) -> Bool {
+pub fn Release.is_whole(self) -> Bool {
   (@share else 6) == 6 and @grantees.all(((_, portion)) => (portion else 6) == 6)
 }
 
-fn Release.leaves_out(self, borrower: Name) -> Bool {
+pub fn Release.leaves_out(self, borrower: Name) -> Bool {
   not @grantees.is_empty() and @grantees.all(((name, _)) => name.person != borrower.person)
 }
 
@@ -120,11 +120,11 @@ fn signers(grantor: Name, share: Sixths?, cosigner: Name?) -> List<(Name, Sixths
   grantors
 }
 
-fn Event.number(self, at: Int) -> Text {
+pub fn Event.number(self, at: Int) -> Text {
   if self is :judgment(_) { "J{at}" } else { "{at}" }
 }
 
-fn Event.rows(self, at: Int, event_count: Int) -> List<Text> {
+pub fn Event.rows(self, at: Int, event_count: Int) -> List<Text> {
   var rows = List<Text>()
   match self {
     :deed(parcel, grantor, share, cosigner, grantee, partner) => {
@@ -242,14 +242,6 @@ test "the report agrees with a plain model" (events: List<Event>, is_reversed: B
   compare_with_model(report_on(rows.map(row => row[..]), "ANNIE = ANN"), events)
 }
 
-// It's of a share of one of P1's mortgages, or of one of its borrowers without the other.
-fn Release.is_partial(self, events: [Event]) -> Bool {
-  @targets(events.size).any(target => {
-    :mortgage(:this, borrower, coborrower) = events[target] else return false
-    not @is_whole() or @leaves_out(borrower) != @leaves_out(coborrower else borrower)
-  })
-}
-
 // The search period starts on 2000-01-01.
 pub table Day | cell: Str {
   eve         | "19991231"
@@ -266,60 +258,6 @@ pub fn whole_and_trimmed(rows: [Text], readings: Str) -> (Text, Text) {
   whole = render(found)
   period.trim(edit found, Date.of(2000, 1, 1) else panic("it's a real date"), index, aliases)
   (whole, render(found))
-}
-
-test "a search period trims the list to pull as a plain model does" (
-  history: List<(Event, Day, Bool)>,
-) {
-  events = history.map(each => each.0)
-  var rows: List<Text> = [root_row], lines = "parcel|P1\n"
-  var trimmable: List<Text> = ["ROOT"]
-  for at, (event, day, is_read) in history {
-    rows.append(event.rows(at, events.size).map(row => row.replace("20000101", day.cell)))
-    if is_read { lines.add("{event.number(at)}|ok\n") }
-    stays = match event {
-      :deed(parcel, _, _, _, _, _) | :mortgage(parcel, _, _) => parcel == :blank
-      :release(release) => release.is_partial(events)
-      :judgment(_) => false
-    }
-
-    if day is :eve and not stays { trimmable.push(event.number(at)) }
-  }
-
-  (whole, report) = whole_and_trimmed(rows, lines)
-  unsettled =
-    pulled_for(whole, "break in the chain") + pulled_for(whole, "apparently open mortgage")
-  kept = printed_pulls(whole).filter(each => unsettled.has(each.0) or not trimmable.has(each.0))
-  expect printed_pulls(report) == kept
-
-  left_off =
-    Set.of(printed_pulls(whole).map(each => each.0)).size - Set.of(kept.map(each => each.0)).size
-  third_line =
-    "Search period from 2000-01-01. Older documents left off the list to pull: {left_off}."
-  expect without_pulls(report)
-    == without_pulls(whole).replace("readings.\n", "readings.\n{third_line}\n")
-}
-
-fn without_pulls(report: Str) -> Text {
-  report.split_text("\n\n").filter(part => not part.starts_with("DOCUMENTS TO PULL")).join("\n\n")
-}
-
-test "a search period keeps just the old papers that may change the owners or their debts" (
-  papers: List<Paper>,
-) {
-  (whole, trimmed) = reports_on(papers)
-  owners = section_of(whole, "APPARENT OWNERS").map(line => line.cut_last(' ').1 else "")
-  for at, paper in papers {
-    reasons = reasons_for(whole, at)
-    stays = paper.day != :eve
-      or reasons.any(reason => reason is "break in the chain" | "apparently open mortgage")
-      or reasons.any(reason => reason.ends_with("recorded again"))
-      or (paper.code is :wd | :mtg and paper.parcel == :blank)
-      or (reasons.any(reason => reason.starts_with("not a deed, mortgage or release"))
-        and not paper.grantees.is_empty()
-        and paper.grantors.any(name => owners.has(people[name.person])))
-    expect reasons_for(trimmed, at) == if stays { reasons } else { [] }
-  }
 }
 
 test "a judgment or a lien with no parcel is searched by name, whatever it references" (

@@ -3,6 +3,7 @@ import server/scenarios { CommandResult, run_command, start_command, write_file 
 import ./fixtures {
   after_joint_purchase, fixed_index, joint_mortgage, later_pulls, mortgages_under, section_of,
 }
+import ./period { pulls_since }
 
 pub fn sample() -> Text {
   fixed_index([
@@ -785,247 +786,6 @@ test "a release of a later mortgage gives no report" with scenarios {
   with_tool(() => {
     expect run_with_readings(index, ["parcel | P1", "D1 | ok", "R1 | release | | M1; M2"])
       == refused(["readings.txt:3: M2 is dated after this release"])
-  })
-}
-
-test "a search period leaves old paperwork off the list to pull" with scenarios {
-  input = fixed_index([
-    "1972-10|1|19720301|WD|P1||HOLT E||REYES ANA",
-    "1972-10|2|||||||REYES LUIS",
-    "1972-11|1|19720301|MTG|P1||REYES ANA||FIRST BANK",
-    "1972-11|2|||||REYES LUIS",
-    "1975-4|1|19750610|JUDG|||HOLT E||CREDITOR",
-    "1980-7|1|19800101|ASGN||1972-11|FIRST BANK||MERIDIAN",
-    "2001-5|1|20010101|WD|P1||REYES ANA||KIM J",
-    "2001-5|2|||||REYES LUIS",
-    "2001-6|1|20010101|MTG|P1||KIM J||APEX LOANS",
-    "2001-9|1|20010201|SAT||1972-11|MERIDIAN||REYES ANA",
-    "2001-9|2|||||||REYES LUIS",
-    "2020-2|1|20200101|JUDG|||KIM J||CREDITOR",
-  ])
-  expected = """
-    DRAFT TITLE REPORT FOR PARCEL P1
-    Made from the index alone, for an examiner to verify.
-    Search period from 1997-01-01. Older documents left off the list to pull: 3.
-
-    CHAIN OF OWNERS (0 breaks)
-      Presumed owners before 1972-10
-        1  HOLT E
-      1972-10  1972-03-01  WD
-        from HOLT E: 1
-        to   REYES ANA: 1/2
-        to   REYES LUIS: 1/2
-      2001-5  2001-01-01  WD
-        from REYES ANA: 1/2
-        from REYES LUIS: 1/2
-        to   KIM J: 1
-
-    APPARENT OWNERS
-      1  KIM J
-
-    APPARENTLY OPEN MORTGAGES
-      2001-6  2001-01-01  MTG
-        borrower: KIM J
-        lender:   APEX LOANS
-
-    RELEASED MORTGAGES
-      1972-11  1972-03-01  MTG
-        borrower: REYES ANA; REYES LUIS
-        lender:   FIRST BANK
-        release:  2001-9  2001-02-01  SAT
-
-    DOCUMENTS TO PULL AND READ
-      2001-6
-        apparently open mortgage
-      2001-9
-        release of 1972-11, but its grantors don't match the lenders
-      2020-2
-        lists no parcel, but names KIM J
-
-    """
-  with_tool(() => {
-    expect run_command("- P1 --since 19970101", input: input) == CommandResult { stdout: expected }
-  })
-}
-
-// The list to pull with `--since`. The rest of the run has to be as it is without that option, but
-// for a third line with this day and count.
-fn pulls_since(day: Str, input: Str, left_off: Int, options: Str = "") -> List<Text> {
-  title = "DOCUMENTS TO PULL AND READ"
-  whole = run_command("- P1{options}", input: input)
-  run = run_command("- P1{options} --since {day.replace("-", "")}", input: input)
-  kept = section_of(run.stdout, title)
-  third_line = "Search period from {day}. Older documents left off the list to pull: {left_off}."
-  expected = whole.stdout
-    .replace("\n\nCHAIN OF OWNERS", "\n{third_line}\n\nCHAIN OF OWNERS")
-    .replace("{title}\n{section_of(whole.stdout, title).join("\n")}", "{title}\n{kept.join("\n")}")
-  expect run == CommandResult { exit_code: whole.exit_code, stdout: expected }
-  kept.map(line => "{line}")
-}
-
-test "a document that was recorded on the period's first day isn't old" with scenarios {
-  input = fixed_index([
-    "D1|1|19700101|WD|P1||OLD||ANN",
-    "J1|1|19961231|JUDG|||ANN||CREDITOR",
-    "J2|1|19970101|JUDG|||ANN||CREDITOR",
-    "J3|1|19970102|JUDG|||ANN||CREDITOR",
-    "J4|1|19800101|JUDG|||STRANGER||CREDITOR",
-  ])
-  with_tool(() => {
-    expect pulls_since("1997-01-01", input, left_off: 2) == [
-      "  J2",
-      "    lists no parcel, but names ANN",
-      "  J3",
-      "    lists no parcel, but names ANN",
-    ]
-  })
-}
-
-test "a referenced document goes by its own date, and a missing one isn't old" with scenarios {
-  input = fixed_index([
-    "D1|1|19700101|WD|P1|1950-3|OLD||ANN",
-    "E1|1|19600101|EASE|P2||NEIGHBOR||POWER CO",
-    "D2|1|20050101|WD|P1|E1|ANN||BOB",
-  ])
-  with_tool(() => {
-    expect pulls_since("1997-01-01", input, left_off: 2)
-      == ["  1950-3", "    referenced by D1, but not in the index"]
-  })
-}
-
-test "a document that a reading took off the list isn't counted as left off" with scenarios {
-  input = fixed_index([
-    "D1|1|19700101|WD|P1||OLD||ANN",
-    "J1|1|19800101|JUDG|||ANN||CREDITOR",
-    "J2|1|20100101|JUDG|||ANN||CREDITOR",
-    "A1|1|19850101|AFFD|P1||ANN",
-    "D2|1|20050101|WD|P1||ZED||BOB",
-  ])
-  with_tool(() => {
-    write_file("readings.txt", "parcel | P1\nJ1 | ok\nJ2 | void\n")
-    expect pulls_since("1997-01-01", input, left_off: 2, options: " --readings readings.txt")
-      == ["  D2", "    break in the chain"]
-  })
-}
-
-test "a search period may leave nothing off" with scenarios {
-  input = fixed_index([
-    "D1|1|19700101|WD|P1||OLD||ANN",
-    "J1|1|19800101|JUDG|||ANN||CREDITOR",
-  ])
-  with_tool(() => {
-    expect pulls_since(each("1970-01-01", "0001-01-01"), input, left_off: 0) == [
-      "  D1",
-      "    the chain starts here, and its grantors' title is only presumed",
-      "  J1",
-      "    lists no parcel, but names ANN",
-    ]
-  })
-}
-
-test "a search period may leave nothing to pull" with scenarios {
-  input = fixed_index([
-    "D1|1|19700101|WD|P1||OLD||ANN",
-    "R1|1|19750101|REL|P1||BANK||ANN",
-    "J1|1|19800101|JUDG|||ANN||CREDITOR",
-  ])
-  with_tool(() => {
-    expect pulls_since(each("2000-02-29", "9999-12-31"), input, left_off: 3) == ["  none"]
-  })
-}
-
-test "an old break or open mortgage stays on the list, with all of its reasons" with scenarios {
-  input = fixed_index([
-    "D1|1|19700101|WD|P1||OLD||ANN",
-    "D1|2|||||||BOB",
-    "D2|1|19710101|WD|P1||ZED||CY",
-    "D2|2|||||||DEE",
-    "M1|1|19720101|MTG|P1||ANN||BANK",
-    "J1|1|19730101|JUDG|||ANN||CREDITOR",
-  ])
-  with_tool(() => {
-    write_file("readings.txt", "parcel | P1\nJ1 | mortgage | | |\n")
-    expect pulls_since("1997-01-01", input, left_off: 1, options: " --readings readings.txt") == [
-      "  D2",
-      "    break in the chain",
-      "    grantees with no stated portion were given equal ones",
-      "  J1",
-      "    apparently open mortgage",
-      "  M1",
-      "    apparently open mortgage",
-    ]
-  })
-}
-
-test "anything but one real date is refused as the start of the period" with scenarios {
-  day = each(
-    "19970229",
-    "19971301",
-    "19970100",
-    "1997-01-01",
-    "1997011",
-    "199701011",
-    "+1970101",
-    "",
-  )
-  with_tool(() => {
-    expect run_command("index P1 --since '{day}'")
-      == refused(["--since {day}: expected a date as YYYYMMDD"])
-  })
-}
-
-test "--since is refused if it has no value, or is given twice" with scenarios {
-  with_tool(() => {
-    run = run_command("index P1 --since{each("", " 19970101 --since 19970101")}")
-    expect run.exit_code == 2
-      and run.stdout.is_empty()
-      and run.stderr.lines()[0].contains("--since")
-  })
-}
-
-test "an old document that may have sold or mortgaged the parcel stays on the list" with scenarios {
-  input = fixed_index([
-    "D1|1|19700101|WD|P1||OLD||ANN",
-    "S1|1|19900101|SWD|P1||ANN||BOB",
-    "M1|1|19960101|MTG||D1|ANN||BANK",
-    "D9|1|19950101|QCD|||ANN||CY",
-    "E1|1|19650101|EASE|P1||OLD||POWER CO",
-    "A1|1|19850101|AFFD|P1||ANN",
-    "J1|1|19800101|JUDG|||ANN||CREDITOR",
-  ])
-  with_tool(() => {
-    expect pulls_since("1997-01-01", input, left_off: 4) == [
-      "  D9",
-      "    lists no parcel, but names ANN",
-      "  M1",
-      "    refers to this parcel's documents, but doesn't list the parcel",
-      "  S1",
-      "    not a deed, mortgage or release, so its effect is unknown",
-    ]
-  })
-}
-
-test "an old repeat, partial release or sale stays on the list, under an alias too" with scenarios {
-  input = fixed_index([
-    "D1|1|19700101|WD|P1||OLD||ANN",
-    "D2|1|19800101|WD|P1|D1|ANN|1/2|BOB",
-    "D3|1|19800201|WD|P1|D2|ANNIE|1/4|BOB",
-    "M1|1|19850101|MTG|P1||ANN||BANK",
-    "M1|2|||||BOB",
-    "R1|1|19900101|REL||M1|BANK||ANNIE",
-    "R2|1|19910101|REL||M1|BANK||ZED",
-    "S1|1|19920101|SWD|P1||ANNIE||CY",
-  ])
-  with_tool(() => {
-    write_file("aliases", "ANNIE = ANN\r\n")
-    expect pulls_since("1997-01-01", input, left_off: 2, options: " --aliases aliases") == [
-      "  D3",
-      "    may be D2 recorded again",
-      "  R1",
-      "    release of M1, but it doesn't name every borrower",
-      "  S1",
-      "    not a deed, mortgage or release, so its effect is unknown",
-    ]
   })
 }
 
