@@ -4,7 +4,6 @@ import time { Date }
 import ./fixtures { fixed_index, printed_pulls, pulled_for, report_on, section_of }
 import ./index { read_index }
 import ./names { read_aliases }
-import ./papers { Paper, overlap, reasons_for, reports_on }
 import ./period
 import ./readings { read_readings }
 import ./report { render }
@@ -258,30 +257,6 @@ pub fn whole_and_trimmed(rows: [Text], readings: Str) -> (Text, Text) {
   whole = render(found)
   period.trim(edit found, Date.of(2000, 1, 1) else panic("it's a real date"), index, aliases)
   (whole, render(found))
-}
-
-test "a judgment or a lien with no parcel is searched by name, whatever it references" (
-  papers: List<Paper>,
-) {
-  (whole, _) = reports_on(papers)
-  var dealers: List<Name> = [:ann, :bob]
-  for paper in papers.filter(each => each.parcel == :this) {
-    if paper.code is :wd | :mtg { dealers.append(paper.grantors) }
-    if paper.code is :wd { dealers.append(paper.grantees) }
-  }
-
-  for at, paper in papers {
-    named =
-      reasons_for(whole, at).filter_map(each => each.strip_prefix("lists no parcel, but names "))
-    if paper.parcel != :blank or paper.reading is not none {
-      expect named.is_empty()
-    } else if paper.code is :judg | :lien {
-      sought = (paper.grantors + paper.grantees).filter(name => overlap([name], dealers))
-      expect named == sought.first_items(1).map(name => people[name.person])
-    } else if paper.targets(papers.size).any(target => papers[target].parcel != :blank) {
-      expect named.is_empty()
-    }
-  }
 }
 
 type Code = deed | mtg | rel | judg

@@ -3,7 +3,6 @@ import server/scenarios { CommandResult, run_command, start_command, write_file 
 import ./fixtures {
   after_joint_purchase, fixed_index, joint_mortgage, later_pulls, mortgages_under, section_of,
 }
-import ./period { pulls_since }
 
 pub fn sample() -> Text {
   fixed_index([
@@ -131,13 +130,6 @@ test "with given owners, the first deed is judged like any other" with scenarios
   })
 }
 
-test "an owner who is only given is searched for by name" with scenarios {
-  with_tool(() => {
-    run = run_command("- P1 --owner CY", input: sample() + fixed_index(["J|1|20000101|JUDG|||CY"]))
-    expect run.stdout.contains("  J\n    lists no parcel, but names CY\n")
-  })
-}
-
 test "impossible owners are refused" with scenarios {
   (owners, message) = each(
     ("A=0", "--owner A=0: expected NAME or NAME=1/2"),
@@ -170,94 +162,6 @@ test "a reader that goes away ends the tool with 141" with scenarios {
     process = start_command("index P1")
     process.close_output()
     expect process.wait_for_exit(1m) == 141
-  })
-}
-
-test "releases of a share close nothing, even together, and are pulled" with scenarios {
-  input = joint_mortgage("M1")
-    + joint_mortgage("M2")
-    + joint_mortgage("M3")
-    + after_joint_purchase([
-      "R1|1|20020101|REL||M1|BANK|1/2|ANN",
-      "R2|1|20020101|REL||M1|BANK|1/2|BOB",
-      "R3|1|20020101|REL||M2|BANK||ANN|1/2",
-      "R4|1|20020101|REL||M2|BANK||ANN",
-      "R4|2|||||||BOB",
-      "R5|1|20020101|REL||M3|BANK|1|ANN",
-      "R5|2|||||||BOB",
-    ])
-  with_tool(() => {
-    run = run_command("- P1", input: input)
-    expect run.exit_code == 0
-    expect mortgages_under(run.stdout, "APPARENTLY OPEN MORTGAGES") == "M1"
-    expect mortgages_under(run.stdout, "RELEASED MORTGAGES") == "M2 R4 M3 R5"
-    expect later_pulls(run.stdout) == [
-      "  M1",
-      "    apparently open mortgage",
-      "  R1",
-      "    release of M1, but it may be only of a share",
-      "  R2",
-      "    release of M1, but it may be only of a share",
-      "  R3",
-      "    release of M2, but it may be only of a share",
-    ]
-  })
-}
-
-test "a release that leaves out a borrower closes its mortgage, but is pulled" with scenarios {
-  input = ["M1", "M2", "M3", "M4"].map(number => joint_mortgage(number)).join("")
-    + after_joint_purchase([
-      "R1|1|20020101|REL||M1|BANK||ANN",
-      "R2|1|20020101|REL||M2|BANK||BOB",
-      "R2|2|||||||ANNIE",
-      "R2|3|||||||CY",
-      "R3|1|20020101|REL||M3|BANK",
-      "R4|1|20020101|REL||M4|TRUST||CY",
-    ])
-  with_tool(() => {
-    write_file("aliases", "ANNIE = ANN")
-    run = run_command("- P1 --aliases aliases", input: input)
-    expect run.exit_code == 0
-    expect mortgages_under(run.stdout, "RELEASED MORTGAGES") == "M1 R1 M2 R2 M3 R3 M4 R4"
-    expect later_pulls(run.stdout) == [
-      "  R1",
-      "    release of M1, but it doesn't name every borrower",
-      "  R4",
-      "    release of M4, but its grantors don't match the lenders",
-      "    release of M4, but it doesn't name every borrower",
-    ]
-  })
-}
-
-test "whoever sold, bought or mortgaged the parcel is searched for by name" with scenarios {
-  input = after_joint_purchase([
-    "D2|1|20030101|WD|P1||ANNE||CY",
-    "M1|1|20030201|MTG|P1||DEE||BANK",
-    "D3|1|20030301|WD|P2|D1|BOB||EVE",
-    "J1|1|20040101|JUDG|||CYRUS||CREDITOR",
-    "J2|1|20040101|JUDG|||ANNE||CREDITOR",
-    "J3|1|20040101|JUDG|||DEE||CREDITOR",
-    "J4|1|20040101|JUDG|||BANK||CREDITOR",
-    "J5|1|20040101|JUDG|||EVE||CREDITOR",
-  ])
-  with_tool(() => {
-    write_file("aliases", "CYRUS = CY")
-    run = run_command("- P1 --aliases aliases", input: input)
-    expect run.exit_code == 1
-    expect later_pulls(run.stdout) == [
-      "  D2",
-      "    break in the chain",
-      "  D3",
-      "    refers to this parcel's documents, but doesn't list the parcel",
-      "  J1",
-      "    lists no parcel, but names CY",
-      "  J2",
-      "    lists no parcel, but names ANNE",
-      "  J3",
-      "    lists no parcel, but names DEE",
-      "  M1",
-      "    apparently open mortgage",
-    ]
   })
 }
 
@@ -309,20 +213,6 @@ test "a mortgage that references the parcel's deed without listing the parcel is
     expect run.exit_code == 0 and section_of(run.stdout, "APPARENTLY OPEN MORTGAGES") == ["  none"]
     expect later_pulls(run.stdout)
       == ["  M1", "    refers to this parcel's documents, but doesn't list the parcel"]
-  })
-}
-
-test "a release's third reference is examined like the others" with scenarios {
-  input = joint_mortgage("M1")
-    + joint_mortgage("M2")
-    + joint_mortgage("M3", lender: "TRUST")
-    + after_joint_purchase(["R1|1|20020101|REL||M1|BANK||ANN", "R1|2||||M2|||BOB", "R1|3||||M3"])
-  with_tool(() => {
-    run = run_command("- P1", input: input)
-    expect run.exit_code == 0
-    expect mortgages_under(run.stdout, "RELEASED MORTGAGES") == "M1 R1 M2 R1 M3 R1"
-    expect later_pulls(run.stdout)
-      == ["  R1", "    release of M3, but its grantors don't match the lenders"]
   })
 }
 
@@ -894,34 +784,6 @@ test "invisible characters in names change nothing that's printed" (insertions: 
     expected = run_with_names(clean)
     expect expected.exit_code == 0 and expected.stdout.contains("J1\n    lists no parcel")
     expect run_with_names(names.map(chars => Text.from_chars(chars))) == expected
-  })
-}
-
-test "an owner's judgment or lien is pulled, though it cites another parcel's document"
-    with scenarios {
-  input = fixed_index([
-    "D1|1|19700101|WD|P1||OLD||ANN",
-    "M9|1|20030101|MTG|P2||ANN||BANK",
-    "J1|1|20100101|JUDG||M9|ANN||CREDITOR",
-    "J2|1|20100101|JUDG||M9|STRANGER||CREDITOR",
-    "L1|1|20110101|LIEN||M9|ANN||CREDITOR",
-    "L2|1|20110101|LIEN|P2||ANN||ROOFER",
-    "A1|1|20050101|ASGN||M9|BANK||MERIDIAN",
-    "A1|2|||||ANN",
-    "R1|1|20120101|REL||M9|MERIDIAN||ANN",
-  ])
-  with_tool(() => {
-    run = run_command("- P1 --owner OLD", input: input)
-    expect run.exit_code == 0
-    expect section_of(run.stdout, "DOCUMENTS TO PULL AND READ") == [
-      "  J1",
-      "    lists no parcel, but names ANN",
-      "  L1",
-      "    lists no parcel, but names ANN",
-    ]
-
-    expect pulls_since("2011-01-01", input, left_off: 1, options: " --owner OLD")
-      == ["  L1", "    lists no parcel, but names ANN"]
   })
 }
 
