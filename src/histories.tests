@@ -1,6 +1,6 @@
 // Generated histories of a parcel, and their rows in the index, for the models to work from.
 import time { Date }
-import ./fixtures { fixed_index, printed_pulls, pulled_for, report_on, section_of }
+import ./fixtures { fixed_index }
 import ./index { read_index }
 import ./names { read_aliases }
 import ./period

@@ -2,7 +2,7 @@
 part proofs/index
 
 import time { Date }
-import ./input { BadLine, Damaged, Problem, RawLine }
+import ./input { BadLine, Damaged, RawLine }
 import ./layout { Heading, Line, Party }
 
 pub type Kind = deed | mortgage | release | other
