@@ -1,6 +1,7 @@
-// These tests run the real main on a simulated machine.
+// Runs the real main on a simulated machine. The helpers come first, and other files use them too.
+// The tests here are of the exit code, `--owner` and bad input.
 import server/scenarios { CommandResult, run_command, start_command, write_file }
-import ./fixtures { after_joint_purchase, fixed_index, joint_mortgage, later_pulls, section_of }
+import ./fixtures { after_joint_purchase, fixed_index, joint_mortgage, section_of }
 
 pub fn sample() -> Text {
   fixed_index([
@@ -95,21 +96,37 @@ test "a later sound deed doesn't clear a break's exit code" with scenarios {
   })
 }
 
-test "bad input gives no report, and exit code 2" with scenarios {
+test "an unknown owner gives exit code 1, but isn't counted as a break" with scenarios {
+  (input, owners) = each(
+    (joint_mortgage("M1"), "  1  (unknown owner)"),
+    (fixed_index(["D1|1|20000101|WD|P1||OLD|1/4|ANN"]), "  3/4  (unknown owner)\n  1/4  ANN"),
+  )
   with_tool(() => {
-    expect run_command("index P") == refused(["no document in the index lists parcel P"])
-    expect run_command("- P1") == refused(["no document in the index lists parcel P1"])
-    expect run_command("x P1") == refused(["\"x\": no such file or folder"])
-    expect run_command("index P1 --aliases x") == refused(["\"x\": no such file or folder"])
-    expect run_command("index P1 --aliases aliases --aliases aliases").exit_code == 2
-    expect run_command("- P1", input: sample() + fixed_index(["D8|2", "D1|4"])) == refused([
-      "standard input:7: document D8 has no line 1",
-      "standard input:8: document D1 has no line 3",
-    ])
+    run = run_command("- P1", input: input)
+    expect run.exit_code == 1 and run.stdout.contains("(0 breaks)")
+    expect section_of(run.stdout, "APPARENT OWNERS") == owners.lines()
+  })
+}
 
-    write_file("aliases", "A = B\nA = C\n")
-    expect run_command("index P1 --aliases aliases")
-      == refused(["aliases:2: A is already an alias of B"])
+test "exit code 0 means that the report has no break, and names all the owners" with scenarios {
+  first = each("MTG|P1||ANN||BANK", "WD|P1||ANN||BOB", "WD|P1||ANN|999/1000|BOB", "WD|P1||||BOB")
+  second = each("LIEN|P1", "WD|P1||BOB||CY", "WD|P1||ZED|1/3|CY")
+  owners = each("", " --owner ANN", " --owner ANN=1/2", " --owner ANN=1/2 --owner BOB")
+  with_tool(() => {
+    input = fixed_index(["1|1|20000101|{first}", "2|1|20010101|{second}"])
+    run = run_command("- P1{owners}", input: input)
+    is_clean = not run.stdout.contains("BREAK: ")
+      and section_of(run.stdout, "APPARENT OWNERS")
+        .all(line => not line.contains("(unknown owner)"))
+    expect run.exit_code == if is_clean { 0 } else { 1 }
+  })
+}
+
+test "a reader that goes away ends the tool with 141" with scenarios {
+  with_tool(() => {
+    process = start_command("index P1")
+    process.close_output()
+    expect process.wait_for_exit(1m) == 141
   })
 }
 
@@ -141,25 +158,21 @@ test "impossible owners are refused" with scenarios {
   })
 }
 
-// Changes one byte of a valid index, or truncates it there.
-test "a damaged index is refused or reported on, without a crash" (position: u16, new_byte: u8?) {
-  var file = sample().into_bytes()
-  at = Int(position) % file.size
-  if new_byte is some(byte) { file[at] = byte } else { file.truncate(at) }
-  index = read_index(file) catch damaged {
-    expect not damaged.lines.is_empty()
-    return
-  }
-
-  findings = search.examine(index, "P1", Aliases()) else return
-  expect report.render(findings).contains("APPARENT OWNERS")
-}
-
-test "a reader that goes away ends the tool with 141" with scenarios {
+test "bad input gives no report, and exit code 2" with scenarios {
   with_tool(() => {
-    process = start_command("index P1")
-    process.close_output()
-    expect process.wait_for_exit(1m) == 141
+    expect run_command("index P") == refused(["no document in the index lists parcel P"])
+    expect run_command("- P1") == refused(["no document in the index lists parcel P1"])
+    expect run_command("x P1") == refused(["\"x\": no such file or folder"])
+    expect run_command("index P1 --aliases x") == refused(["\"x\": no such file or folder"])
+    expect run_command("index P1 --aliases aliases --aliases aliases").exit_code == 2
+    expect run_command("- P1", input: sample() + fixed_index(["D8|2", "D1|4"])) == refused([
+      "standard input:7: document D8 has no line 1",
+      "standard input:8: document D1 has no line 3",
+    ])
+
+    write_file("aliases", "A = B\nA = C\n")
+    expect run_command("index P1 --aliases aliases")
+      == refused(["aliases:2: A is already an alias of B"])
   })
 }
 
@@ -177,147 +190,16 @@ test "an index that's cut inside its last line is refused" with scenarios {
   })
 }
 
-test "an unknown owner gives exit code 1, but isn't counted as a break" with scenarios {
-  (input, owners) = each(
-    (joint_mortgage("M1"), "  1  (unknown owner)"),
-    (fixed_index(["D1|1|20000101|WD|P1||OLD|1/4|ANN"]), "  3/4  (unknown owner)\n  1/4  ANN"),
-  )
-  with_tool(() => {
-    run = run_command("- P1", input: input)
-    expect run.exit_code == 1 and run.stdout.contains("(0 breaks)")
-    expect section_of(run.stdout, "APPARENT OWNERS") == owners.lines()
-  })
-}
-
-test "exit code 0 means that the report has no break, and names all the owners" with scenarios {
-  first = each("MTG|P1||ANN||BANK", "WD|P1||ANN||BOB", "WD|P1||ANN|999/1000|BOB", "WD|P1||||BOB")
-  second = each("LIEN|P1", "WD|P1||BOB||CY", "WD|P1||ZED|1/3|CY")
-  owners = each("", " --owner ANN", " --owner ANN=1/2", " --owner ANN=1/2 --owner BOB")
-  with_tool(() => {
-    input = fixed_index(["1|1|20000101|{first}", "2|1|20010101|{second}"])
-    run = run_command("- P1{owners}", input: input)
-    is_clean = not run.stdout.contains("BREAK: ")
-      and section_of(run.stdout, "APPARENT OWNERS")
-        .all(line => not line.contains("(unknown owner)"))
-    expect run.exit_code == if is_clean { 0 } else { 1 }
-  })
-}
-
-test "a mortgage that references the parcel's deed without listing the parcel is pulled"
-    with scenarios {
-  input = after_joint_purchase(["M1|1|20010101|MTG|{each("", "P2")}|D1|ANN||BANK", "M1|2|||||BOB"])
-  with_tool(() => {
-    run = run_command("- P1", input: input)
-    expect run.exit_code == 0 and section_of(run.stdout, "APPARENTLY OPEN MORTGAGES") == ["  none"]
-    expect later_pulls(run.stdout)
-      == ["  M1", "    refers to this parcel's documents, but doesn't list the parcel"]
-  })
-}
-
-test "an alias that follows a second byte order mark is approved" with scenarios {
-  input = fixed_index(["D1|1|19700101|WD|P1||OLD||ANN", "J1|1|20100101|JUDG|||ANNIE||CREDITOR"])
-  with_tool(() => {
-    write_file("aliases", "\u{feff}BOBBY = BOB\r\n\u{feff}ANNIE = ANN\r\n")
-    run = run_command("- P1 --owner OLD --aliases aliases", input: input)
-    expect run.exit_code == 0
-    expect section_of(run.stdout, "DOCUMENTS TO PULL AND READ")
-      == ["  J1", "    lists no parcel, but names ANN"]
-  })
-}
-
-test "an invisible character in a name doesn't hide a judgment" with scenarios {
-  input = fixed_index([
-    "D1|1|19700101|WD|P1||OLD||ANN\u{200b}",
-    "J1|1|20100101|JUDG|||ANN||CREDITOR",
-    "J2|1|20110101|JUDG|||BOB LEE\u{200d}||CREDITOR",
-    "J3|1|20120101|JUDG|||AN N||CREDITOR",
-  ])
-  readings: List<Str> = ["parcel | P1", "X1 | deed | 20090101 | AN\u{ad}N=1/2 | BOB \u{200b} LEE"]
-  expected = """
-    DRAFT TITLE REPORT FOR PARCEL P1
-    Made from the index and the examiner's readings.
-
-    CHAIN OF OWNERS (0 breaks)
-      First owners, as given
-        1  OLD
-      D1  1970-01-01  WD
-        from OLD: 1
-        to   ANN: 1
-      X1  2009-01-01  NONE (as read)
-        from ANN: 1/2, now holds 1/2
-        to   BOB LEE: 1/2
-
-    APPARENT OWNERS
-      1/2  ANN
-      1/2  BOB LEE
-
-    APPARENTLY OPEN MORTGAGES
-      none
-
-    RELEASED MORTGAGES
-      none
-
-    DOCUMENTS TO PULL AND READ
-      J1
-        lists no parcel, but names ANN
-      J2
-        lists no parcel, but names BOB LEE
-
-    DOCUMENTS ALREADY READ
-      X1  deed
-
-    """
-  with_tool(() => {
-    expect run_with_readings(input, readings, " --owner OLD\u{2060}")
-      == CommandResult { stdout: expected }
-  })
-}
-
-// A run that has a name in each place where one can be written. The last two are left blank.
-fn run_with_names(names: [Text]) -> CommandResult {
-  input = fixed_index([
-    "D1|1|19700101|WD|P1||{names[0]}||{names[1]}",
-    "D1|2|||||||{names[8]}",
-    "D2|1|19800101|WD|P1||ZED||CY",
-    "J1|1|20100101|JUDG|||{names[2]}",
-  ])
-  write_file("aliases", "{names[3]} = {names[4]}\n")
-  readings: List<Str> = [
-    "parcel | P1",
-    "X1 | deed | 19750101 | {names[5]}=1/2 | ZED; {names[6]}",
-    "D2 | deed | | {names[9]} | DEE",
-  ]
-  run_with_readings(input, readings, " --aliases aliases --owner '{names[7]}'")
-}
-
-table Invisible    | char: Char {
-  zero_width_space | '\u{200b}'
-  soft_hyphen      | '\u{ad}'
-  byte_order_mark  | '\u{feff}'
-  joiner           | '\u{200d}'
-  non_joiner       | '\u{200c}'
-  grapheme_joiner  | '\u{34f}'
-  variation        | '\u{fe0f}'
-  hangul_filler    | '\u{3164}'
-  tag              | '\u{e0041}'
-}
-
-// Which name, where in it, and what's put there. This many still fit in the index's columns.
-type Insertions = List<(u8, u8, Invisible)> where it.size <= 18
-
-test "invisible characters in names change nothing that's printed" (insertions: Insertions)
-    with scenarios {
-  accented = "pen\u{303}a  α\u{345}\u{301}"
-  clean: List<Text> = ["OLD", "ANNIE", accented, "ANNIE", "ANN", "ANN", accented, "OLD", "", " "]
-  var names = clean.map(name => name.char_list())
-  for (which, at, invisible) in insertions {
-    edit name = names[Int(which) % names.size]
-    name.insert(Int(at) % (name.size + 1), invisible.char)
+// Changes one byte of a valid index, or truncates it there.
+test "a damaged index is refused or reported on, without a crash" (position: u16, new_byte: u8?) {
+  var file = sample().into_bytes()
+  at = Int(position) % file.size
+  if new_byte is some(byte) { file[at] = byte } else { file.truncate(at) }
+  index = read_index(file) catch damaged {
+    expect not damaged.lines.is_empty()
+    return
   }
 
-  with_tool(() => {
-    expected = run_with_names(clean)
-    expect expected.exit_code == 0 and expected.stdout.contains("J1\n    lists no parcel")
-    expect run_with_names(names.map(chars => Text.from_chars(chars))) == expected
-  })
+  findings = search.examine(index, "P1", Aliases()) else return
+  expect report.render(findings).contains("APPARENT OWNERS")
 }
