@@ -415,6 +415,70 @@ test "a release as read closes just the mortgages that it lists" with scenarios 
   })
 }
 
+test "a release closes what its reading says, whatever was indexed" with scenarios {
+  input = fixed_index([
+    "D1|1|19700101|WD|P1||OLD||ANN",
+    "M1|1|20050101|MTG|P1||ANN||BANK",
+    "M2|1|20050101|MTG|P1||ANN||BANK",
+    "M3|1|20050101|MTG|P1||ANN||BANK",
+    "R1|1|20100101|REL||M1|BANK||ANN",
+    "R2|1|20100101|REL||M2|BANK||ANN",
+    "R3|1|20100101|REL|P2|M3|BANK||ANN",
+  ])
+  readings: List<Str> = [
+    "parcel | P1",
+    "R1 | deed | | ANN=1/4 | BOB",
+    "R2 | ok",
+    "R3 | release | | M3",
+  ]
+  expected = """
+    DRAFT TITLE REPORT FOR PARCEL P1
+    Made from the index and the examiner's readings.
+
+    CHAIN OF OWNERS (0 breaks)
+      First owners, as given
+        1  OLD
+      D1  1970-01-01  WD
+        from OLD: 1
+        to   ANN: 1
+      R1  2010-01-01  REL (as read)
+        from ANN: 1/4, now holds 3/4
+        to   BOB: 1/4
+
+    APPARENT OWNERS
+      3/4  ANN
+      1/4  BOB
+
+    APPARENTLY OPEN MORTGAGES
+      M1  2005-01-01  MTG
+        borrower: ANN
+        lender:   BANK
+
+    RELEASED MORTGAGES
+      M2  2005-01-01  MTG
+        borrower: ANN
+        lender:   BANK
+        release:  R2  2010-01-01  REL
+      M3  2005-01-01  MTG
+        borrower: ANN
+        lender:   BANK
+        release:  R3  2010-01-01  REL (as read)
+
+    DOCUMENTS TO PULL AND READ
+      M1
+        apparently open mortgage
+
+    DOCUMENTS ALREADY READ
+      R1  deed
+      R2  ok
+      R3  release
+
+    """
+  with_tool(() => {
+    expect run_with_readings(input, readings, " --owner OLD") == CommandResult { stdout: expected }
+  })
+}
+
 test "a number that starts with # may be read if the index has or references it" with scenarios {
   input = fixed_index([
     "D1|1|19700101|WD|P1||OLD||ANN",

@@ -89,6 +89,71 @@ test "each kind of break is printed, with exit code 1" with scenarios {
   })
 }
 
+test "each defect of a deed is named, and moves nothing" with scenarios {
+  input = fixed_index([
+    "D0|1|19600101|WD|P1||||OLD",
+    "D1|1|19700101|WD|P1||OLD||ANN",
+    "D1|2|||||||BOB",
+    "D2|1|19800101|QCD|P1||ANN",
+    "D3|1|19810101|WD|P1||ANN||CY|1/2",
+    "D3|2|||||||DEE|1/3",
+    "D4|1|19820101|WD|P1||BOB|1/4|CY",
+    "D4|2|||||BOB",
+    "M1|1|19900101|DOT|P1||ANN",
+  ])
+  expected = """
+    DRAFT TITLE REPORT FOR PARCEL P1
+    Made from the index alone, for an examiner to verify.
+
+    CHAIN OF OWNERS (4 breaks)
+      Presumed owners before D1
+        1  OLD
+      D0  1960-01-01  WD
+        BREAK: the index names no grantor
+      D1  1970-01-01  WD
+        from OLD: 1
+        to   ANN: 1/2
+        to   BOB: 1/2
+      D2  1980-01-01  QCD
+        BREAK: the index names no grantee
+      D3  1981-01-01  WD
+        BREAK: the grantees' portions don't total one
+      D4  1982-01-01  WD
+        BREAK: someone is listed twice on one side, with a fraction
+
+    APPARENT OWNERS
+      1/2  ANN
+      1/2  BOB
+
+    APPARENTLY OPEN MORTGAGES
+      M1  1990-01-01  DOT
+        borrower: ANN
+        lender:   (not indexed)
+
+    RELEASED MORTGAGES
+      none
+
+    DOCUMENTS TO PULL AND READ
+      D0
+        break in the chain
+      D1
+        the chain starts here, and its grantors' title is only presumed
+        grantees with no stated portion were given equal ones
+      D2
+        break in the chain
+      D3
+        break in the chain
+      D4
+        break in the chain
+      M1
+        apparently open mortgage
+
+    """
+  with_tool(() => {
+    expect run_command("- P1", input: input) == CommandResult { exit_code: 1, stdout: expected }
+  })
+}
+
 test "a later sound deed doesn't clear a break's exit code" with scenarios {
   with_tool(() => {
     run = run_command("- P1", input: sample() + fixed_index(["D3|1|20000101|WD|P1||BOB||CY"]))
@@ -145,6 +210,51 @@ test "with given owners, the first deed is judged like any other" with scenarios
   })
 }
 
+test "given owners start a chain whose index is unsorted, in small letters and in CR LF"
+    with scenarios {
+  rows = fixed_index([
+    "12-1000|1|20010101|qcd|p1||ann||cy",
+    "12-999|2|||||||bob",
+    "12-999|1|20010101|wd|p1||old||ann|2/3",
+  ])
+  input = "# exported 1 march\n\n{rows}".replace("\n", "\r\n")
+  expected = """
+    DRAFT TITLE REPORT FOR PARCEL P1
+    Made from the index alone, for an examiner to verify.
+
+    CHAIN OF OWNERS (0 breaks)
+      First owners, as given
+        3/4  OLD
+        1/4  ELDER
+      12-999  2001-01-01  WD
+        from OLD: 3/4
+        to   ANN: 1/2
+        to   BOB: 1/4
+      12-1000  2001-01-01  QCD
+        from ANN: 1/2
+        to   CY: 1/2
+
+    APPARENT OWNERS
+      1/2  CY
+      1/4  BOB
+      1/4  ELDER
+
+    APPARENTLY OPEN MORTGAGES
+      none
+
+    RELEASED MORTGAGES
+      none
+
+    DOCUMENTS TO PULL AND READ
+      none
+
+    """
+  with_tool(() => {
+    expect run_command("- p1 --owner OLD=3/4 --owner ELDER", input: input)
+      == CommandResult { stdout: expected }
+  })
+}
+
 test "impossible owners are refused" with scenarios {
   (owners, message) = each(
     ("A=0", "--owner A=0: expected NAME or NAME=1/2"),
@@ -173,6 +283,20 @@ test "bad input gives no report, and exit code 2" with scenarios {
     write_file("aliases", "A = B\nA = C\n")
     expect run_command("index P1 --aliases aliases")
       == refused(["aliases:2: A is already an alias of B"])
+  })
+}
+
+test "a mark of direction or a gap refuses the index, with its file and line" with scenarios {
+  (row, message) = each(
+    (
+      "J1|1|20100101|JUDG|||ANN\u{200e}||CREDITOR",
+      "the line has a tab or another control character",
+    ),
+    ("D1|3|||||||CY", "document D1 has no line 2"),
+  )
+  with_tool(() => {
+    write_file("index.txt", fixed_index(["D1|1|19700101|WD|P1||OLD||ANN", row]))
+    expect run_command("index.txt P1") == refused(["index.txt:2: {message}"])
   })
 }
 

@@ -6,6 +6,7 @@ import ./index { read_index }
 import ./main { refused, with_tool }
 import ./names { read_aliases }
 import ./papers { Paper, reasons_for, reports_on }
+import ./releases { futile_releases }
 
 // ANN borrows twice on P1, once with BOB, and they both borrow on P2.
 const loans: List<Str> = [
@@ -261,6 +262,40 @@ test "an old repeat, partial release or sale stays on the list, under an alias t
       "    release of M1, but it doesn't name every borrower",
       "  S1",
       "    not a deed, mortgage or release, so its effect is unknown",
+    ]
+  })
+}
+
+test "an old release of a share or of some borrowers stays, though it closes nothing"
+    with scenarios {
+  with_tool(() => {
+    expect pulls_since("1997-01-01", futile_releases(), left_off: 4, options: " --owner OLD") == [
+      "  M1",
+      "    apparently open mortgage",
+      "  R1",
+      "    release of M1, but recorded before it",
+      "  R3",
+      "    release of M1, but only for other parcels",
+    ]
+  })
+}
+
+test "an old sale is left off if it's only found by name, or lists only another parcel"
+    with scenarios {
+  input = fixed_index([
+    "D1|1|19700101|WD|P1||OLD||ANN",
+    "M1|1|20050101|MTG|P1||ANN||BANK",
+    "J1|1|20100101|JUDG||M1|ANN||CREDITOR",
+    "S1|1|19800101|SWD|||ANN||BOB",
+    "D7|1|19810101|WD|P2|D1|ANN||CY",
+  ])
+  with_tool(() => {
+    expect pulls_since("1997-01-01", input, left_off: 2, options: " --owner OLD") == [
+      "  J1",
+      "    not a deed, mortgage or release, so its effect is unknown",
+      "    lists no parcel, but names ANN",
+      "  M1",
+      "    apparently open mortgage",
     ]
   })
 }

@@ -1,6 +1,8 @@
 // Tests of which releases are pulled, and why.
-import server/scenarios { run_command, write_file }
-import ./fixtures { after_joint_purchase, joint_mortgage, later_pulls, mortgages_under }
+import server/scenarios { CommandResult, run_command, write_file }
+import ./fixtures {
+  after_joint_purchase, fixed_index, joint_mortgage, later_pulls, mortgages_under,
+}
 import ./main { with_tool }
 import ./mortgages { Obstacle }
 import ./search { reasons }
@@ -130,5 +132,67 @@ test "a release's third reference is examined like the others" with scenarios {
     expect mortgages_under(run.stdout, "RELEASED MORTGAGES") == "M1 R1 M2 R1 M3 R1"
     expect later_pulls(run.stdout)
       == ["  R1", "    release of M3, but its grantors don't match the lenders"]
+  })
+}
+
+// None of these releases closes M1.
+pub fn futile_releases() -> Text {
+  fixed_index([
+    "D1|1|19700101|WD|P1||OLD||ANN",
+    "M1|1|19800101|MTG|P1|E1|ANN||BANK",
+    "M1|2|||||BOB",
+    "E1|1|19600101|EASE|P2||ZED||POWER CO",
+    "R1|1|19790101|REL||M1|BANK||ANN",
+    "R2|1|19790101|REL||M1|BANK||ANN",
+    "R2|2|||||||BOB",
+    "R3|1|19850101|REL|P2|M1|BANK|1/2",
+    "R4|1|19850101|REL|P2|M1|BANK",
+    "R5|1|19860101|SAT|P1||BANK||ANN",
+  ])
+}
+
+test "a release that's too early or for other parcels gets just that reason" with scenarios {
+  expected = """
+    DRAFT TITLE REPORT FOR PARCEL P1
+    Made from the index alone, for an examiner to verify.
+
+    CHAIN OF OWNERS (0 breaks)
+      First owners, as given
+        1  OLD
+      D1  1970-01-01  WD
+        from OLD: 1
+        to   ANN: 1
+
+    APPARENT OWNERS
+      1  ANN
+
+    APPARENTLY OPEN MORTGAGES
+      M1  1980-01-01  MTG
+        borrower: ANN; BOB
+        lender:   BANK
+
+    RELEASED MORTGAGES
+      none
+
+    DOCUMENTS TO PULL AND READ
+      E1
+        referenced by M1, but not indexed to this parcel
+      M1
+        apparently open mortgage
+      R1
+        release of M1, but recorded before it
+      R2
+        release of M1, but recorded before it
+      R3
+        release of M1, but only for other parcels
+      R4
+        release of M1, but only for other parcels
+      R5
+        release that references nothing, so it closes nothing
+
+    """
+  with_tool(() => {
+    expect run_command("- P1 --owner OLD", input: futile_releases())
+      == CommandResult { stdout: expected }
   })
 }
