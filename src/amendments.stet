@@ -4,7 +4,7 @@ part proofs/amendments
 import time { Date }
 import ./index { Document, Index, is_by_number }
 import ./input { BadLine, Damaged }
-import ./layout { Party }
+import ./parties { Party }
 import ./readings { Reading, has_reading, is_read_as }
 
 spec fn date_of(reading: Reading, indexed: Document?) -> Date? {

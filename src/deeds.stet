@@ -3,9 +3,9 @@ part proofs/deeds
 
 import ./fraction { Fraction }
 import ./index { Document }
-import ./layout { Party }
 import ./names { Aliases }
 import ./ownership { Owner, Ownership }
+import ./parties { Party }
 import ./rational { Rational, one, ratio, sum, zero }
 
 // A party under their approved name. `indexed_as` has the aliases that the document used for them.

@@ -3,7 +3,8 @@ part proofs/index
 
 import time { Date }
 import ./input { BadLine, Damaged, RawLine }
-import ./layout { Heading, Line, Party }
+import ./layout { Heading, Line }
+import ./parties { Party }
 
 pub type Kind = deed | mortgage | release | other
 

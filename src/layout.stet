@@ -3,6 +3,7 @@ import time { Date }
 import ./fraction { Fraction, parse_share }
 import ./input { Problem }
 import ./names { has_invisible_character, normalize, normalize_name }
+import ./parties { Party }
 
 // Columns count characters from 1. One blank column follows each field, which is how a line that
 // has slipped sideways gets noticed.
@@ -17,18 +18,6 @@ pub table Field | first: Size | last: Size {
   share         | 95          | 103
   grantee       | 105         | 134
   portion       | 136         | 144
-}
-
-// A grantor's fraction is a share of the whole parcel. A grantee's is a portion of what's conveyed.
-pub data Party { name: Text, fraction: Fraction? }
-
-// Reads a party as the examiner writes one, which is NAME or NAME=1/2.
-pub fn parse_party(text: Str) -> Party? {
-  (written_name, written_share) = text.cut('=')
-  name = normalize_name(written_name)
-  if name.is_empty() { return none }
-  share = written_share else return Party { name, fraction: none }
-  Party { name, fraction: try parse_share(share.trim()) }
 }
 
 // What only a document's first line has.

@@ -1,5 +1,6 @@
 import unicode
 import ./fixtures { fixed_line }
+import ./parties { parse_party }
 
 fn refusal(text: Str) -> Text {
   _ = parse_line(text) catch problem { return problem.message }

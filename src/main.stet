@@ -5,8 +5,9 @@ import system
 import ./deeds { Allotment }
 import ./index { read_index }
 import ./input { Damaged }
-import ./layout { parse_date, parse_party }
+import ./layout { parse_date }
 import ./names { Aliases, normalize, read_aliases }
+import ./parties { parse_party }
 import ./period
 import ./readings { read_readings }
 import ./report

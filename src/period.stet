@@ -6,7 +6,8 @@ import ./index { Document, Index }
 import ./mortgages { is_only_of_a_share, states_less_than_whole }
 import ./names { Aliases }
 import ./ownership { Holding, Owner }
-import ./pulls { Pull, approved_names, is_among }
+import ./parties { approved_names, is_among }
+import ./pulls { Pull }
 import ./search { Findings, Period }
 
 spec fn is_old(number: Str, since: Date, index: Index) -> Bool {

@@ -2,9 +2,9 @@
 // them.
 import ./chain { Chain, Link }
 import ./index { Document, Index }
-import ./layout { Party }
 import ./mortgages { Obstacle, Pairing, states_less_than_whole }
 import ./names { Aliases }
+import ./parties { Party, approved_names, has_any_name, has_every_name, is_among }
 import ./readings { Reading, has_reading }
 
 pub type Reason =
@@ -118,10 +118,6 @@ spec fn is_searched_by_name(document: Document, index: Index) -> Bool {
   is_tied_to_no_parcel(document, index) or follows_its_debtor(document)
 }
 
-pub spec fn is_among(name: Str, parties: [Party], aliases: Aliases) -> Bool {
-  any party in parties { aliases.approved(party.name) == name }
-}
-
 // By this document, they sold, bought or mortgaged the parcel.
 pub spec fn dealt_in(name: Str, parcel: Str, document: Document, aliases: Aliases) -> Bool {
   document.parcels.has(parcel) and match document.kind {
@@ -204,22 +200,6 @@ pub fn still_to_read(pulls: [Pull], readings: [Reading]) -> List<Pull> {
   pulls.filter(
     pull => pull.reason is :break_in_chain | :open_mortgage or not already_read.has(pull.number)
   )
-}
-
-pub fn approved_names(parties: [Party], aliases: Aliases) -> Set<Text> {
-  claim every name: Text {
-    result.has(name) == any party in parties { aliases.approved(party.name) == name }
-  }
-
-  Set.of(parties.map(party => aliases.resolve(party.name)))
-}
-
-fn has_every_name(names: Set<Text>, parties: [Party], aliases: Aliases) -> Bool {
-  parties.all(party => names.has(aliases.resolve(party.name)))
-}
-
-fn has_any_name(names: Set<Text>, parties: [Party], aliases: Aliases) -> Bool {
-  parties.any(party => names.has(aliases.resolve(party.name)))
 }
 
 // A deed's parties, under their approved names.

@@ -2,8 +2,9 @@
 import time { Date }
 import unicode
 import ./input { BadLine, Damaged, Problem, RawLine }
-import ./layout { Party }
+import ./layout
 import ./names { has_invisible_character, normalize, normalize_name }
+import ./parties { Party, parse_party }
 
 // What the examiner found a document to be.
 pub table Finding | form: Str {
@@ -55,7 +56,7 @@ fn parse_parties(field: Str) -> List<Party> {
   // Capitals have to wait until a name has lost its invisible characters, or an accent could move.
   text = unicode.words(unicode.nfc(field)).join(" ")
   text.split(';').list().map(written => {
-    layout.parse_party(written)
+    parse_party(written)
       else fail Problem { message: "expected NAME or NAME=1/2, not \"{normalize(written)}\"" }
   })
 }

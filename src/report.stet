@@ -4,9 +4,9 @@ import ./chain { Chain, Grant, Link, Receipt }
 import ./deeds { Person }
 import ./fraction { Fraction }
 import ./index { Citation, sortable_number }
-import ./layout { Party }
 import ./mortgages { Pairing }
 import ./ownership { Holding }
+import ./parties { Party }
 import ./pulls { Pull, Reason }
 import ./readings { Reading }
 import ./search { Findings, Period }
