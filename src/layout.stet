@@ -1,6 +1,6 @@
 // The columns of one line of the index.
 import time { Date }
-import ./fraction { Fraction, parse_share }
+import ./fraction { parse_share }
 import ./input { Problem }
 import ./names { has_invisible_character, normalize, normalize_name }
 import ./parties { Party }

@@ -1,5 +1,6 @@
 import unicode
 import ./fixtures { fixed_line }
+import ./fraction { Fraction }
 import ./parties { parse_party }
 
 fn refusal(text: Str) -> Text {

@@ -2,10 +2,11 @@
 // them.
 import ./chain { Chain, Link }
 import ./index { Document, Index }
-import ./mortgages { Obstacle, Pairing, states_less_than_whole }
+import ./mortgages { Obstacle, Pairing }
 import ./names { Aliases }
-import ./parties { Party, approved_names, has_any_name, has_every_name, is_among }
+import ./parties { approved_names, is_among }
 import ./readings { Reading, has_reading }
+import ./releases { covers_doubtful_releases, release_doubts }
 
 pub type Reason =
   | root_of_title
@@ -36,67 +37,11 @@ pub spec fn covers_breaks(pulls: [Pull], chain: Chain) -> Bool {
   }
 }
 
-spec fn have_someone_in_common(one: [Party], other: [Party], aliases: Aliases) -> Bool {
-  any party in one { is_among(aliases.approved(party.name), other, aliases) }
-}
-
-spec fn may_repeat(deed: Document, earlier: Document, aliases: Aliases) -> Bool {
-  deed.references.has(earlier.number)
-    and have_someone_in_common(deed.grantors, earlier.grantors, aliases)
-    and have_someone_in_common(deed.grantees, earlier.grantees, aliases)
-}
-
-pub spec fn covers_repeats(pulls: [Pull], links: [Link], aliases: Aliases) -> Bool {
-  every at, link in links {
-    every earlier in links[..at] {
-      if may_repeat(link.deed, earlier.deed, aliases) {
-        pulls.has(Pull { number: link.deed.number, reason: :may_repeat(earlier.deed.number) })
-      }
-    }
-  }
-}
-
 pub spec fn covers_open_mortgages(pulls: [Pull], pairings: [Pairing]) -> Bool {
   every pairing in pairings {
     if pairing.release is none {
       any pull in pulls {
         pull.number == pairing.mortgage.number and pull.reason == :open_mortgage
-      }
-    }
-  }
-}
-
-spec fn names_every_lender(release: Document, mortgage: Document, aliases: Aliases) -> Bool {
-  mortgage.grantees.size > 0 and every lender in mortgage.grantees {
-    any signer in release.grantors {
-      aliases.approved(signer.name) == aliases.approved(lender.name)
-    }
-  }
-}
-
-// The release names someone as a grantee, and some borrower isn't among them.
-spec fn omits_a_borrower(release: Document, mortgage: Document, aliases: Aliases) -> Bool {
-  release.grantees.size > 0 and any borrower in mortgage.grantors {
-    every named in release.grantees {
-      aliases.approved(named.name) != aliases.approved(borrower.name)
-    }
-  }
-}
-
-pub spec fn covers_doubtful_releases(
-  pulls: [Pull],
-  documents: [Document],
-  pairings: [Pairing],
-  aliases: Aliases,
-) -> Bool {
-  every release in documents {
-    every pairing in pairings {
-      if release.kind == :release
-          and release.references.has(pairing.mortgage.number)
-          and (states_less_than_whole(release)
-            or not names_every_lender(release, pairing.mortgage, aliases)
-            or omits_a_borrower(release, pairing.mortgage, aliases)) {
-        any pull in pulls { pull.number == release.number }
       }
     }
   }
@@ -200,113 +145,6 @@ pub fn still_to_read(pulls: [Pull], readings: [Reading]) -> List<Pull> {
   pulls.filter(
     pull => pull.reason is :break_in_chain | :open_mortgage or not already_read.has(pull.number)
   )
-}
-
-// A deed's parties, under their approved names.
-data Sides { grantors: Set<Text>, grantees: Set<Text> }
-
-spec fn Sides.are_of(self, deed: Document, aliases: Aliases) -> Bool {
-  every name: Text {
-    @grantors.has(name) == is_among(name, deed.grantors, aliases)
-      and @grantees.has(name) == is_among(name, deed.grantees, aliases)
-  }
-}
-
-pub spec fn has_no_number_twice(links: [Link]) -> Bool {
-  every j in 0..links.size {
-    every i in 0..j { links[i].deed.number != links[j].deed.number }
-  }
-}
-
-// The index can't tell a deed that was corrected and recorded again from a second sale.
-pub fn for_repeats(links: [Link], aliases: Aliases) -> List<Pull> {
-  proved require has_no_number_twice(links)
-  claim covers_repeats(result, links, aliases)
-
-  var earlier = Map<Str, Sides>(), pulls = List<Pull>()
-  for at, link in links {
-    invariant covers_repeats(pulls, links[..at], aliases)
-    invariant every done in links[..at] {
-      earlier.get(done.deed.number) is some(sides) and sides.are_of(done.deed, aliases)
-    }
-
-    deed = link.deed
-    repeated = deed.references.filter(number => {
-      earlier.get(number) is some(sides)
-        and has_any_name(sides.grantors, deed.grantors, aliases)
-        and has_any_name(sides.grantees, deed.grantees, aliases)
-    })
-
-    prove every done in links[..at] {
-      if may_repeat(deed, done.deed, aliases) { repeated.has(done.deed.number) }
-    }
-
-    pulls.append(repeated.map(number => Pull { number: deed.number, reason: :may_repeat(number) }))
-    earlier[deed.number] = Sides {
-      grantors: approved_names(deed.grantors, aliases),
-      grantees: approved_names(deed.grantees, aliases),
-    }
-  }
-
-  pulls
-}
-
-fn is_by_every_lender(release: Document, mortgage: Document, aliases: Aliases) -> Bool {
-  claim result == names_every_lender(release, mortgage, aliases)
-
-  signers = approved_names(release.grantors, aliases)
-  not mortgage.grantees.is_empty() and has_every_name(signers, mortgage.grantees, aliases)
-}
-
-fn release_doubts(
-  release: Document,
-  parcel_mortgages: Index,
-  parcel: Str,
-  aliases: Aliases,
-) -> List<Reason> {
-  claim release.references.size > 0 or result.has(:release_without_reference)
-
-  // Every reference is examined.
-  claim every number in release.references {
-    if parcel_mortgages.get(number) is some(mortgage) {
-      if mortgages.obstacle(release, mortgage, parcel) is some(obstacle) {
-        result.has(:release_not_applied(number, obstacle))
-      } else {
-        (names_every_lender(release, mortgage, aliases)
-            or result.has(:release_not_by_lender(number)))
-          and (not omits_a_borrower(release, mortgage, aliases)
-            or result.has(:release_omits_borrower(number)))
-      }
-    } else {
-      result.has(:release_of_something_else(number))
-    }
-  }
-
-  if release.references.is_empty() { return [:release_without_reference] }
-
-  released = approved_names(release.grantees, aliases)
-  var reasons = List<Reason>()
-  for reference in release.references {
-    mortgage = parcel_mortgages.get(reference) else {
-      reasons.push(:release_of_something_else(reference))
-      continue
-    }
-
-    if mortgages.obstacle(release, mortgage, parcel) is some(obstacle) {
-      reasons.push(:release_not_applied(reference, obstacle))
-      continue
-    }
-
-    if not is_by_every_lender(release, mortgage, aliases) {
-      reasons.push(:release_not_by_lender(reference))
-    }
-
-    if not released.is_empty() and not has_every_name(released, mortgage.grantors, aliases) {
-      reasons.push(:release_omits_borrower(reference))
-    }
-  }
-
-  reasons
 }
 
 spec fn have_distinct_numbers(pairings: [Pairing]) -> Bool {

@@ -1,4 +1,3 @@
-// Tests of which releases are pulled, and why.
 import server/scenarios { CommandResult, run_command, write_file }
 import ./fixtures {
   after_joint_purchase, fixed_index, joint_mortgage, later_pulls, mortgages_under,

@@ -1,4 +1,3 @@
-// Tests of deeds that may be recorded again.
 import server/scenarios { CommandResult, run_command }
 import ./fixtures { fixed_index }
 import ./main { with_tool }

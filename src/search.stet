@@ -10,6 +10,8 @@ import ./mortgages { Pairing, has_every_mortgage, has_every_release, states_less
 import ./names { Aliases }
 import ./pulls { Pull }
 import ./readings { Reading, has_reading, is_read_as }
+import ./releases
+import ./repeats
 
 // The first day of the search period, and how many older documents were left off the list to pull.
 pub data Period { since: Date, left_off: Int }
@@ -167,12 +169,12 @@ pub fn examine(
 
   // So is every deed that may have moved the same share a second time.
   claim if result is some(found) {
-    pulls.covers_repeats(found.pulls, found.chain.links, aliases)
+    repeats.covers_repeats(found.pulls, found.chain.links, aliases)
   }
 
   // So is every release that may have left some of a mortgage in place.
   claim if result is some(found) {
-    pulls.covers_doubtful_releases(found.pulls, index.values(), found.mortgages, aliases)
+    releases.covers_doubtful_releases(found.pulls, index.values(), found.mortgages, aliases)
   }
 
   // So is whatever names someone who dealt in the parcel, if it's tied to no parcel, or is a
@@ -201,7 +203,7 @@ pub fn examine(
   doubts = pulls.for_others(related, pairings, parcel, aliases)
     + pulls.for_references(related, index, parcel)
     + pulls.for_names(related, index, sought, aliases)
-    + pulls.for_repeats(title.links, aliases)
+    + repeats.pulls_for(title.links, aliases)
   to_pull = pulls.list(title, pairings, doubts)
   proof no_release_is_missed(to_pull, pairings, related, index, parcel, aliases)
   proof no_name_is_missed(to_pull, sought, also_sought, pairings, related, index, parcel, aliases)

@@ -3,7 +3,7 @@ part of search
 
 proof fn no_deed_is_linked_twice(links: [Link], index: Index) {
   require is_drawn_from(links.map(link => link.deed), index)
-  claim pulls.has_no_number_twice(links)
+  claim repeats.has_no_number_twice(links)
 }
 
 proof fn no_mortgage_is_missed(
@@ -28,8 +28,8 @@ proof fn no_release_is_missed(
   aliases: Aliases,
 ) {
   require is_complete(related, index, parcel), has_every_mortgage(pairings, related, parcel)
-  require pulls.covers_doubtful_releases(to_pull, related, pairings, aliases)
-  claim pulls.covers_doubtful_releases(to_pull, index.values(), pairings, aliases)
+  require releases.covers_doubtful_releases(to_pull, related, pairings, aliases)
+  claim releases.covers_doubtful_releases(to_pull, index.values(), pairings, aliases)
 }
 
 proof fn no_name_is_missed(
