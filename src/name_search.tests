@@ -1,4 +1,3 @@
-// Tests of the search by name, for documents that list no parcel.
 import server/scenarios { run_command, write_file }
 import ./fixtures { after_joint_purchase, fixed_index, later_pulls, section_of }
 import ./histories { Name, people }

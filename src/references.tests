@@ -1,4 +1,3 @@
-// Tests of documents that only a reference ties to the parcel.
 import server/scenarios { run_command }
 import ./fixtures { after_joint_purchase, later_pulls, section_of }
 import ./main { with_tool }

@@ -7,9 +7,11 @@ import ./chain { Chain, Link }
 import ./deeds { Allotment }
 import ./index { Document, Index, in_recording_order, is_by_date, is_by_number }
 import ./mortgages { Pairing, has_every_mortgage, has_every_release, states_less_than_whole }
+import ./name_search
 import ./names { Aliases }
 import ./pulls { Pull }
 import ./readings { Reading, has_reading, is_read_as }
+import ./references
 import ./releases
 import ./repeats
 
@@ -179,15 +181,17 @@ pub fn examine(
 
   // So is whatever names someone who dealt in the parcel, if it's tied to no parcel, or is a
   // judgment or a lien that lists none.
-  claim if result is some(found) { pulls.covers_names(found.pulls, index, parcel, aliases) }
+  claim if result is some(found) {
+    name_search.covers_names(found.pulls, index, parcel, aliases)
+  }
 
   // The same goes for anyone else who is sought, and no related document is let off.
   claim if result is some(found) {
-    pulls.covers_sought(found.pulls, [], index, also_sought, aliases)
+    name_search.covers_sought(found.pulls, [], index, also_sought, aliases)
   }
 
   // So is a deed or a mortgage that only a reference ties to the parcel.
-  claim if result is some(found) { pulls.covers_referrers(found.pulls, index, parcel) }
+  claim if result is some(found) { references.covers_referrers(found.pulls, index, parcel) }
 
   unordered = related_documents(index, parcel)
   if unordered.is_empty() { return none }
@@ -198,13 +202,13 @@ pub fn examine(
   proof no_deed_is_linked_twice(title.links, index)
   pairings = mortgages.pair(related, parcel)
   proof no_mortgage_is_missed(pairings, related, index, parcel)
-  var sought = pulls.names_to_search(title, related, parcel, aliases)
+  var sought = name_search.names_to_search(title, related, parcel, aliases)
   sought.add_all(also_sought)
-  doubts = pulls.for_others(related, pairings, parcel, aliases)
-    + pulls.for_references(related, index, parcel)
-    + pulls.for_names(related, index, sought, aliases)
+  doubts = references.pulls_for_strays_and_releases(related, pairings, parcel, aliases)
+    + references.pulls_for_referenced(related, index, parcel)
+    + name_search.pulls_for(related, index, sought, aliases)
     + repeats.pulls_for(title.links, aliases)
-  to_pull = pulls.list(title, pairings, doubts)
+  to_pull = pulls.documents_to_pull(title, pairings, doubts)
   proof no_release_is_missed(to_pull, pairings, related, index, parcel, aliases)
   proof no_name_is_missed(to_pull, sought, also_sought, pairings, related, index, parcel, aliases)
   Findings { parcel, pulls: to_pull, chain: title, mortgages: pairings }
@@ -213,11 +217,12 @@ pub fn examine(
 // Whoever sold, bought or mortgaged the parcel, going by the index.
 fn indexed_dealers(index: Index, parcel: Str, aliases: Aliases) -> Set<Text> {
   claim every name: Text {
-    result.has(name) == any _, document in index { pulls.dealt_in(name, parcel, document, aliases) }
+    result.has(name)
+      == any _, document in index { name_search.dealt_in(name, parcel, document, aliases) }
   }
 
   listed = index.filter_map((_, each) => if each.parcels.has(parcel) { some(each) } else { none })
-  pulls.dealers(listed, parcel, aliases)
+  name_search.dealers(listed, parcel, aliases)
 }
 
 // A reading has its effect where the examiner would look for it.

@@ -46,15 +46,15 @@ proof fn no_name_is_missed(
   require has_every_mortgage(pairings, related, parcel)
   require every name: Text {
     every document in related {
-      if pulls.dealt_in(name, parcel, document, aliases) { sought.has(name) }
+      if name_search.dealt_in(name, parcel, document, aliases) { sought.has(name) }
     }
   }
 
   require every name in also_sought { sought.has(name) }
-  require pulls.covers_sought(to_pull, related, index, sought, aliases)
-  require pulls.covers_unlisted(to_pull, related, pairings, parcel)
-  claim pulls.covers_names(to_pull, index, parcel, aliases)
-  claim pulls.covers_sought(to_pull, [], index, also_sought, aliases)
+  require name_search.covers_sought(to_pull, related, index, sought, aliases)
+  require references.covers_unlisted(to_pull, related, pairings, parcel)
+  claim name_search.covers_names(to_pull, index, parcel, aliases)
+  claim name_search.covers_sought(to_pull, [], index, also_sought, aliases)
 }
 
 proof fn no_reading_is_lost(
