@@ -189,7 +189,9 @@ spec fn is_accounted_for(is_comment: Bool, line: Line?) -> Bool {
   if is_comment { line?.heading is none } else { line is not none }
 }
 
-// Any damage refuses the whole index, since an unreadable line could be about any parcel.
+// Any damage refuses the whole index, since an unreadable line could be about any parcel. It
+// doesn't use `input.each_entry`, which would skip a document's first line that looks like a
+// comment, and would fail before a missing final newline could be reported with the other faults.
 pub fn read_index(file: [u8]) -> Index {
   // No line is dropped, or attached to the wrong document.
   spec raws = input.lines(file)

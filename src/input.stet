@@ -1,4 +1,4 @@
-// Reads a file by lines, and collects what's wrong with them.
+// What the readers of the three files share: lines, comments and the record of what's wrong.
 
 // What's wrong with the line that's being read.
 pub data Problem { message: Text }
@@ -73,7 +73,10 @@ pub fn unfinished_line(file: [u8]) -> BadLine? {
 
 // Passes `handle` the number and text of each line that isn't blank or a comment. It goes on past a
 // bad line and fails at the end, so that the user can mend them all at once.
-pub fn each_line(file: [u8], handle: fn(Int, Str) fails Problem) {
+//
+// This only suits a file whose entries are all alike, and whose comments and end need no check,
+// which is the aliases. `read_index` and `read_readings` loop over `lines` themselves, and say why.
+pub fn each_entry(file: [u8], handle: fn(Int, Str) fails Problem) {
   var bad_lines = List<BadLine>()
   for line in lines(file) {
     if line.is_comment() { continue }

@@ -1,6 +1,6 @@
 fn numbered(file: [u8]) -> List<Text> {
   var lines = List<Text>()
-  each_line(file, (number, text) => lines.push("{number}:{text}"))
+  each_entry(file, (number, text) => lines.push("{number}:{text}"))
   lines
 }
 

@@ -60,7 +60,8 @@ fn given_owners(arguments: [Text], aliases: Aliases) -> List<Allotment> {
     else fail refusal("--owner: the shares come to more than the whole parcel")
 }
 
-fn examine(options: Options) -> search.Findings {
+// Reads the files that the options name, and searches them.
+fn findings_for(options: Options) -> search.Findings {
   since = options.since.map(text => {
     parse_date(text) else fail refusal("--since {text}: expected a date as YYYYMMDD")
   })
@@ -87,7 +88,7 @@ fn complain(message: Str) { Log.line("deedchain: {system.unquoted_line(message)}
 
 fn main() -> u8 {
   options = cli.read<Options>("deedchain", reject_repeats: true) catch e { return cli.report(e) }
-  findings = examine(options) catch refused {
+  findings = findings_for(options) catch refused {
     for message in refused.messages { complain(message) }
     return exit_bad_input
   }

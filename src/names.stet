@@ -77,7 +77,7 @@ pub fn read_aliases(file: [u8]) -> Aliases {
   }
 
   var approved_names = Map<Text, Text>(), targets = Set<Text>()
-  input.each_line(file, (_, text) => {
+  input.each_entry(file, (_, text) => {
     // The line that adds an entry is the one that approves it.
     invariant every key, name in approved_names { approves(lines, key, name) }
 

@@ -2,7 +2,7 @@
 import time { Date }
 import unicode
 import ./input { BadLine, Damaged, Problem, RawLine }
-import ./layout
+import ./layout { parse_date }
 import ./names { has_invisible_character, normalize, normalize_name }
 import ./parties { Party, parse_party }
 
@@ -44,10 +44,10 @@ fn parse_number(text: Str) -> Text {
   number
 }
 
-fn parse_date(field: Str) -> Date? {
+fn parse_date_or_blank(field: Str) -> Date? {
   text = normalize(field)
   if text.is_empty() { return none }
-  layout.parse_date(text) else fail Problem { message: "expected a date as YYYYMMDD, not {text}" }
+  parse_date(text) else fail Problem { message: "expected a date as YYYYMMDD, not {text}" }
 }
 
 fn parse_parties(field: Str) -> List<Party> {
@@ -79,13 +79,13 @@ fn parse_reading(raw: RawLine) -> Reading {
     :ok | :void => reading
     :deed | :mortgage => Reading {
       ..reading,
-      recorded: parse_date(fields[2]),
+      recorded: parse_date_or_blank(fields[2]),
       grantors: parse_parties(fields[3]),
       grantees: parse_parties(fields[4]),
     }
     :release => Reading {
       ..reading,
-      recorded: parse_date(fields[2]),
+      recorded: parse_date_or_blank(fields[2]),
       mortgages: parse_mortgages(fields[3]),
     }
   }
@@ -110,6 +110,9 @@ fn check_parcel_line(raw: RawLine, parcel: Str) {
 }
 
 // Returns the readings in the order of their lines. They haven't been compared with the index yet.
+//
+// It doesn't use `input.each_entry`, since the first entry is the parcel's even if it can't be
+// decoded, and a missing final newline is reported with the other faults.
 pub fn read_readings(file: [u8], parcel: Str) -> List<Reading> {
   // Every entry after the parcel's is a reading, and no line is read unless its end is there.
   spec raws = input.lines(file).filter(raw => not raw.is_comment())
