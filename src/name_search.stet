@@ -54,19 +54,26 @@ pub fn names_to_search(
 }
 
 // Neither it nor any document that it references lists a parcel.
-spec fn is_tied_to_no_parcel_spec(document: Document, index: Index) -> Bool {
+spec fn is_tied_to_no_parcel(document: Document, index: Index) -> Bool {
   document.parcels.size == 0 and every number in document.references {
     if index.get(number) is some(earlier) { earlier.parcels.size == 0 }
   }
 }
 
-fn is_tied_to_no_parcel(document: Document, index: Index) -> Bool {
-  claim result == is_tied_to_no_parcel_spec(document, index)
+spec fn is_unplaced_spec(document: Document, reached: Set<Text>, index: Index) -> Bool {
+  is_tied_to_no_parcel(document, index) and not reached.has(document.number)
+}
+
+// Nothing shows which parcel it's about. `reached` has the documents that references lead to from
+// this parcel, even by way of others that list none.
+fn is_unplaced(document: Document, reached: Set<Text>, index: Index) -> Bool {
+  claim result == is_unplaced_spec(document, reached, index)
 
   document.parcels.is_empty()
     and not document.references.any(
       number => index.get(number) is some(earlier) and not earlier.parcels.is_empty()
     )
+    and not reached.has(document.number)
 }
 
 // A judgment or a lien that lists no parcel follows its debtor, whatever it references.
@@ -80,10 +87,6 @@ fn is_personal_debt(document: Document) -> Bool {
   claim result == is_personal_debt_spec(document)
 
   document.parcels.is_empty() and document.code is "JUDG" | "LIEN"
-}
-
-spec fn is_searched_by_name(document: Document, index: Index) -> Bool {
-  is_tied_to_no_parcel_spec(document, index) or is_personal_debt_spec(document)
 }
 
 spec fn names_any(document: Document, names: Set<Text>, aliases: Aliases) -> Bool {
@@ -104,23 +107,11 @@ pub spec fn covers_sought(
   sought: Set<Text>,
   aliases: Aliases,
 ) -> Bool {
+  reached = Set.of(related.map(document => document.number))
   every number, document in index {
-    if is_searched_by_name(document, index) and names_any(document, sought, aliases) {
-      (not is_personal_debt_spec(document) and any each in related { each.number == number })
-        or any pull in pulls { pull.number == number }
-    }
-  }
-}
-
-pub spec fn covers_names(pulls: [Pull], index: Index, parcel: Str, aliases: Aliases) -> Bool {
-  every number, document in index {
-    every party in document.grantors + document.grantees {
-      if is_searched_by_name(document, index)
-          and (any _, dealing in index {
-            dealt_in(aliases.approved(party.name), parcel, dealing, aliases)
-          }) {
-        any pull in pulls { pull.number == number }
-      }
+    if (is_personal_debt_spec(document) or is_unplaced_spec(document, reached, index))
+        and names_any(document, sought, aliases) {
+      any pull in pulls { pull.number == number }
     }
   }
 }
@@ -134,11 +125,24 @@ pub fn pulls_for(
 ) -> List<Pull> {
   claim covers_sought(result, related, index, sought, aliases)
 
-  known = Set.of(related.map(document => document.number))
+  reached = Set.of(related.map(document => document.number))
   index.filter_map((number, document) => {
-    is_searched = is_personal_debt(document)
-      or (is_tied_to_no_parcel(document, index) and not known.has(number))
-    if not is_searched { return none }
+    if not (is_personal_debt(document) or is_unplaced(document, reached, index)) { return none }
     some(Pull { number, reason: :names_a_party(try first_named(document, sought, aliases)) })
   })
+}
+
+// The rule for the whole list. It also covers a document that's tied to no parcel but was reached
+// by references, which `pulls_for` skips since it's pulled already (`references.covers_unlisted`).
+pub spec fn covers_names(pulls: [Pull], index: Index, parcel: Str, aliases: Aliases) -> Bool {
+  every number, document in index {
+    every party in document.grantors + document.grantees {
+      if (is_personal_debt_spec(document) or is_tied_to_no_parcel(document, index))
+          and (any _, dealing in index {
+            dealt_in(aliases.approved(party.name), parcel, dealing, aliases)
+          }) {
+        any pull in pulls { pull.number == number }
+      }
+    }
+  }
 }
