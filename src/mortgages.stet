@@ -22,26 +22,87 @@ pub fn is_only_of_a_share(release: Document) -> Bool {
     or release.grantees.any(party => party.fraction is some(portion) and portion.is_below_one())
 }
 
-// A release that lists no parcel covers all of its mortgage's. One that lists some is partial.
-// Releases of shares never add up, since the index can't show that they're of different shares.
-pub fn obstacle(release: Document, mortgage: Document, parcel: Str) -> Obstacle? {
-  if release.recorded < mortgage.recorded { return :recorded_too_early }
+// Why a release, as it's indexed, can't free this parcel of any mortgage. One that lists no parcel
+// covers all of its mortgage's, and one that lists some frees only those. Releases of shares never
+// add up, since the index can't show that they're of different shares.
+fn shortfall(release: Document, parcel: Str) -> Obstacle? {
   if release.is_only_for_other_parcels(parcel) { return :other_parcels_only }
   if is_only_of_a_share(release) { :share_only } else { none }
 }
 
-// Once a document is as read, its indexed references only serve the search.
-fn targets(document: Document) -> [Text] {
-  if document.is_as_read { document.released_as_read } else { document.references }
+fn is_too_early(release: Document, mortgage: Document) -> Bool {
+  release.recorded < mortgage.recorded
 }
 
-fn closes(document: Document, mortgage: Document, parcel: Str) -> Bool {
-  targets(document).has(mortgage.number)
-    and if document.is_as_read {
-      mortgage.recorded <= document.recorded and document.parcels.has(parcel)
-    } else {
-      document.kind == :release and obstacle(document, mortgage, parcel) is none
+pub fn obstacle(release: Document, mortgage: Document, parcel: Str) -> Obstacle? {
+  if is_too_early(release, mortgage) { :recorded_too_early } else { shortfall(release, parcel) }
+}
+
+// The mortgages that a document releases in whole, for this parcel. Only this function has to know
+// whether a reading or the index says so. Once a document is as read, its indexed references only
+// serve the search.
+fn released_by(document: Document, parcel: Str) -> [Text] {
+  if document.is_as_read {
+    if document.parcels.has(parcel) { return document.released_as_read }
+  } else if document.kind == :release and shortfall(document, parcel) is none {
+    return document.references
+  }
+
+  []
+}
+
+// For each document number, the positions of the documents that release it, in order.
+type Releases = Map<Str, List<Size>>
+
+spec fn has_position(releases: Releases, number: Str, at: Int) -> Bool {
+  releases.get(number) is some(positions) and any position in positions { position == at }
+}
+
+// Each position is that of a document which releases that number.
+spec fn has_no_other(releases: Releases, documents: [Document], parcel: Str) -> Bool {
+  every number, positions in releases {
+    every at in positions {
+      at < documents.size and released_by(documents[at], parcel).has(number)
     }
+  }
+}
+
+fn releases_in(documents: [Document], parcel: Str) -> Releases {
+  claim every at, document in documents {
+    every number in released_by(document, parcel) { has_position(result, number, at) }
+  }
+
+  claim has_no_other(result, documents, parcel)
+
+  var releases = Map<Str, List<Size>>()
+  for at, document in documents {
+    invariant has_no_other(releases, documents, parcel)
+    invariant every done in 0..at {
+      every number in released_by(documents[done], parcel) { has_position(releases, number, done) }
+    }
+
+    released = released_by(document, parcel)
+    for next, mortgage in released {
+      invariant has_no_other(releases, documents, parcel)
+      invariant every done in 0..at {
+        every number in released_by(documents[done], parcel) {
+          has_position(releases, number, done)
+        }
+      }
+
+      invariant every number in released[..next] { has_position(releases, number, at) }
+
+      releases.get_or_insert(mortgage, []).push(at)
+    }
+  }
+
+  releases
+}
+
+fn first_release(mortgage: Document, documents: [Document], releases: Releases) -> Citation? {
+  positions = try releases.get(mortgage.number)
+  position = try positions.first_where(at => not is_too_early(documents[at], mortgage))
+  documents[position].citation()
 }
 
 spec fn is_release_of(document: Document, mortgage: Document, parcel: Str) -> Bool {
@@ -55,49 +116,6 @@ spec fn is_release_of(document: Document, mortgage: Document, parcel: Str) -> Bo
         and (document.parcels.size == 0 or any listed in document.parcels { listed == parcel })
         and not states_less_than_whole(document)
     }
-}
-
-// For each document number, the positions of the documents that reference it, in order.
-type Mentions = Map<Str, List<Size>>
-
-spec fn mentions_at(mentions: Mentions, number: Str, at: Int) -> Bool {
-  mentions.get(number) is some(positions) and any position in positions { position == at }
-}
-
-fn mentions_in(documents: [Document]) -> Mentions {
-  claim every at, document in documents {
-    every number in targets(document) { mentions_at(result, number, at) }
-  }
-
-  var mentions = Map<Str, List<Size>>()
-  for at, document in documents {
-    invariant every done in 0..at {
-      every number in targets(documents[done]) { mentions_at(mentions, number, done) }
-    }
-
-    for next, reference in targets(document) {
-      invariant every done in 0..at {
-        every number in targets(documents[done]) { mentions_at(mentions, number, done) }
-      }
-
-      invariant every number in targets(document)[..next] { mentions_at(mentions, number, at) }
-
-      mentions.get_or_insert(reference, []).push(at)
-    }
-  }
-
-  mentions
-}
-
-fn first_release(
-  mortgage: Document,
-  documents: [Document],
-  mentions: Mentions,
-  parcel: Str,
-) -> Citation? {
-  positions = try mentions.get(mortgage.number)
-  position = try positions.first_where(at => closes(documents[at], mortgage, parcel))
-  documents[position].citation()
 }
 
 // No mortgage on the parcel is left out, and nothing else is taken for one.
@@ -145,11 +163,8 @@ pub fn pair(documents: [Document], parcel: Str) -> List<Pairing> {
     }
   }
 
-  mentions = mentions_in(documents)
+  releases = releases_in(documents, parcel)
   documents
     .filter(each => each.kind == :mortgage and each.parcels.has(parcel))
-    .map(mortgage => Pairing {
-      mortgage,
-      release: first_release(mortgage, documents, mentions, parcel),
-    })
+    .map(mortgage => Pairing { mortgage, release: first_release(mortgage, documents, releases) })
 }
