@@ -53,7 +53,7 @@ spec fn is_applied(reading: Reading, indexed: Document?, amended: Document?, par
   if reading.finding == :ok { return amended == indexed }
   document = amended else return reading.finding == :void and indexed is none
   if reading.finding == :void {
-    return indexed is some(before) and document == Document { ..before, kind: :other }
+    return indexed is some(before) and document == Document { ..before, kind: :void }
   }
 
   document.is_as_read
@@ -76,7 +76,7 @@ spec fn is_no_more_than(document: Document, readings: [Reading]) -> Bool {
         :deed => is_read_as(readings, document.number, :deed)
         :mortgage => is_read_as(readings, document.number, :mortgage)
         :release => is_read_as(readings, document.number, :release)
-        :other => false
+        :other | :void => false
       }
     } else {
       true
@@ -205,7 +205,7 @@ fn amend(edit document: Document, reading: Reading, parcel: Str) {
   match reading.finding {
     :ok => return
     :void => {
-      document.kind = :other
+      document.kind = :void
       return
     }
     :deed | :mortgage => {

@@ -6,7 +6,8 @@ import ./input { BadLine, Damaged, RawLine }
 import ./layout { Heading, Line }
 import ./parties { Party }
 
-pub type Kind = deed | mortgage | release | other
+// A document is `other` if its code is unknown. Only a reading makes one `void`.
+pub type Kind = deed | mortgage | release | other | void
 
 table kind_of(code: Str) -> Kind {
   "DEED" or "WD" or "QCD" => :deed

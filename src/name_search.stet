@@ -11,7 +11,7 @@ pub spec fn dealt_in(name: Str, parcel: Str, document: Document, aliases: Aliase
     :deed =>
       is_among(name, document.grantors, aliases) or is_among(name, document.grantees, aliases)
     :mortgage => is_among(name, document.grantors, aliases)
-    :release | :other => false
+    :release | :other | :void => false
   }
 }
 

@@ -76,7 +76,8 @@ pub fn documents_to_pull(chain: Chain, pairings: [Pairing], doubts: [Pull]) -> L
   for_chain(chain) + for_mortgages(pairings) + doubts
 }
 
-// A document that has been read only stays on the list as a break or an open mortgage.
+// A document that has been read only stays on the list as a break or an open mortgage. The search
+// pulls documents whether or not they've been read, so this alone keeps a void one off the list.
 pub fn still_to_read(pulls: [Pull], readings: [Reading]) -> List<Pull> {
   claim every pull: Pull {
     result.has(pull)

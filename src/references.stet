@@ -59,7 +59,8 @@ pub fn pulls_for_strays_and_releases(
     reasons: List<Reason> = match document.kind {
       :deed | :mortgage => if document.parcels.has(parcel) { [] } else { [:parcel_not_listed] }
       :release => release_doubts(document, parcel_mortgages, parcel, aliases)
-      :other => [:type_not_followed]
+      // A void one has been read, so `pulls.still_to_read` takes it off the list again.
+      :other | :void => [:type_not_followed]
     }
 
     reasons.map(reason => Pull { number: document.number, reason })
