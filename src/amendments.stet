@@ -241,9 +241,7 @@ fn enter(edit index: Index, reading: Reading, parcel: Str) {
 
 // Why a release can't be of this number, now that the index has been amended.
 fn objection_to_release(release: Str, number: Str, index: Index, parcel: Str) -> Text? {
-  if index.get(number) is some(mortgage)
-      and mortgage.kind == :mortgage
-      and mortgage.parcels.has(parcel) {
+  if index.get(number) is some(mortgage) and mortgage.is_mortgage_of(parcel) {
     if mortgage.recorded <= index[release].recorded { return none }
     return "{number} is dated after this release"
   }

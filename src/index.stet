@@ -36,6 +36,10 @@ pub fn Document.citation(self) -> Citation {
   Citation { number: @number, recorded: @recorded, code: @code, is_as_read: @is_as_read }
 }
 
+pub fn Document.is_mortgage_of(self, parcel: Str) -> Bool {
+  @kind == :mortgage and @parcels.has(parcel)
+}
+
 pub fn Document.is_only_for_other_parcels(self, parcel: Str) -> Bool {
   not @parcels.is_empty() and not @parcels.has(parcel)
 }

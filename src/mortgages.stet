@@ -165,6 +165,6 @@ pub fn pair(documents: [Document], parcel: Str) -> List<Pairing> {
 
   releases = releases_in(documents, parcel)
   documents
-    .filter(each => each.kind == :mortgage and each.parcels.has(parcel))
+    .filter(each => each.is_mortgage_of(parcel))
     .map(mortgage => Pairing { mortgage, release: first_release(mortgage, documents, releases) })
 }

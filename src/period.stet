@@ -71,8 +71,7 @@ fn is_partial_release(document: Document, index: Index, parcel: Str, aliases: Al
   released = approved_names(document.grantees, aliases)
   document.references.any(number => {
     index.get(number) is some(mortgage)
-      and mortgage.kind == :mortgage
-      and mortgage.parcels.has(parcel)
+      and mortgage.is_mortgage_of(parcel)
       and (is_of_a_share or has_only_some_borrowers(released, mortgage, aliases))
   })
 }
