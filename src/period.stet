@@ -7,21 +7,56 @@ import ./mortgages { is_only_of_a_share, states_less_than_whole }
 import ./names { Aliases }
 import ./ownership { Holding, Owner }
 import ./parties { approved_names, is_among }
-import ./pulls { Pull }
+import ./pulls { Pull, Reason }
 import ./search { Findings, Period }
 
 spec fn is_old(number: Str, since: Date, index: Index) -> Bool {
   index.get(number) is some(document) and document.recorded < since
 }
 
-spec fn is_unsettled(number: Str, listed: [Pull]) -> Bool {
+// Age doesn't mend a title or pay a debt.
+fn is_unsettled(reason: Reason) -> Bool {
+  reason is :break_in_chain | :open_mortgage | :may_repeat(_)
+}
+
+spec fn is_unsettled_spec(number: Str, listed: [Pull]) -> Bool {
   any pull in listed {
     pull.number == number and pull.reason is :break_in_chain | :open_mortgage | :may_repeat(_)
   }
 }
 
-// Rule 7 in NOTES.md keeps these releases on the list.
-spec fn releases_in_part(release: Document, index: Index, parcel: Str, aliases: Aliases) -> Bool {
+// It may have left some of one of the parcel's mortgages in place. Its reasons wouldn't tell, since
+// "recorded before it" and "only for other parcels" hide the others.
+fn releases_a_share_or_some_borrowers(
+  document: Document,
+  index: Index,
+  parcel: Str,
+  aliases: Aliases,
+) -> Bool {
+  claim result == releases_a_share_or_some_borrowers_spec(document, index, parcel, aliases)
+
+  if document.kind != :release { return false }
+
+  is_of_a_share = is_only_of_a_share(document)
+  released = approved_names(document.grantees, aliases)
+  document.references.any(number => {
+    index.get(number) is some(mortgage)
+      and mortgage.is_mortgage_of(parcel)
+      and (is_of_a_share or has_only_some_borrowers(released, mortgage, aliases))
+  })
+}
+
+fn has_only_some_borrowers(names: Set<Text>, mortgage: Document, aliases: Aliases) -> Bool {
+  named = mortgage.grantors.count(borrower => names.has(aliases.resolve(borrower.name)))
+  0 < named < mortgage.grantors.size
+}
+
+spec fn releases_a_share_or_some_borrowers_spec(
+  release: Document,
+  index: Index,
+  parcel: Str,
+  aliases: Aliases,
+) -> Bool {
   release.kind == :release and any number in release.references {
     index.get(number) is some(mortgage)
       and mortgage.kind == :mortgage
@@ -37,45 +72,15 @@ spec fn releases_in_part(release: Document, index: Index, parcel: Str, aliases: 
 }
 
 // It may have sold or mortgaged the parcel, and only the list to pull would show that.
-spec fn may_be_a_dealing(
-  number: Str,
-  listed: [Pull],
-  owners: [Holding],
-  index: Index,
-  aliases: Aliases,
-) -> Bool {
-  document = index.get(number) else return false
-  (document.kind is :deed | :mortgage and document.parcels.size == 0)
-    or ((any pull in listed { pull.number == number and pull.reason == :type_not_followed })
-      and document.grantees.size > 0
-      and any grantor in document.grantors {
-        owners.map(holding => holding.owner).has(:named(aliases.approved(grantor.name)))
-      })
+fn is_dealing_with_no_parcel(document: Document) -> Bool {
+  document.kind is :deed | :mortgage and document.parcels.is_empty()
 }
 
-spec fn document_count(listed: [Pull]) -> Int { Set.of(listed.map(pull => pull.number)).size }
-
-fn has_only_some_borrowers(names: Set<Text>, mortgage: Document, aliases: Aliases) -> Bool {
-  named = mortgage.grantors.count(borrower => names.has(aliases.resolve(borrower.name)))
-  0 < named < mortgage.grantors.size
+spec fn is_dealing_with_no_parcel_spec(document: Document) -> Bool {
+  document.kind is :deed | :mortgage and document.parcels.size == 0
 }
 
-// It releases just a share of one of the parcel's mortgages, or just some of its borrowers. Its
-// reasons wouldn't tell, since "recorded before it" and "only for other parcels" hide the others.
-fn is_partial_release(document: Document, index: Index, parcel: Str, aliases: Aliases) -> Bool {
-  claim result == releases_in_part(document, index, parcel, aliases)
-
-  if document.kind != :release { return false }
-
-  is_of_a_share = is_only_of_a_share(document)
-  released = approved_names(document.grantees, aliases)
-  document.references.any(number => {
-    index.get(number) is some(mortgage)
-      and mortgage.is_mortgage_of(parcel)
-      and (is_of_a_share or has_only_some_borrowers(released, mortgage, aliases))
-  })
-}
-
+// It's from an apparent owner to someone, as a deed would be.
 fn may_be_a_sale(document: Document, owners: Set<Owner>, aliases: Aliases) -> Bool {
   claim result
     == (document.grantees.size > 0
@@ -85,36 +90,59 @@ fn may_be_a_sale(document: Document, owners: Set<Owner>, aliases: Aliases) -> Bo
     and document.grantors.any(grantor => owners.has(:named(aliases.resolve(grantor.name))))
 }
 
-// Age doesn't mend a title or pay a debt, so breaks, repeats, open mortgages and partial releases
-// stay. Nor does it undo a sale or a mortgage that the rest of the report can't show.
+spec fn may_be_a_sale_spec(document: Document, owners: [Holding], aliases: Aliases) -> Bool {
+  document.grantees.size > 0 and any grantor in document.grantors {
+    owners.map(holding => holding.owner).has(:named(aliases.approved(grantor.name)))
+  }
+}
+
+// The four kinds of document that stay on the list. Rule 7 in NOTES.md needs the first three.
+spec fn stays_however_old(number: Str, found: Findings, index: Index, aliases: Aliases) -> Bool {
+  document = index.get(number) else return false
+  is_unsettled_spec(number, found.pulls)
+    or releases_a_share_or_some_borrowers_spec(document, index, found.parcel, aliases)
+    or is_dealing_with_no_parcel_spec(document)
+    or ((any pull in found.pulls { pull.number == number and pull.reason == :type_not_followed })
+      and may_be_a_sale_spec(document, found.chain.owners, aliases))
+}
+
+fn numbers_pulled_for(listed: [Pull], is_wanted: fn(Reason) -> Bool) -> Set<Str> {
+  from listed
+
+  Set.of(listed.filter_map(pull => if is_wanted(pull.reason) {
+    some(pull.number[..])
+  } else {
+    none
+  }))
+}
+
 fn numbers_to_leave_off(found: Findings, since: Date, index: Index, aliases: Aliases) -> Set<Text> {
   claim every number: Text {
     result.has(number)
       == ((any pull in found.pulls { pull.number == number })
         and is_old(number, since, index)
-        and not is_unsettled(number, found.pulls)
-        and not releases_in_part(index[number], index, found.parcel, aliases)
-        and not may_be_a_dealing(number, found.pulls, found.chain.owners, index, aliases))
+        and not stays_however_old(number, found, index, aliases))
   }
 
   owners = Set.of(found.chain.owners.map(holding => holding.owner))
-  staying = found.pulls.filter(pull => match pull.reason {
-    :break_in_chain | :open_mortgage | :may_repeat(_) => true
-    :type_not_followed =>
-      index.get(pull.number) is some(document) and may_be_a_sale(document, owners, aliases)
-    else => false
-  })
+  unsettled = numbers_pulled_for(found.pulls, is_unsettled)
+  of_unknown_type = numbers_pulled_for(found.pulls, reason => reason == :type_not_followed)
+  var left_off = Set<Text>()
+  for number in Set.of(found.pulls.map(pull => pull.number[..])) {
+    document = index.get(number) else continue
+    if document.recorded >= since { continue }
 
-  kept = Set.of(staying.map(pull => pull.number))
-  numbers = Set.of(found.pulls.map(pull => pull.number)).keys()
-  Set.of(numbers.filter(number => {
-    index.get(number) is some(document)
-      and document.recorded < since
-      and not kept.has(number)
-      and not (document.kind is :deed | :mortgage and document.parcels.is_empty())
-      and not is_partial_release(document, index, found.parcel, aliases)
-  }))
+    is_kept = unsettled.has(number)
+      or releases_a_share_or_some_borrowers(document, index, found.parcel, aliases)
+      or is_dealing_with_no_parcel(document)
+      or (of_unknown_type.has(number) and may_be_a_sale(document, owners, aliases))
+    if not is_kept { left_off.add(number) }
+  }
+
+  left_off
 }
+
+spec fn document_count(listed: [Pull]) -> Int { Set.of(listed.map(pull => pull.number)).size }
 
 // Leaves off what was recorded before `since`, in the index that the findings were made from.
 pub fn trim(edit found: Findings, since: Date, index: Index, aliases: Aliases) {
@@ -132,15 +160,12 @@ pub fn trim(edit found: Findings, since: Date, index: Index, aliases: Aliases) {
     pulls.covers_open_mortgages(found.pulls, found.mortgages)
   }
 
-  // Nor does a partial release, a deed that may be recorded again, or what may be a sale or a
-  // mortgage. Every other old document does.
+  // An old document leaves, with all of its reasons, unless it's of a kind that stays.
   claim every pull: Pull {
     found.pulls.has(pull)
       == ((old found.pulls).has(pull)
         and (not is_old(pull.number, since, index)
-          or is_unsettled(pull.number, old found.pulls)
-          or releases_in_part(index[pull.number], index, found.parcel, aliases)
-          or may_be_a_dealing(pull.number, old found.pulls, found.chain.owners, index, aliases)))
+          or stays_however_old(pull.number, old found, index, aliases)))
   }
 
   claim found.period is some(shown)

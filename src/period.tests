@@ -242,7 +242,7 @@ test "an old document that may have sold or mortgaged the parcel stays on the li
   })
 }
 
-test "an old repeat, partial release or sale stays on the list, under an alias too" with scenarios {
+test "an old repeat, release of one borrower or sale stays, under an alias too" with scenarios {
   input = fixed_index([
     "D1|1|19700101|WD|P1||OLD||ANN",
     "D2|1|19800101|WD|P1|D1|ANN|1/2|BOB",
@@ -327,7 +327,7 @@ test "--since is refused if it has no value, or is given twice" with scenarios {
 }
 
 // It's of a share of one of P1's mortgages, or of one of its borrowers without the other.
-fn Release.is_partial(self, events: [Event]) -> Bool {
+fn Release.is_of_a_share_or_one_borrower(self, events: [Event]) -> Bool {
   @targets(events.size).any(target => {
     :mortgage(:this, borrower, coborrower) = events[target] else return false
     not @is_whole() or @leaves_out(borrower) != @leaves_out(coborrower else borrower)
@@ -349,7 +349,7 @@ test "a search period trims the list to pull as a plain model does" (
     if is_read { lines.add("{event.number(at)}|ok\n") }
     stays = match event {
       :deed(parcel, _, _, _, _, _) | :mortgage(parcel, _, _) => parcel == :blank
-      :release(release) => release.is_partial(events)
+      :release(release) => release.is_of_a_share_or_one_borrower(events)
       :judgment(_) => false
     }
 
