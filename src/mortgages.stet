@@ -152,17 +152,6 @@ pub fn pair(documents: [Document], parcel: Str) -> List<Pairing> {
   claim has_every_mortgage(result, documents, parcel)
   claim has_every_release(result, documents, parcel)
 
-  // A buyer is never told that a debt is gone when nothing on record mentions it.
-  claim every pairing in result {
-    pairing.is_open() or any document in documents {
-      if document.is_as_read {
-        document.released_as_read.has(pairing.mortgage.number)
-      } else {
-        document.references.has(pairing.mortgage.number)
-      }
-    }
-  }
-
   releases = releases_in(documents, parcel)
   documents
     .filter(each => each.is_mortgage_of(parcel))

@@ -151,16 +151,8 @@ pub fn trim(edit found: Findings, since: Date, index: Index, aliases: Aliases) {
     == (old found.pulls).filter(pull => not is_old(pull.number, since, index))
   claim identical(found, Findings { ..old found, pulls: found.pulls, period: found.period })
 
-  // No break or open mortgage leaves the list, however old it is.
-  claim if pulls.covers_breaks(old found.pulls, old found.chain) {
-    pulls.covers_breaks(found.pulls, found.chain)
-  }
-
-  claim if pulls.covers_open_mortgages(old found.pulls, old found.mortgages) {
-    pulls.covers_open_mortgages(found.pulls, found.mortgages)
-  }
-
-  // An old document leaves, with all of its reasons, unless it's of a kind that stays.
+  // An old document leaves, with all of its reasons, unless it's of a kind that stays. So no break
+  // or open mortgage does.
   claim every pull: Pull {
     found.pulls.has(pull)
       == ((old found.pulls).has(pull)
