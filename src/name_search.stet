@@ -60,14 +60,14 @@ spec fn is_tied_to_no_parcel(document: Document, index: Index) -> Bool {
   }
 }
 
-spec fn is_unplaced_spec(document: Document, reached: Set<Text>, index: Index) -> Bool {
-  is_tied_to_no_parcel(document, index) and not reached.has(document.number)
+spec fn is_unplaced_spec(document: Document, related: [Document], index: Index) -> Bool {
+  is_tied_to_no_parcel(document, index) and every each in related { each.number != document.number }
 }
 
-// Nothing shows which parcel it's about. `reached` has the documents that references lead to from
-// this parcel, even by way of others that list none.
+// Nothing shows which parcel it's about. `reached` has the numbers of the related documents, which
+// references lead to from this parcel, even by way of others that list none.
 fn is_unplaced(document: Document, reached: Set<Text>, index: Index) -> Bool {
-  claim result == is_unplaced_spec(document, reached, index)
+  claim result == (is_tied_to_no_parcel(document, index) and not reached.has(document.number))
 
   document.parcels.is_empty()
     and not document.references.any(
@@ -107,9 +107,8 @@ pub spec fn covers_sought(
   sought: Set<Text>,
   aliases: Aliases,
 ) -> Bool {
-  reached = Set.of(related.map(document => document.number))
   every number, document in index {
-    if (is_personal_debt_spec(document) or is_unplaced_spec(document, reached, index))
+    if (is_personal_debt_spec(document) or is_unplaced_spec(document, related, index))
         and names_any(document, sought, aliases) {
       any pull in pulls { pull.number == number }
     }
@@ -134,11 +133,17 @@ pub fn pulls_for(
 
 // The rule for the whole list. It also covers a document that's tied to no parcel but was reached
 // by references, which `pulls_for` skips since it's pulled already (`references.covers_unlisted`).
-pub spec fn covers_names(pulls: [Pull], index: Index, parcel: Str, aliases: Aliases) -> Bool {
+pub spec fn covers_names(
+  pulls: [Pull],
+  index: Index,
+  parcel: Str,
+  also_sought: Set<Text>,
+  aliases: Aliases,
+) -> Bool {
   every number, document in index {
     every party in document.grantors + document.grantees {
       if (is_personal_debt_spec(document) or is_tied_to_no_parcel(document, index))
-          and (any _, dealing in index {
+          and (also_sought.has(aliases.approved(party.name)) or any _, dealing in index {
             dealt_in(aliases.approved(party.name), parcel, dealing, aliases)
           }) {
         any pull in pulls { pull.number == number }

@@ -148,10 +148,13 @@ pub fn examine(
   proved require is_by_number(index)
   claim (result is none) == every _, document in index { not document.parcels.has(parcel) }
 
-  claim if result is some(found) { has_every_deed(found.chain, index, parcel, aliases) }
-  claim if result is some(found) { found.chain.starts_from(given_owners, aliases) }
-  claim if result is some(found) { has_every_mortgage(found.mortgages, index.values(), parcel) }
-  claim if result is some(found) { has_every_release(found.mortgages, index.values(), parcel) }
+  // The chain and the mortgages are those of the whole index.
+  claim if result is some(found) {
+    has_every_deed(found.chain, index, parcel, aliases)
+      and found.chain.starts_from(given_owners, aliases)
+      and has_every_mortgage(found.mortgages, index.values(), parcel)
+      and has_every_release(found.mortgages, index.values(), parcel)
+  }
 
   // A buyer is never told that a debt is gone when only a part of it may be.
   claim if result is some(found) {
@@ -179,18 +182,13 @@ pub fn examine(
     releases.covers_doubtful_releases(found.pulls, index.values(), found.mortgages, aliases)
   }
 
-  // So is whatever names someone who dealt in the parcel, if it's tied to no parcel, or is a
-  // judgment or a lien that lists none.
+  // So is whatever names someone who dealt in the parcel or is also sought, if it's tied to no
+  // parcel, or is a judgment or a lien that lists none.
   claim if result is some(found) {
-    name_search.covers_names(found.pulls, index, parcel, aliases)
+    name_search.covers_names(found.pulls, index, parcel, also_sought, aliases)
   }
 
-  // The same goes for anyone else who is sought, and no related document is let off.
-  claim if result is some(found) {
-    name_search.covers_sought(found.pulls, [], index, also_sought, aliases)
-  }
-
-  // So is a deed or a mortgage that only a reference ties to the parcel.
+  // So is anything but a release that doesn't list the parcel, and references a document that does.
   claim if result is some(found) { references.covers_referrers(found.pulls, index, parcel) }
 
   unordered = related_documents(index, parcel)
@@ -204,11 +202,14 @@ pub fn examine(
   proof no_mortgage_is_missed(pairings, related, index, parcel)
   var sought = name_search.names_to_search(title, related, parcel, aliases)
   sought.add_all(also_sought)
+  repeated = repeats.pulls_for(title.links, aliases)
+  spec repeats_found = repeated
   doubts = references.pulls_for_strays_and_releases(related, pairings, parcel, aliases)
     + references.pulls_for_referenced(related, index, parcel)
     + name_search.pulls_for(related, index, sought, aliases)
-    + repeats.pulls_for(title.links, aliases)
+    + repeated
   to_pull = pulls.documents_to_pull(title, pairings, doubts)
+  proof no_repeat_is_missed(to_pull, repeats_found, title.links, aliases)
   proof no_release_is_missed(to_pull, pairings, related, index, parcel, aliases)
   proof no_name_is_missed(to_pull, sought, also_sought, pairings, related, index, parcel, aliases)
   Findings { parcel, pulls: to_pull, chain: title, mortgages: pairings }

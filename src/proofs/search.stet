@@ -19,6 +19,12 @@ proof fn no_mortgage_is_missed(
   claim has_every_release(pairings, index.values(), parcel)
 }
 
+proof fn no_repeat_is_missed(to_pull: [Pull], repeated: [Pull], links: [Link], aliases: Aliases) {
+  require repeats.covers_repeats(repeated, links, aliases)
+  require every pull in repeated { to_pull.has(pull) }
+  claim repeats.covers_repeats(to_pull, links, aliases)
+}
+
 proof fn no_release_is_missed(
   to_pull: [Pull],
   pairings: [Pairing],
@@ -42,7 +48,7 @@ proof fn no_name_is_missed(
   parcel: Str,
   aliases: Aliases,
 ) {
-  require is_complete(related, index, parcel), is_drawn_from(related, index)
+  require is_by_number(index), is_complete(related, index, parcel), is_drawn_from(related, index)
   require has_every_mortgage(pairings, related, parcel)
   require every name: Text {
     every document in related {
@@ -53,8 +59,7 @@ proof fn no_name_is_missed(
   require every name in also_sought { sought.has(name) }
   require name_search.covers_sought(to_pull, related, index, sought, aliases)
   require references.covers_unlisted(to_pull, related, pairings, parcel)
-  claim name_search.covers_names(to_pull, index, parcel, aliases)
-  claim name_search.covers_sought(to_pull, [], index, also_sought, aliases)
+  claim name_search.covers_names(to_pull, index, parcel, also_sought, aliases)
 }
 
 proof fn no_reading_is_lost(
