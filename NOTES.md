@@ -44,6 +44,7 @@
 
 ### Readings
 - The other rules apply to a document that's read as a deed, a mortgage or a release with its date and parties as read, and it counts as listing the parcel.
+- A break or an open mortgage that has a reading is listed to be pulled for that reason alone.
 - A blank date in one of a foreclosure's two readings is the indexed date, so the other can't give a different one. Of two readings that clash, the later line is refused.
 - Faults in the readings are reported in three rounds, each once the last is mended: malformed lines, then readings that don't fit the index or each other, and then what the releases list. A file with no entry is refused at line 1.
 - A reading is only commented out by `#` and a space at the very start of its line. If it's indented, it's taken for a number that starts with `#`.

@@ -204,7 +204,7 @@ The report is a draft, and it can be wrong without a warning in these ways.
 - A deed that's recorded again moves its share again, since the index can't tell a correction from a second sale. If it doesn't reference the earlier deed, it isn't pulled for that.
 - An owner's debt under a code other than JUDG or LIEN is missed if it lists no parcel and cites only another parcel's documents.
 - A release may close a mortgage that was recorded later on the same day.
-- A second release of one mortgage isn't shown.
+- A second release of one mortgage isn't shown, unless something about it gets it pulled.
 - The later papers of a mortgage that's missing from the index may go unfound.
 - A lone `release` reading of an indexed deed or mortgage takes that deed or mortgage out of the report. A foreclosure needs its `deed` reading too.
 
@@ -301,4 +301,22 @@ Besides the examples, there are these tests on generated inputs:
 
 ## Speed
 
-The whole index is held in memory. A million lines take about 3 seconds and 650 MB, or about 6 seconds and 1.8 GB if they're all the parcel's own mortgages and releases. With a reading of every one of those, it's about 13 seconds and 2.2 GB. One release that's read as listing 100,000 mortgages adds about 13 seconds, and that grows as the square of their number.
+The whole index is held in memory. A million lines take about 3 seconds and 650 MB, or about 6 seconds and 1.8 GB if they're all the parcel's own mortgages and releases. With a reading of every one of those, it's about 13 seconds and 2.2 GB.
+
+## The code
+
+Start at `examine` in src/search.stet, which puts the findings together.
+
+| Job | Modules in src/ |
+|-|-|
+| Read the command line and the files | main, input, layout, index, names, parties, readings |
+| Apply the readings to the index | amendments |
+| Follow the shares | chain, deeds, ownership, fraction |
+| Pair mortgages with releases | mortgages |
+| Make the list to pull | pulls, references, releases, name_search, repeats |
+| Trim it for `--since` | period |
+| Print the report | report |
+
+A spec function restates a rule for the prover, and one that restates a function often has its name with `_spec` after it. The two are kept apart on purpose, so that one slip can't change both.
+
+A subject's tests are in the .tests file of its name. Runs with readings are in as_read.tests, the plain model is in model.tests, and the generated inputs are in histories.tests and papers.tests. Shared helpers are in fixtures.tests and at the top of main.tests. The scripts in test/ run the built program on the largest inputs. To check a change, run `stet prove --thorough` and then `stet test --thorough --scripts`.

@@ -96,7 +96,7 @@ spec fn may_be_a_sale_spec(document: Document, owners: [Holding], aliases: Alias
   }
 }
 
-// The four kinds of document that stay on the list. Rule 7 in NOTES.md needs the first three.
+// The documents that stay on the list. Rule 7 in NOTES.md needs all but the last kind.
 spec fn stays_however_old(number: Str, found: Findings, index: Index, aliases: Aliases) -> Bool {
   document = index.get(number) else return false
   is_unsettled_spec(number, found.pulls)
